@@ -1,0 +1,15 @@
+# Notes
+
+## Open questions
+- **How many fields should fit?** The spec says "thousands" and "sixteen-bit slots". A map holds 32,768 and refuses more. The other half of what a slot can number is for removed fields that haven't been swept out yet.
+- **Which case?** Only A to Z are folded, as in HTTP, mail and SIP. Every other byte has to match exactly.
+- **Written back as what?** The spec names no format, so it's `Name: value` and CR LF for each field.
+
+## What must always hold
+1. I find a field however I capitalize its name, and I never get another name's value.
+2. No value of a repeated field is lost, and I get them in the order they came.
+3. My fields are written back as they were spelled, in the order they came.
+4. Nobody can slip an extra header into my output through a name or a value.
+5. Nobody can make my lookups slow by choosing names that collide.
+6. Names that collide never make the index grow. They make it reseed.
+7. A call that's refused changes nothing.

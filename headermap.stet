@@ -1,0 +1,3 @@
+// A map for message headers.
+
+pub module
