@@ -1,0 +1,31 @@
+test are_same {
+  "Host", "hOST"                     => true
+  "Content-Length", "content-length" => true
+  "", ""                             => true
+  "Accept", "Accept-Language"        => false
+  "aaaa", "aaaaa"                    => false
+  "x-^", "x-~"                       => false
+  "É", "é"                           => false
+}
+
+test "two bytes match only if they're equal or the same letter" {
+  for a in 0..256 {
+    for b in 0..256 {
+      is_same_letter = u8(a).is_letter() and (a ^ b) == 0x20
+      expect are_same([u8(a)], [u8(b)]) == (a == b or is_same_letter)
+    }
+  }
+}
+
+test "every byte of a name counts, and its case doesn't" {
+  for size in 1..=40 {
+    name = List.filled(size, u8('k'))
+    for at in 0..size {
+      var other = copy name
+      other[at] = 'K'
+      expect are_same(name, other)
+      other[at] = 'j'
+      expect not are_same(name, other)
+    }
+  }
+}
