@@ -1,3 +1,68 @@
-// A map for message headers.
+// A map for message headers. Names match whatever their ASCII case, but keep their spelling and
+// their order, and a repeated field keeps all its values.
 
 pub module
+
+import ./internal/store { Store }
+
+pub type HeaderMap { store: Store }
+
+// Returns an empty map, which has allocated nothing yet.
+pub fn HeaderMap.new() -> HeaderMap { HeaderMap { store: Store.new() } }
+
+// Returns the number of fields. A repeated field counts once for each value.
+pub fn HeaderMap.size(self) -> Size { @store.entries.size }
+
+pub fn HeaderMap.is_empty(self) -> Bool { @size() == 0 }
+
+// Adds a field at the end, and keeps any others of that name.
+pub fn HeaderMap.append(edit self, name: [u8], value: [u8]) { @store.push(name, value) }
+
+pub fn HeaderMap.has(self, name: [u8]) -> Bool { @find_first(name) is not none }
+
+// Returns the first value of the fields with this name.
+pub fn HeaderMap.get(self, name: [u8]) -> [u8]? {
+  from self
+
+  @store.value(try @find_first(name))
+}
+
+// Returns every value of the fields with this name, in order.
+pub fn HeaderMap.get_all(self, name: [u8]) -> Values {
+  from self
+
+  Values { map: self, position: @find_first(name) }
+}
+
+pub type Values { map: read HeaderMap, position: Size? }
+
+pub Values is Iterator {
+  fn next(edit self) -> [u8]? {
+    position = try @position
+    @position = @map.find_next(position)
+    @map.store.value(position)
+  }
+}
+
+// Returns every field, in order and as it was spelled.
+pub fn HeaderMap.fields(self) -> Fields { Fields { store: @store, position: 0 } }
+
+pub data Field { name: [u8], value: [u8] }
+
+pub type Fields { store: read Store, position: Size }
+
+pub Fields is Iterator {
+  fn next(edit self) -> Field? {
+    position = @position
+    if position >= @store.entries.size { return none }
+    @position += 1
+    Field { name: @store.name(position), value: @store.value(position) }
+  }
+}
+
+fn HeaderMap.find_first(self, name: [u8]) -> Size? { @store.scan(name, 0) }
+
+// Returns the position of the next field that has the same name as this one.
+fn HeaderMap.find_next(self, position: Size) -> Size? {
+  @store.scan(@store.name(position), position + 1)
+}

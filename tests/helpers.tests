@@ -1,0 +1,16 @@
+import headermap { HeaderMap }
+
+pub fn map_of(fields: [(Str, Str)]) -> HeaderMap {
+  var map = HeaderMap.new()
+  for (name, value) in fields { map.append(name, value) }
+  map
+}
+
+pub fn values_of(map: HeaderMap, name: [u8]) -> List<Text> {
+  map.get_all(name).map(value => value.utf8_lossy())
+}
+
+// Returns each field as "name=value".
+pub fn listing(map: HeaderMap) -> List<Text> {
+  map.fields().map(field => "{field.name.utf8_lossy()}={field.value.utf8_lossy()}")
+}

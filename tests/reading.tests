@@ -1,0 +1,30 @@
+import headermap { HeaderMap }
+import ./helpers { listing, map_of, values_of }
+
+test "an empty map has nothing" {
+  map = HeaderMap.new()
+  expect map.is_empty() and map.size() == 0
+  expect map.get("Host") is none and not map.has("")
+  expect values_of(map, "Host").is_empty() and listing(map).is_empty()
+}
+
+test "a name matches in any case" {
+  map = map_of([("Host", "example.org"), ("Content-Type", "Text/HTML")])
+  expect map.get(each("content-type", "CONTENT-TYPE", "Content-Type")) == "Text/HTML".bytes
+  expect not map.has(each("Content", "Content-Typed", "Hostexample.org"))
+}
+
+test "a repeated field keeps all its values, with their spelling and order" {
+  map = map_of([("Via", "a"), ("Host", "h"), ("VIA", "b"), ("via", "a")])
+  expect map.get("via") == "a".bytes
+  expect values_of(map, "vIa") == ["a", "b", "a"]
+  expect listing(map) == ["Via=a", "Host=h", "VIA=b", "via=a"]
+  expect map.size() == 4
+}
+
+test "names and values can be empty, or any bytes" {
+  var map = map_of([("", "no name"), ("Empty", "")])
+  map.append([0, 0xff], [0x80, '\n'])
+  expect values_of(map, "") == ["no name"] and values_of(map, "empty") == [""]
+  expect map.get([0, 0xff]) is some([0x80, '\n'])
+}
