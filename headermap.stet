@@ -3,6 +3,7 @@
 
 pub module
 
+import ./internal/lines
 import ./internal/store { Store }
 
 pub type HeaderMap { store: Store }
@@ -57,6 +58,37 @@ pub Fields is Iterator {
     if position >= @store.entries.size { return none }
     @position += 1
     Field { name: @store.name(position), value: @store.value(position) }
+  }
+}
+
+// Each case holds the number of fields that come before the one at fault.
+pub type Unwritable = bad_name(Size) | bad_value(Size)
+
+Unwritable is Shown {
+  fn text(self) -> Text {
+    match self {
+      :bad_name(before) => "header {before + 1} needs a name of visible ASCII, with no colon"
+      :bad_value(before) => "header {before + 1} has a CR, LF or NUL in its value"
+    }
+  }
+}
+
+// Adds a "Name: value" line to `out` for each field, ending in CR LF. The blank line after them is
+// up to you. It fails if a field could be read as something else, such as two headers.
+pub fn HeaderMap.write_to(self, edit out: List<u8>) fails Unwritable {
+  claim if fails { out == old out }
+
+  start = out.size
+  var written: Size = 0
+  for Field { name, value } in @fields() {
+    has_safe_name = lines.is_safe_name(name)
+    if not has_safe_name or not lines.is_safe_value(value) {
+      out.truncate(start)
+      fail if has_safe_name { :bad_value(written) } else { :bad_name(written) }
+    }
+
+    lines.write(edit out, name, value)
+    written += 1
   }
 }
 
