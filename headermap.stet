@@ -3,13 +3,26 @@
 
 pub module
 
+import ./internal/index { Index }
 import ./internal/lines
 import ./internal/store { Store }
 
-pub type HeaderMap { store: Store }
+// The most fields that a map can hold, which comes from the sixteen bits of an index slot.
+pub const max_fields = 1 << 15
+
+// Up to this many fields are scanned, and have no index.
+const max_scanned = 16
+
+pub type HeaderMap { store: Store, index: Index }
+
+pub data Full {}
+
+Full is Shown {
+  fn text(self) -> Text { "a message can't have more than {max_fields} headers" }
+}
 
 // Returns an empty map, which has allocated nothing yet.
-pub fn HeaderMap.new() -> HeaderMap { HeaderMap { store: Store.new() } }
+pub fn HeaderMap.new() -> HeaderMap { HeaderMap { store: Store.new(), index: Index.new() } }
 
 // Returns the number of fields. A repeated field counts once for each value.
 pub fn HeaderMap.size(self) -> Size { @store.entries.size }
@@ -17,7 +30,14 @@ pub fn HeaderMap.size(self) -> Size { @store.entries.size }
 pub fn HeaderMap.is_empty(self) -> Bool { @size() == 0 }
 
 // Adds a field at the end, and keeps any others of that name.
-pub fn HeaderMap.append(edit self, name: [u8], value: [u8]) { @store.push(name, value) }
+pub fn HeaderMap.append(edit self, name: [u8], value: [u8]) fails Full {
+  claim fails == ((old self).size() >= max_fields)
+  claim if fails { identical(self, old self) }
+
+  if @size() >= max_fields { fail Full {} }
+  @store.push(name, value)
+  if @is_indexed() { @index.catch_up(@store) }
+}
 
 pub fn HeaderMap.has(self, name: [u8]) -> Bool { @find_first(name) is not none }
 
@@ -92,9 +112,14 @@ pub fn HeaderMap.write_to(self, edit out: List<u8>) fails Unwritable {
   }
 }
 
-fn HeaderMap.find_first(self, name: [u8]) -> Size? { @store.scan(name, 0) }
+fn HeaderMap.is_indexed(self) -> Bool { @store.entries.size > max_scanned }
+
+fn HeaderMap.find_first(self, name: [u8]) -> Size? {
+  if @is_indexed() { @index.find_first(@store, name) } else { @store.scan(name, 0) }
+}
 
 // Returns the position of the next field that has the same name as this one.
 fn HeaderMap.find_next(self, position: Size) -> Size? {
+  if @is_indexed() { return @index.find_next(position) }
   @store.scan(@store.name(position), position + 1)
 }

@@ -1,4 +1,4 @@
-// Compares header names without regard to ASCII case, eight bytes at a time.
+// Compares and hashes header names without regard to ASCII case, eight bytes at a time.
 
 const every_byte: u64 = 0x0101_0101_0101_0101
 
@@ -45,3 +45,18 @@ pub fn are_same(a: [u8], b: [u8]) -> Bool {
 
   fold_case(a.load_le64(last)) == fold_case(b.load_le64(last))
 }
+
+// A hash that's quick but has no secret, so anyone can work out names that collide.
+pub fn quick_hash(name: [u8]) -> u64 {
+  var hash = u64(name.size) *% golden_ratio
+  if name.size < 8 { return mix(mix(hash ^ fold_case(short_word(name)))) }
+
+  last = name.size - 8
+  for at in 0..last by 8 { hash = mix(hash ^ fold_case(name.load_le64(at))) }
+  mix(mix(hash ^ fold_case(name.load_le64(last))))
+}
+
+const golden_ratio: u64 = 0x9e37_79b9_7f4a_7c15
+
+// The product's high half brings the word's last bytes down to the low bits, which pick a slot.
+inline fn mix(word: u64) -> u64 { (word *% golden_ratio) ^ word.mul_high(golden_ratio) }

@@ -23,9 +23,13 @@ test "every byte of a name counts, and its case doesn't" {
     for at in 0..size {
       var other = copy name
       other[at] = 'K'
-      expect are_same(name, other)
+      expect are_same(name, other) and quick_hash(name) == quick_hash(other)
       other[at] = 'j'
-      expect not are_same(name, other)
+      expect not are_same(name, other) and quick_hash(name) != quick_hash(other)
     }
   }
+}
+
+test "the quick hash ignores case" (name: List<u8>) {
+  expect quick_hash(name.upper_ascii()) == quick_hash(name.lower_ascii())
 }
