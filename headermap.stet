@@ -1,5 +1,6 @@
 // A map for message headers. Names match whatever their ASCII case, but keep their spelling and
-// their order, and a repeated field keeps all its values.
+// their order, and a repeated field keeps all its values. If names collide suspiciously often, the
+// map switches to a hash with a random seed.
 
 pub module
 
@@ -29,8 +30,15 @@ pub fn HeaderMap.size(self) -> Size { @store.entries.size }
 
 pub fn HeaderMap.is_empty(self) -> Bool { @size() == 0 }
 
+// Says whether names have collided so often that the map changed its hash. That's almost certainly
+// an attack, which has failed, but which you may want to log.
+pub fn HeaderMap.is_seeded(self) -> Bool { @index.is_seeded() }
+
+// Returns the number of two-byte slots in the index, which is 0 while the list is short.
+pub fn HeaderMap.index_slots(self) -> Size { @index.slot_count() }
+
 // Adds a field at the end, and keeps any others of that name.
-pub fn HeaderMap.append(edit self, name: [u8], value: [u8]) fails Full {
+pub fn HeaderMap.append(edit self, name: [u8], value: [u8]) fails Full uses Random {
   claim fails == ((old self).size() >= max_fields)
   claim if fails { identical(self, old self) }
 

@@ -1,6 +1,9 @@
 // Finds a Store's fields by name, through an open-addressed table of sixteen-bit slots.
+//
+// The table's size depends only on the number of fields, and it's always mostly vacant. So a long
+// probe can only mean that the hash is failing, and the remedy is a new hash and never more slots.
 
-import ./names
+import ./names { Seed }
 import ./store { Store }
 
 // A slot holds this, or else the position of the last field that has some name.
@@ -9,19 +12,26 @@ const vacant: u16 = 0xffff
 // At least three slots in four are vacant, which keeps most searches to one probe.
 const slots_per_field = 4
 
+// No name is ever placed further along than this, so no search has to look further. With so many
+// slots vacant, an honest name almost never comes close.
+const max_probes = 16
+
 // The fields that share a name form a ring, in order, and the last leads back to the first. So one
 // slot reaches both ends.
 data Link { hash: u32, next: u16 }
 
-// There's a link for each of the store's entries, at the same position.
-pub type Index { slots: List<u16> = [], links: List<Link> = [] }
+// There's a link for each of the store's entries, at the same position. There's no seed until
+// the quick hash has failed.
+pub type Index { slots: List<u16> = [], links: List<Link> = [], seed: Seed? = none }
 
 pub fn Index.new() -> Index { Index {} }
 
 pub fn Index.slot_count(self) -> Size { @slots.size }
 
+pub fn Index.is_seeded(self) -> Bool { @seed is not none }
+
 pub fn Index.find_first(self, store: Store, name: [u8]) -> Size? {
-  last = @slots[@probe(store, name, @hash(name))]
+  last = @slots[try @probe(store, name, @hash(name))]
   if last == vacant { none } else { Size(@links[last].next) }
 }
 
@@ -32,44 +42,63 @@ pub fn Index.find_next(self, position: Size) -> Size? {
 
 // Adds the fields that the store has gained since the last call.
 pub fn Index.catch_up(edit self, store: Store) {
-  first_new = @links.size
-  for position in first_new..store.entries.size {
+  var start = @links.size
+  for position in start..store.entries.size {
     @links.push(Link { hash: @hash(store.name(position)), next: u16(position) })
   }
 
-  if @links.size * slots_per_field > @slots.size {
-    @slots.grow_to(slots_for(@links.size), vacant)
-    @slots.fill(vacant)
-    @place_from(store, 0)
-  } else {
-    @place_from(store, first_new)
+  if store.entries.size * slots_per_field > @slots.size {
+    @slots.clear()
+    @slots.grow_to(slots_for(store.entries.size), vacant)
+    start = 0
   }
+
+  if not @place_from(store, start) { @reseed(store) }
 }
 
 // Returns the smallest power of two that has room for this many fields.
 fn slots_for(field_count: Size) -> Size { 1 << (field_count * slots_per_field - 1).bit_width() }
 
-inline fn Index.hash(self, name: [u8]) -> u32 { u32.wrap(names.quick_hash(name)) }
+// Rebuilds the table in the slots that it has. A seed almost never fails, but if one does, the next
+// is independent of it.
+fn Index.reseed(edit self, store: Store) {
+  claim @is_seeded() and @slots.size == old @slots.size
 
-// Returns the slot that has this name, or else the vacant one where it belongs.
-inline fn Index.probe(self, store: Store, name: [u8], hash: u32) -> Size {
-  mask = @slots.size - 1
-  var slot = Int(hash) & mask, step = 0
   loop {
+    random = Random.bytes(16)
+    @seed = Seed { low: random.load_le64(0), high: random.load_le64(8) }
+    for position in 0..@links.size { @links[position].hash = @hash(store.name(position)) }
+    @slots.fill(vacant)
+    if @place_from(store, 0) { return }
+  }
+}
+
+inline fn Index.hash(self, name: [u8]) -> u32 {
+  u32.wrap(if @seed is some(seed) { names.seeded_hash(seed, name) } else { names.quick_hash(name) })
+}
+
+// Returns the slot that has this name, or else the vacant one where it belongs. Returns none if all
+// the slots that it may have are taken by other names.
+inline fn Index.probe(self, store: Store, name: [u8], hash: u32) -> Size? {
+  mask = @slots.size - 1
+  var slot = Int(hash) & mask
+  for step in 1..=max_probes {
     last = @slots[slot]
     if last == vacant { return slot }
     if @links[last].hash == hash and names.are_same(store.name(last), name) { return slot }
 
     // Steps that get longer keep neighboring names from merging into one long run.
-    step += 1
     slot = (slot + step) & mask
   }
+
+  none
 }
 
-// Puts each field from `start` on at the end of its name's ring.
-fn Index.place_from(edit self, store: Store, start: Size) {
+// Puts each field from `start` on at the end of its name's ring. Stops and returns false if one
+// would take too many probes.
+fn Index.place_from(edit self, store: Store, start: Size) -> Bool {
   for position in start..@links.size {
-    slot = @probe(store, store.name(position), @links[position].hash)
+    slot = @probe(store, store.name(position), @links[position].hash) else return false
     last = replace(edit @slots[slot], u16(position))
     if last == vacant {
       @links[position].next = u16(position)
@@ -77,4 +106,6 @@ fn Index.place_from(edit self, store: Store, start: Size) {
       @links[position].next = replace(edit @links[last].next, u16(position))
     }
   }
+
+  true
 }

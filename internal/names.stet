@@ -60,3 +60,44 @@ const golden_ratio: u64 = 0x9e37_79b9_7f4a_7c15
 
 // The product's high half brings the word's last bytes down to the low bits, which pick a slot.
 inline fn mix(word: u64) -> u64 { (word *% golden_ratio) ^ word.mul_high(golden_ratio) }
+
+// The secret that the seeded hash depends on.
+pub data Seed { low: u64, high: u64 }
+
+// SipHash-1-3 of the name in lower case. Without the seed, nobody can choose names that collide.
+// std's version would need a lower-case copy of the name.
+pub fn seeded_hash(seed: Seed, name: [u8]) -> u64 {
+  var state = SipState {
+    a: seed.low ^ 0x736f_6d65_7073_6575,
+    b: seed.high ^ 0x646f_7261_6e64_6f6d,
+    c: seed.low ^ 0x6c79_6765_6e65_7261,
+    d: seed.high ^ 0x7465_6462_7974_6573,
+  }
+
+  tail = name.size - name.size % 8
+  for at in 0..tail by 8 { state.absorb(fold_case(name.load_le64(at))) }
+  state.absorb(fold_case(name[tail..].load_le64_padded()) | (u64(name.size) <<% 56))
+  state.c ^= 0xff
+  for _ in 0..3 { state.round() }
+  state.a ^ state.b ^ state.c ^ state.d
+}
+
+data SipState { a: u64, b: u64, c: u64, d: u64 }
+
+inline fn SipState.absorb(edit self, word: u64) {
+  @d ^= word
+  @round()
+  @a ^= word
+}
+
+inline fn SipState.round(edit self) {
+  @a = @a +% @b
+  @c = @c +% @d
+  @b = @b.rotate_left(13) ^ @a
+  @d = @d.rotate_left(16) ^ @c
+  @a = @a.rotate_left(32) +% @d
+  @c = @c +% @b
+  @b = @b.rotate_left(17) ^ @c
+  @d = @d.rotate_left(21) ^ @a
+  @c = @c.rotate_left(32)
+}

@@ -1,0 +1,87 @@
+import headermap { HeaderMap }
+import ../internal/names { Seed }
+import ./attacks { names_for_slot }
+import ./helpers { listing, values_of }
+
+fn append_each(edit map: HeaderMap, names: [Text]) {
+  for name in names { map.append(name, "of {name}") }
+}
+
+fn has_each(map: HeaderMap, names: [Text]) -> Bool {
+  names.all(name => values_of(map, name.lower_ascii()) == ["of {name}"])
+}
+
+fn numbered(count: Size) -> List<Text> { List.filled_by(count, n => "Honest-{n}") }
+
+test "colliding names make the map reseed, and its index is no larger than an honest one" {
+  hostile = names_for_slot(5, 256, 64)
+  var attacked = HeaderMap.new(), honest = HeaderMap.new()
+  for n, name in hostile {
+    attacked.append(name, "of {name}")
+    honest.append("Honest-{n}", "")
+    expect attacked.index_slots() == honest.index_slots()
+    expect attacked.is_seeded() == (n >= 16)
+    expect has_each(attacked, hostile[..n + 1])
+  }
+
+  expect listing(attacked) == hostile.map(name => "{name}=of {name}")
+  expect Random.bytes.calls.size == 1
+}
+
+test "an attack on a large index reseeds it at the same size, and repeats survive" {
+  var map = HeaderMap.new()
+  map.append("Via", "first")
+  append_each(edit map, numbered(600))
+  map.append("VIA", "second")
+  expect map.index_slots() == 4096 and not map.is_seeded()
+
+  hostile = names_for_slot(4095, 4096, 17)
+  append_each(edit map, hostile)
+  map.append("via", "third")
+  expect map.index_slots() == 4096 and map.is_seeded()
+  expect has_each(map, numbered(600)) and has_each(map, hostile)
+  expect values_of(map, "Via") == ["first", "second", "third"]
+}
+
+test "a search for a missing name gives up where the longest allowed probe ends" {
+  hostile = names_for_slot(0, 128, 17)
+  var map = HeaderMap.new()
+  append_each(edit map, hostile[..16])
+  map.append(hostile[15], "again")
+  expect map.index_slots() == 128 and not map.is_seeded()
+  expect not map.has(hostile[16]) and has_each(map, hostile[..15])
+  expect values_of(map, hostile[15]) == ["of {hostile[15]}", "again"]
+}
+
+test "a seed that an attacker has learned is replaced" {
+  Random.bytes.answer_next(List.filled(16, u8(0)))
+  first_wave = names_for_slot(0, 128, 17)
+  second_wave = names_for_slot(9, 256, 17, Seed { low: 0, high: 0 })
+  var map = HeaderMap.new()
+  append_each(edit map, first_wave)
+  expect Random.bytes.calls.size == 1
+  append_each(edit map, second_wave)
+  expect Random.bytes.calls.size == 2 and map.index_slots() == 256
+  expect has_each(map, first_wave) and has_each(map, second_wave)
+}
+
+test "a new seed that doesn't help is replaced at once" {
+  Random.bytes.answer_next(List.filled(16, u8(0)))
+  against_seed = names_for_slot(9, 256, 17, Seed { low: 0, high: 0 })
+  against_quick = names_for_slot(0, 256, 17)
+  var map = HeaderMap.new()
+  append_each(edit map, against_seed + against_quick)
+  expect Random.bytes.calls.size == 2 and map.index_slots() == 256
+  expect has_each(map, against_seed) and has_each(map, against_quick)
+}
+
+test "honest names never need a seed, however alike or repeated they are" {
+  (prefix, suffix) = each(("", ""), ("X-Amz-Meta-", ""), ("", "-Forwarded-For"), ("Header--", "-x"))
+  var map = HeaderMap.new()
+  for n in 0..16_000 {
+    map.append("{prefix}{n}{suffix}", "")
+    map.append("Cookie", "")
+  }
+
+  expect not map.is_seeded()
+}
