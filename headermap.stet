@@ -4,11 +4,12 @@
 
 pub module
 
-import ./internal/index { Index }
+import ./internal/index { Index, max_positions }
 import ./internal/lines
 import ./internal/store { Store }
 
-// The most fields that a map can hold, which comes from the sixteen bits of an index slot.
+// The most fields that a map can hold. It's half of what a sixteen-bit slot can refer to, which
+// leaves room for removed fields to be swept out in batches.
 pub const max_fields = 1 << 15
 
 // Up to this many fields are scanned, and have no index.
@@ -26,7 +27,7 @@ Full is Shown {
 pub fn HeaderMap.new() -> HeaderMap { HeaderMap { store: Store.new(), index: Index.new() } }
 
 // Returns the number of fields. A repeated field counts once for each value.
-pub fn HeaderMap.size(self) -> Size { @store.entries.size }
+pub fn HeaderMap.size(self) -> Size { @store.field_count }
 
 pub fn HeaderMap.is_empty(self) -> Bool { @size() == 0 }
 
@@ -43,8 +44,34 @@ pub fn HeaderMap.append(edit self, name: [u8], value: [u8]) fails Full uses Rand
   claim if fails { identical(self, old self) }
 
   if @size() >= max_fields { fail Full {} }
+  if @store.entries.size == max_positions { @sweep() }
   @store.push(name, value)
   if @is_indexed() { @index.catch_up(@store) }
+}
+
+// Removes every field with this name, and returns how many there were.
+pub fn HeaderMap.remove(edit self, name: [u8]) -> ignorable Size uses Random {
+  removed = @remove_from(@find_first(name))
+  if @store.is_wasteful() { @sweep() }
+  removed
+}
+
+// Removes each field for which `keep` returns false.
+pub fn HeaderMap.retain(edit self, keep: fn(Field) -> Bool) uses Random {
+  size_before = @size()
+  for position in 0..@store.entries.size {
+    value = @store.value(position) else continue
+    if not keep(Field { name: @store.name(position), value }) { @store.remove(position) }
+  }
+
+  // The index can't hold a name that has lost only some of its fields, so this can't wait.
+  if @size() < size_before { @sweep() }
+}
+
+// Removes every field and forgets any seed, but keeps the memory for the next message.
+pub fn HeaderMap.clear(edit self) {
+  @store.clear()
+  @index.clear()
 }
 
 pub fn HeaderMap.has(self, name: [u8]) -> Bool { @find_first(name) is not none }
@@ -82,10 +109,13 @@ pub type Fields { store: read Store, position: Size }
 
 pub Fields is Iterator {
   fn next(edit self) -> Field? {
-    position = @position
-    if position >= @store.entries.size { return none }
-    @position += 1
-    Field { name: @store.name(position), value: @store.value(position) }
+    for position in @position..@store.entries.size {
+      value = @store.value(position) else continue
+      @position = position + 1
+      return Field { name: @store.name(position), value }
+    }
+
+    none
   }
 }
 
@@ -130,4 +160,22 @@ fn HeaderMap.find_first(self, name: [u8]) -> Size? {
 fn HeaderMap.find_next(self, position: Size) -> Size? {
   if @is_indexed() { return @index.find_next(position) }
   @store.scan(@store.name(position), position + 1)
+}
+
+// Removes the field at this position and the later ones of its name, and returns how many.
+fn HeaderMap.remove_from(edit self, first: Size?) -> Size {
+  var next = first, removed: Size = 0
+  while next is some(position) {
+    next = @find_next(position)
+    @store.remove(position)
+    removed += 1
+  }
+
+  removed
+}
+
+fn HeaderMap.sweep(edit self) {
+  @store.sweep()
+  @index.forget_fields()
+  if @is_indexed() { @index.catch_up(@store) }
 }

@@ -9,6 +9,9 @@ import ./store { Store }
 // A slot holds this, or else the position of the last field that has some name.
 const vacant: u16 = 0xffff
 
+// How many positions a slot can refer to.
+pub const max_positions = Int(vacant)
+
 // At least three slots in four are vacant, which keeps most searches to one probe.
 const slots_per_field = 4
 
@@ -17,7 +20,8 @@ const slots_per_field = 4
 const max_probes = 16
 
 // The fields that share a name form a ring, in order, and the last leads back to the first. So one
-// slot reaches both ends.
+// slot reaches both ends. Either all of a ring's fields have been removed or none has. A removed
+// ring keeps its slot for the name to use again, since other names may have probed past it.
 data Link { hash: u32, next: u16 }
 
 // There's a link for each of the store's entries, at the same position. There's no seed until
@@ -32,7 +36,7 @@ pub fn Index.is_seeded(self) -> Bool { @seed is not none }
 
 pub fn Index.find_first(self, store: Store, name: [u8]) -> Size? {
   last = @slots[try @probe(store, name, @hash(name))]
-  if last == vacant { none } else { Size(@links[last].next) }
+  if last == vacant or store.is_removed(last) { none } else { Size(@links[last].next) }
 }
 
 pub fn Index.find_next(self, position: Size) -> Size? {
@@ -54,6 +58,18 @@ pub fn Index.catch_up(edit self, store: Store) {
   }
 
   if not @place_from(store, start) { @reseed(store) }
+}
+
+// Forgets every field, but keeps the seed, since the names that called for it may come back.
+pub fn Index.forget_fields(edit self) {
+  @slots.clear()
+  @links.clear()
+}
+
+// Goes back to how it began, but keeps its memory.
+pub fn Index.clear(edit self) {
+  @forget_fields()
+  @seed = none
 }
 
 // Returns the smallest power of two that has room for this many fields.
@@ -98,9 +114,10 @@ inline fn Index.probe(self, store: Store, name: [u8], hash: u32) -> Size? {
 // would take too many probes.
 fn Index.place_from(edit self, store: Store, start: Size) -> Bool {
   for position in start..@links.size {
+    if store.is_removed(position) { continue }
     slot = @probe(store, store.name(position), @links[position].hash) else return false
     last = replace(edit @slots[slot], u16(position))
-    if last == vacant {
+    if last == vacant or store.is_removed(last) {
       @links[position].next = u16(position)
     } else {
       @links[position].next = replace(edit @links[last].next, u16(position))

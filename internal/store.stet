@@ -1,23 +1,38 @@
 // Keeps a message's fields in order, with all their names and values in one buffer.
+//
+// A removed field stays where it is until the next sweep, so that removing one doesn't move the
+// rest.
 
 import ./names
 
-// Where a field is in the buffer. Its value comes straight after its name.
-pub data Entry { start: Size, value_start: Size, end: Size }
+// Where a field is in the buffer. Its value comes straight after its name. A removed field has no
+// end, but its name can still be read.
+pub data Entry { start: Size, value_start: Size, end: Size? }
 
-// A field's position is its place in `entries`.
-pub type Store { bytes: List<u8> = [], pub readonly entries: List<Entry> = [] }
+// What an Entry takes in memory.
+const entry_bytes = 24
+
+// A field's position is its place in `entries`. The two counts leave out removed fields.
+pub type Store {
+  bytes: List<u8> = [],
+  pub readonly entries: List<Entry> = [],
+  pub readonly field_count: Size = 0,
+  byte_count: Size = 0,
+}
 
 pub fn Store.new() -> Store { Store {} }
+
+pub inline fn Store.is_removed(self, position: Int) -> Bool { @entries[position].end is none }
 
 pub inline fn Store.name(self, position: Int) -> [u8] {
   entry = @entries[position]
   @bytes[entry.start..entry.value_start]
 }
 
-pub inline fn Store.value(self, position: Int) -> [u8] {
+// Returns none if the field has been removed.
+pub inline fn Store.value(self, position: Int) -> [u8]? {
   entry = @entries[position]
-  @bytes[entry.value_start..entry.end]
+  @bytes[entry.value_start..try entry.end]
 }
 
 pub fn Store.push(edit self, name: [u8], value: [u8]) {
@@ -26,13 +41,47 @@ pub fn Store.push(edit self, name: [u8], value: [u8]) {
   value_start = @bytes.size
   @bytes.extend(value)
   @entries.push(Entry { start, value_start, end: @bytes.size })
+  @field_count += 1
+  @byte_count += name.size + value.size
 }
 
 // Returns the position of the first field with this name, looking at each from `start` on.
 pub fn Store.scan(self, name: [u8], start: Size) -> Size? {
   for position in start..@entries.size {
-    if names.are_same(@name(position), name) { return position }
+    if names.are_same(@name(position), name) and not @is_removed(position) { return position }
   }
 
   none
+}
+
+pub fn Store.remove(edit self, position: Size) {
+  edit entry = @entries[position]
+  end = entry.end.take() else panic("a field is only removed once")
+  @field_count -= 1
+  @byte_count -= end - entry.start
+}
+
+// Says whether over half of the memory in use is left over from old fields. A sweep then costs no
+// more than the changes that led to it.
+pub fn Store.is_wasteful(self) -> Bool {
+  @bytes.size + @entries.size * entry_bytes > 2 * (@byte_count + @field_count * entry_bytes)
+}
+
+// Drops all that's left of old fields, which gives the others new positions.
+pub fn Store.sweep(edit self) {
+  var swept = Store {}
+  swept.bytes.reserve(@byte_count)
+  swept.entries.reserve(@field_count)
+  for position in 0..@entries.size {
+    if @value(position) is some(value) { swept.push(@name(position), value) }
+  }
+
+  self = swept
+}
+
+pub fn Store.clear(edit self) {
+  @bytes.clear()
+  @entries.clear()
+  @field_count = 0
+  @byte_count = 0
 }

@@ -14,3 +14,11 @@ pub fn values_of(map: HeaderMap, name: [u8]) -> List<Text> {
 pub fn listing(map: HeaderMap) -> List<Text> {
   map.fields().map(field => "{field.name.utf8_lossy()}={field.value.utf8_lossy()}")
 }
+
+// Returns a map that begins with other fields. With enough of those, it has an index.
+pub fn padded_map_of(padding: Size, fields: [(Str, Str)]) -> HeaderMap {
+  var map = HeaderMap.new()
+  for n in 0..padding { map.append("Padding-{n}", "{n}") }
+  for (name, value) in fields { map.append(name, value) }
+  map
+}

@@ -1,0 +1,66 @@
+import headermap { Full, HeaderMap, max_fields }
+import ./attacks { names_for_slot }
+import ./helpers { listing, map_of, padded_map_of, values_of }
+
+test "removing a name takes all its values, and leaves the rest in order" {
+  padding = each(0, 13, 50)
+  var map = padded_map_of(padding, [("Via", "a"), ("Host", "h"), ("VIA", "b"), ("Date", "d")])
+  expect map.remove("via") == 2
+  expect map.remove("via") == 0 and not map.has("Via") and map.size() == padding + 2
+
+  map.append("vIa", "c")
+  expect values_of(map, "Via") == ["c"]
+  expect listing(map)[padding..] == ["Host=h", "Date=d", "vIa=c"]
+}
+
+test "retain can remove one value of several" {
+  padding = each(0, 14, 50)
+  var map = padded_map_of(padding, [("Via", "a"), ("VIA", "b"), ("via", "c")])
+  map.retain(field => field.value != "b".bytes)
+  expect values_of(map, "Via") == ["a", "c"]
+  expect listing(map)[padding..] == ["Via=a", "via=c"]
+}
+
+test "a name is still found after one that it collided with is removed" {
+  [first, second] = names_for_slot(3, 128, 2) else panic("two were asked for")
+  var map = padded_map_of(20, [(first, "1"), (second, "2")])
+  map.remove(first)
+  expect values_of(map, second) == ["2"]
+}
+
+test "a sweep keeps the seed, and clearing forgets it" {
+  hostile = names_for_slot(0, 128, 20)
+  var map = HeaderMap.new()
+  for name in hostile { map.append(name, "v") }
+  map.retain(field => field.name != hostile[0].bytes)
+  expect map.is_seeded() and Random.bytes.calls.size == 1
+  expect hostile[1..].all(name => map.has(name))
+
+  map.clear()
+  expect map.is_empty() and not map.is_seeded() and map.index_slots() == 0
+  map.append("Host", "h")
+  expect listing(map) == ["Host=h"] and not map.has(hostile[1])
+}
+
+test "adding and removing one name over and over isn't taken for an attack" {
+  var map = padded_map_of(100, [])
+  for n in 0..2000 {
+    map.append("Via", "{n}")
+    expect map.remove("Via") == 1
+  }
+
+  expect not map.is_seeded() and map.index_slots() <= 1024
+}
+
+test "a full map has room again after each removal" {
+  // The large value keeps the waste under half, so that the positions run out first.
+  var map = padded_map_of(max_fields - 1, [("Large", "x".repeat(1 << 20))])
+  for n in 0..max_fields + 10 {
+    expect map.append("Extra", "") fails Full {}
+    expect map.remove("Padding-{n % (max_fields - 1)}") == 1
+    map.append("Padding-{n % (max_fields - 1)}", "new")
+  }
+
+  for n in 0..max_fields - 1 { expect values_of(map, "padding-{n}") == ["new"] }
+  expect map.size() == max_fields and map.get("large")?.size == 1 << 20
+}
