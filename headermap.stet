@@ -49,6 +49,20 @@ pub fn HeaderMap.append(edit self, name: [u8], value: [u8]) fails Full uses Rand
   if @is_indexed() { @index.catch_up(@store) }
 }
 
+// Makes this the name's only value. The first field of that name keeps its place and its spelling,
+// and the others are removed. If there's none, one is added at the end.
+pub fn HeaderMap.set(edit self, name: [u8], value: [u8]) fails Full uses Random {
+  claim if fails {
+    (old self).size() >= max_fields and identical(self, old self)
+  }
+
+  first = @find_first(name) else return @append(name, value)
+  repeats = @remove_from(@find_next(first))
+  if repeats > 0 and @is_indexed() { @index.forget_repeats(@store, first) }
+  @store.replace_value(first, value)
+  if @store.is_wasteful() { @sweep() }
+}
+
 // Removes every field with this name, and returns how many there were.
 pub fn HeaderMap.remove(edit self, name: [u8]) -> ignorable Size uses Random {
   removed = @remove_from(@find_first(name))

@@ -60,6 +60,13 @@ pub fn Index.catch_up(edit self, store: Store) {
   if not @place_from(store, start) { @reseed(store) }
 }
 
+// Makes this field, which is the first of its name, the only one in its ring.
+pub fn Index.forget_repeats(edit self, store: Store, first: Size) {
+  slot = @probe(store, store.name(first), @links[first].hash) else panic("every ring has a slot")
+  @slots[slot] = u16(first)
+  @links[first].next = u16(first)
+}
+
 // Forgets every field, but keeps the seed, since the names that called for it may come back.
 pub fn Index.forget_fields(edit self) {
   @slots.clear()

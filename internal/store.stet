@@ -54,6 +54,26 @@ pub fn Store.scan(self, name: [u8], start: Size) -> Size? {
   none
 }
 
+// Gives a field a new value. If that doesn't fit, the field's bytes move to the end of the buffer,
+// but its position stays the same.
+pub fn Store.replace_value(edit self, position: Size, value: [u8]) {
+  edit entry = @entries[position]
+  old_size = (entry.end else panic("a removed field has no value to replace")) - entry.value_start
+  if value.size > old_size {
+    name_size = entry.value_start - entry.start
+    start = @bytes.size
+    @bytes.grow_by(name_size + value.size, 0)
+    @bytes.copy_items(entry.start, start, name_size)
+    entry.start = start
+    entry.value_start = start + name_size
+  }
+
+  end = entry.value_start + value.size
+  @bytes[entry.value_start..end].copy_from(value)
+  entry.end = end
+  @byte_count += value.size - old_size
+}
+
 pub fn Store.remove(edit self, position: Size) {
   edit entry = @entries[position]
   end = entry.end.take() else panic("a field is only removed once")

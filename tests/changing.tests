@@ -13,6 +13,26 @@ test "removing a name takes all its values, and leaves the rest in order" {
   expect listing(map)[padding..] == ["Host=h", "Date=d", "vIa=c"]
 }
 
+test "setting a name leaves one value, in the first one's place and spelling" {
+  padding = each(0, 14, 50)
+  value = each("", "new", "much longer than before")
+  var map = padded_map_of(padding, [("Via", "old"), ("Host", "h"), ("VIA", "b")])
+  map.set("via", value)
+  expect values_of(map, "Via") == [value]
+
+  map.append("vIa", "c")
+  map.set("Date", "d")
+  expect values_of(map, "Via") == [value, "c"]
+  expect listing(map)[padding..] == ["Via={value}", "Host=h", "vIa=c", "Date=d"]
+}
+
+test "a full map can set a name that it has, and no other" {
+  var map = padded_map_of(max_fields, [])
+  map.set("padding-7", "seven")
+  expect map.set("New", "v") fails Full {}
+  expect values_of(map, "Padding-7") == ["seven"] and map.size() == max_fields
+}
+
 test "retain can remove one value of several" {
   padding = each(0, 14, 50)
   var map = padded_map_of(padding, [("Via", "a"), ("VIA", "b"), ("via", "c")])
