@@ -6,14 +6,11 @@ pub module
 
 import ./internal/index { Index, max_positions }
 import ./internal/lines
-import ./internal/store { Store }
+import ./internal/store { Store, max_scanned }
 
 // The most fields that a map can hold. It's half of what a sixteen-bit slot can refer to, which
 // leaves room for removed fields to be swept out in batches.
 pub const max_fields = 1 << 15
-
-// Up to this many fields are scanned, and have no index.
-const max_scanned = 16
 
 pub type HeaderMap { store: Store, index: Index }
 

@@ -46,6 +46,18 @@ pub fn are_same(a: [u8], b: [u8]) -> Bool {
   fold_case(a.load_le64(last)) == fold_case(b.load_le64(last))
 }
 
+// A byte that tells most names apart, and takes no loop to work out. It leans on the end of the
+// name, since so many begin alike.
+pub inline fn tag(name: [u8]) -> u8 {
+  if name.is_empty() { return 0 }
+
+  // Setting this bit folds a letter's case, and at worst gives two other bytes the same tag.
+  first = name[0] | 0x20
+  late = name[name.size * 3 / 4] | 0x20
+  last = name[name.size - 1] | 0x20
+  (u8.wrap(name.size) *% 37) +% (first *% 9) +% (late *% 5) +% last
+}
+
 // A hash that's quick but has no secret, so anyone can work out names that collide.
 pub fn quick_hash(name: [u8]) -> u64 {
   var hash = u64(name.size) *% golden_ratio

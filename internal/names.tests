@@ -35,7 +35,8 @@ test "every byte of a name counts, and its case doesn't" {
   }
 }
 
-test "the quick hash ignores case" (name: List<u8>) {
+test "the tag and the quick hash ignore case" (name: List<u8>) {
+  expect tag(name.upper_ascii()) == tag(name.lower_ascii())
   expect quick_hash(name.upper_ascii()) == quick_hash(name.lower_ascii())
 }
 

@@ -3,19 +3,24 @@
 // A removed field stays where it is until the next sweep, so that removing one doesn't move the
 // rest.
 
+import masks
 import ./names
+
+// Up to this many fields can be scanned. Their tags fit in one vector.
+pub const max_scanned = 16
 
 // Where a field is in the buffer. Its value comes straight after its name. A removed field has no
 // end, but its name can still be read.
 pub data Entry { start: Size, value_start: Size, end: Size? }
 
 // What an Entry takes in memory.
-const entry_bytes = 24
+const entry_bytes = 25
 
 // A field's position is its place in `entries`. The two counts leave out removed fields.
 pub type Store {
   bytes: List<u8> = [],
   pub readonly entries: List<Entry> = [],
+  tags: [u8; max_scanned] = [0; max_scanned],
   pub readonly field_count: Size = 0,
   byte_count: Size = 0,
 }
@@ -36,6 +41,7 @@ pub inline fn Store.value(self, position: Int) -> [u8]? {
 }
 
 pub fn Store.push(edit self, name: [u8], value: [u8]) {
+  if @entries.size < max_scanned { @tags[@entries.size] = names.tag(name) }
   start = @bytes.size
   @bytes.extend(name)
   value_start = @bytes.size
@@ -45,10 +51,18 @@ pub fn Store.push(edit self, name: [u8], value: [u8]) {
   @byte_count += name.size + value.size
 }
 
-// Returns the position of the first field with this name, looking at each from `start` on.
+// Returns the position of the first field with this name, from `start` on. It compares all the tags
+// at once, and then only the names whose tags match.
 pub fn Store.scan(self, name: [u8], start: Size) -> Size? {
-  for position in start..@entries.size {
+  require start <= @entries.size <= max_scanned
+
+  tag = names.tag(name)
+  in_range = (u64(1) << @entries.size) - (u64(1) << start)
+  var candidates = u64(masks.bitmask_x16(k => @tags[k] == tag)) & in_range
+  while candidates != 0 {
+    position = masks.first_set_bit(candidates)
     if names.are_same(@name(position), name) and not @is_removed(position) { return position }
+    candidates = masks.clear_first_set_bit(candidates)
   }
 
   none

@@ -28,3 +28,10 @@ test "names and values can be empty, or any bytes" {
   expect values_of(map, "") == ["no name"] and values_of(map, "empty") == [""]
   expect map.get([0, 0xff]) is some([0x80, '\n'])
 }
+
+// A scan first compares a tag that these names all share.
+test "names that differ only in their second byte aren't confused" {
+  map = map_of([("X1-Field", "1"), ("X2-Field", "2"), ("x1-field", "3")])
+  expect values_of(map, "X2-FIELD") == ["2"] and values_of(map, "X1-FIELD") == ["1", "3"]
+  expect not map.has("X3-Field")
+}
