@@ -8,13 +8,17 @@ pub inline fn fold_case(word: u64) -> u64 {
     u8.wrap(result >> (8 * k)) == u8.wrap(word >> (8 * k)).lower_ascii()
   }
 
+  word | case_bits(word)
+}
+
+// Returns 0x20 in place of each byte from A to Z, and 0 in place of the others.
+inline fn case_bits(word: u64) -> u64 {
   // Each sum sets a byte's top bit if the byte passes a test. With the top bits cleared first,
   // nothing carries into the next byte.
   low_bits = word & (every_byte * 0x7f)
   from_a = low_bits +% (every_byte * (0x80 - u64('A')))
   past_z = low_bits +% (every_byte * (0x7f - u64('Z')))
-  capitals = from_a & ~past_z & ~word & (every_byte * 0x80)
-  word | (capitals >> 2)
+  (from_a & ~past_z & ~word & (every_byte * 0x80)) >> 2
 }
 
 // Returns a word that has every byte of a name of under eight bytes. Some bytes are in it twice,
@@ -31,19 +35,26 @@ inline fn short_word(name: [u8]) -> u64 {
   }
 }
 
-pub fn are_same(a: [u8], b: [u8]) -> Bool {
+// Returns 0 if two words have the same bytes, apart from case. This is half the work of folding
+// both.
+inline fn difference(a: u64, b: u64) -> u64 {
+  claim (result == 0) == (fold_case(a) == fold_case(b))
+
+  upper = a & ~(every_byte * 0x20)
+  (a ^ b) & ~case_bits(upper)
+}
+
+pub inline fn are_same(a: [u8], b: [u8]) -> Bool {
   tested claim result == (a.lower_ascii() == b.lower_ascii())
 
   if a.size != b.size { return false }
-  if a.size < 8 { return fold_case(short_word(a)) == fold_case(short_word(b)) }
+  if a.size < 8 { return difference(short_word(a), short_word(b)) == 0 }
 
   // The last word may overlap the one before it.
   last = a.size - 8
-  for at in 0..last by 8 {
-    if fold_case(a.load_le64(at)) != fold_case(b.load_le64(at)) { return false }
-  }
-
-  fold_case(a.load_le64(last)) == fold_case(b.load_le64(last))
+  var found = difference(a.load_le64(0), b.load_le64(0))
+  for at in 8..last by 8 { found |= difference(a.load_le64(at), b.load_le64(at)) }
+  (found | difference(a.load_le64(last), b.load_le64(last))) == 0
 }
 
 // A byte that tells most names apart, and takes no loop to work out. It leans on the end of the
@@ -59,19 +70,27 @@ pub inline fn tag(name: [u8]) -> u8 {
 }
 
 // A hash that's quick but has no secret, so anyone can work out names that collide.
-pub fn quick_hash(name: [u8]) -> u64 {
+pub inline fn quick_hash(name: [u8]) -> u64 {
   var hash = u64(name.size) *% golden_ratio
-  if name.size < 8 { return mix(mix(hash ^ fold_case(short_word(name)))) }
+  if name.size < 8 { return finish(mix(hash, short_word(name), 0)) }
 
-  last = name.size - 8
-  for at in 0..last by 8 { hash = mix(hash ^ fold_case(name.load_le64(at))) }
-  mix(mix(hash ^ fold_case(name.load_le64(last))))
+  // The last two words may overlap each other and the ones before.
+  for at in 0..name.size - 16 by 16 { hash = mix(hash, name.load_le64(at), name.load_le64(at + 8)) }
+  finish(mix(hash, name.load_le64(max(name.size - 16, 0)), name.load_le64(name.size - 8)))
 }
 
 const golden_ratio: u64 = 0x9e37_79b9_7f4a_7c15
+const pi_digits: u64 = 0x243f_6a88_85a3_08d3
 
-// The product's high half brings the word's last bytes down to the low bits, which pick a slot.
-inline fn mix(word: u64) -> u64 { (word *% golden_ratio) ^ word.mul_high(golden_ratio) }
+inline fn mix(hash: u64, first: u64, second: u64) -> u64 {
+  folded_product(hash ^ fold_case(first), pi_digits ^ fold_case(second))
+}
+
+// One product leaves names that count upward in too regular a pattern.
+inline fn finish(hash: u64) -> u64 { folded_product(hash, golden_ratio) }
+
+// The product's high half brings the words' last bytes down to the low bits, which pick a slot.
+inline fn folded_product(a: u64, b: u64) -> u64 { (a *% b) ^ a.mul_high(b) }
 
 // The secret that the seeded hash depends on.
 pub data Seed { low: u64, high: u64 }

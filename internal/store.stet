@@ -41,6 +41,7 @@ pub inline fn Store.value(self, position: Int) -> [u8]? {
 }
 
 pub fn Store.push(edit self, name: [u8], value: [u8]) {
+  if @entries.is_empty() { @reserve_for_short_list() }
   if @entries.size < max_scanned { @tags[@entries.size] = names.tag(name) }
   start = @bytes.size
   @bytes.extend(name)
@@ -49,6 +50,12 @@ pub fn Store.push(edit self, name: [u8], value: [u8]) {
   @entries.push(Entry { start, value_start, end: @bytes.size })
   @field_count += 1
   @byte_count += name.size + value.size
+}
+
+// An ordinary message then takes two allocations, instead of growing both lists several times.
+fn Store.reserve_for_short_list(edit self) {
+  @bytes.reserve(512)
+  @entries.reserve(max_scanned)
 }
 
 // Returns the position of the first field with this name, from `start` on. It compares all the tags

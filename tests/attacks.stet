@@ -15,3 +15,9 @@ pub fn names_for_slot(slot: Size, slot_count: Size, count: Size, seed: Seed? = n
 
   found
 }
+
+// Returns a name whose quick hash is 0 in every bit, whatever `n` is. Its second half cancels the
+// constant that the hash multiplies by.
+pub fn zero_hash_name(n: Size) -> List<u8> {
+  concat([n.zero_pad(8), u64(0x243f_6a88_85a3_08d3).le_bytes()])
+}

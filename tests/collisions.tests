@@ -1,6 +1,6 @@
 import headermap { HeaderMap }
-import ../internal/names { Seed }
-import ./attacks { names_for_slot }
+import ../internal/names { Seed, quick_hash }
+import ./attacks { names_for_slot, zero_hash_name }
 import ./helpers { listing, values_of }
 
 fn append_each(edit map: HeaderMap, names: [Text]) {
@@ -41,6 +41,20 @@ test "an attack on a large index reseeds it at the same size, and repeats surviv
   expect map.index_slots() == 4096 and map.is_seeded()
   expect has_each(map, numbered(600)) and has_each(map, hostile)
   expect values_of(map, "Via") == ["first", "second", "third"]
+}
+
+test "names with the very same hash are told apart, until there are enough to reseed" {
+  count = each(10, 4000)
+  var map = HeaderMap.new()
+  append_each(edit map, numbered(20))
+  for n in 0..count {
+    expect quick_hash(zero_hash_name(n)) == 0
+    map.append(zero_hash_name(n), "{n}")
+  }
+
+  for n in 0..count { expect values_of(map, zero_hash_name(n)) == ["{n}"] }
+  expect not map.has(zero_hash_name(count))
+  expect map.is_seeded() == (count == 4000) and map.index_slots() < 8 * map.size()
 }
 
 test "a search for a missing name gives up where the longest allowed probe ends" {
