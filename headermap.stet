@@ -40,6 +40,11 @@ pub fn HeaderMap.append(edit self, name: [u8], value: [u8]) fails Full uses Rand
   claim fails == ((old self).size() >= max_fields)
   claim if fails { identical(self, old self) }
 
+  // Whatever the name collides with, the index doesn't grow if it has four slots for each field.
+  claim if 4 * (old @store.entries.size + 1) <= (old self).index_slots() {
+    @index_slots() <= (old self).index_slots()
+  }
+
   if @size() >= max_fields { fail Full {} }
   if @store.entries.size == max_positions { @sweep() }
   @store.push(name, value)

@@ -46,6 +46,15 @@ pub fn Index.find_next(self, position: Size) -> Size? {
 
 // Adds the fields that the store has gained since the last call.
 pub fn Index.catch_up(edit self, store: Store) {
+  // Only the number of fields decides the size, and the result is between 1/8 and 1/4 full.
+  spec count = store.entries.size
+
+  claim if 4 * count <= old @slots.size {
+    @slots.size == old @slots.size
+  } else {
+    4 * count <= @slots.size < 8 * count
+  }
+
   var start = @links.size
   for position in start..store.entries.size {
     @links.push(Link { hash: @hash(store.name(position)), next: u16(position) })
@@ -80,7 +89,13 @@ pub fn Index.clear(edit self) {
 }
 
 // Returns the smallest power of two that has room for this many fields.
-fn slots_for(field_count: Size) -> Size { 1 << (field_count * slots_per_field - 1).bit_width() }
+fn slots_for(field_count: Size) -> Size {
+  require 0 < field_count <= max_positions
+
+  claim 4 * field_count <= result < 8 * field_count
+
+  1 << (field_count * slots_per_field - 1).bit_width()
+}
 
 // Rebuilds the table in the slots that it has. A seed almost never fails, but if one does, the next
 // is independent of it.
