@@ -4,6 +4,8 @@
 - **How many fields should fit?** The spec says "thousands" and "sixteen-bit slots". A map holds 32,768 and refuses more. The other half of what a slot can number is for removed fields that haven't been swept out yet.
 - **Which case?** Only A to Z are folded, as in HTTP, mail and SIP. Every other byte has to match exactly.
 - **Written back as what?** The spec names no format, so it's `Name: value` and CR LF for each field.
+- **What about long probes in a crowded index?** The spec only says what happens in a sparse one. This index is never over a quarter full, so every long probe reseeds.
+- **Who supplies the seed?** The package draws it, so that nobody can hard-code one. The price is that its users have to grant it Random.
 
 ## What must always hold
 1. I find a field however I capitalize its name, and I never get another name's value.
@@ -13,3 +15,10 @@
 5. Nobody can make my lookups slow by choosing names that collide.
 6. Names that collide never make the index grow. They make it reseed.
 7. A call that's refused changes nothing.
+
+## Other rules
+- Any bytes can be stored and looked up. Only `write_to` refuses a field, so HTTP/2's `:path` or a folded mail header has to be written through `fields()`.
+- Nothing is trimmed, and values are never joined or split at commas.
+- A name that's removed and added again goes at the end, with its new spelling.
+- A map that has reseeded stays seeded until `clear`.
+- Removed fields count toward the index's size, and toward the 16 that are scanned, until they're swept out.

@@ -1,2 +1,68 @@
 # headermap
-A map for message headers that ignores letter case, keeps repeated fields and changes its hashing when names collide suspiciously often.
+A map for message headers, as in HTTP, mail or SIP. Names match whatever their case, but are written back with their original spelling and order. A repeated field keeps all its values. It's quick for a dozen fields, and stays quick for thousands that were chosen to collide.
+
+Add it with `stet add DIR me/headermap`, where DIR is this folder. Then put an indented `may use Random` below its entry in your package.stet. It only draws random bytes when names collide.
+
+    import me/headermap { HeaderMap }
+
+    fn main() {
+      var headers = HeaderMap.new()
+      headers.append("Host", "example.org")
+      headers.append("Set-Cookie", "a=1")
+      headers.append("SET-COOKIE", "b=2")
+      headers.set("host", "example.com")
+
+      // Prints a=1 and then b=2.
+      for value in headers.get_all("set-cookie") { Console.print(value.utf8_lossy()) }
+
+      // Writes "Host: example.com\r\nSet-Cookie: a=1\r\nSET-COOKIE: b=2\r\n".
+      var out = List<u8>()
+      headers.write_to(edit out)
+      Console.print(out.utf8_lossy())
+    }
+
+Names and values are bytes, and you can pass text for either. What you read back borrows from the map. demo/main.stet parses a request's headers and forwards them, as a proxy would.
+
+| Call | What it does |
+|-|-|
+| `append(name, value)` | Adds a field at the end. It fails with `Full` if the map has `max_fields`, which is 32,768. |
+| `set(name, value)` | Makes this the name's only value, in its first field's place and spelling, or else appends it. |
+| `get(name)`, `has(name)` | Returns the name's first value, or says whether it has one. |
+| `get_all(name)` | Goes through the name's values in order. |
+| `fields()` | Goes through every field in order, each with its `name` and `value`. |
+| `remove(name)` | Removes all the name's fields, and returns how many there were. |
+| `retain(keep)` | Removes each field for which `keep` returns false. |
+| `write_to(edit out)` | Adds a `Name: value` line for each field. It fails with `Unwritable` if a value has a CR, LF or NUL, or if a name is empty, has a colon or isn't all visible ASCII. |
+| `clear()` | Empties the map, and keeps its memory for the next message. |
+| `size()`, `is_empty()` | Counts the fields, including repeats. |
+| `is_seeded()`, `index_slots()` | Says whether collisions have forced a new hash, and how large the index is. |
+
+The map doesn't limit the size of a name or a value, so limit a message's bytes where you read it.
+
+## How it works
+All names and values are in one byte buffer. Up to 16 fields are scanned, by comparing a one-byte tag for each. A longer list gets an index of sixteen-bit slots, which is never more than a quarter full. Case is folded eight bytes at a time, with no copy of the name.
+
+No search looks at more than 16 slots. If a new name would need more, the map switches from its quick hash to SipHash-1-3 with a random seed, and rebuilds the index at the same size. Removed fields are swept out in batches.
+
+These are rough times for each field, on one core of a Xeon server. To take your own, run `stet build bench/main.stet -o tmp/bench && tmp/bench`.
+
+| Message | Append | Get | Write |
+|-|-|-|-|
+| 12 fields | 10 ns | 16 ns | 12 ns |
+| 4,000 fields | 30 ns | 20 ns | 9 ns |
+| 4,000 that collide | 34 ns | 24 ns | 8 ns |
+| 32,768 fields | 42 ns | 24 ns | 9 ns |
+
+## What's proved
+- An `append` never grows an index that has four slots for each field, counting the new one and any that wait to be swept, whatever the name collides with. Reseeding leaves the index's size as it was.
+- `append` is refused exactly when `size()` has reached `max_fields`, and `set` only then. A refusal leaves the map as it was.
+- `write_to` only writes a line for a name and a value that follow the rules in the table, and if it fails, `out` is as it was. What it writes is only tested.
+- Folding eight bytes at once lowers A to Z and changes nothing else. Comparing and hashing whole names are only tested.
+
+## What's only tested
+- Lookups, repeats, order, spelling and `size()` are compared with a plain list over random calls, and tried on a full map.
+- Colliding names cause a reseed and can all still be found, even if the attacker has learned a seed. Honest names don't cause one.
+- The seeded hash agrees with std's SipHash-1-3 on names of eight bytes or more.
+- Endless changes don't use up memory, and removing thousands of fields takes only a few sweeps.
+
+Indexes and sums that the compiler couldn't prove safe are checked at run time.
