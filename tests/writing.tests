@@ -46,3 +46,31 @@ test "whatever a field holds, it's refused or read back as itself" (
   (read_name, rest) = line.cut(':')
   expect read_name == concat(["x", name]) and (try rest) == concat([" ", value])
 }
+
+test "a byte that isn't allowed is found anywhere in a name or a value" {
+  size = each(1, 3, 4, 15, 16, 31, 32, 33, 64, 127, 128, 129, 300)
+  for at in 0..size {
+    before = "x".repeat(at)
+    after = "x".repeat(size - at - 1)
+    for bad in [" ", ":", "\u{7f}", "\t"] {
+      expect written(map_of([("A", "b"), ("{before}{bad}{after}", "v")])) fails :bad_name(1)
+    }
+
+    for bad in ["\r", "\n", "\0"] {
+      expect written(map_of([("A", "b"), ("C", "{before}{bad}{after}")])) fails :bad_value(1)
+    }
+  }
+}
+
+test "a field that couldn't be written does no harm once it's gone" {
+  var map = map_of([("A", "1"), (":path", "/"), ("B", "\r\n"), ("C", "\0")])
+  map.remove(":path")
+  map.remove("b")
+  map.set("c", "3")
+  expect written(map) == "A: 1\r\nC: 3\r\n"
+
+  map.append("D", "\n".repeat(200))
+  map.clear()
+  map.append("E", "5")
+  expect written(map) == "E: 5\r\n"
+}
