@@ -21,4 +21,4 @@
 - Nothing is trimmed, and values are never joined or split at commas.
 - A name that's removed and added again goes at the end, with its new spelling.
 - A map that has reseeded stays seeded until `clear`.
-- Removed fields count toward the index's size, and toward the 16 that are scanned, until they're swept out.
+- Removed fields count toward the index's size, and toward the 48 that are scanned, until they're swept out.

@@ -40,7 +40,7 @@ Names and values are bytes, and you can pass text for either. What you read back
 The map doesn't limit the size of a name or a value, so limit a message's bytes where you read it.
 
 ## How it works
-All names and values are in one byte buffer. Up to 16 fields are scanned, by comparing a one-byte tag for each. A longer list gets an index of sixteen-bit slots, which is never more than a quarter full. Case is folded eight bytes at a time, with no copy of the name.
+All names and values are in one byte buffer. Up to 48 fields are scanned, by comparing a one-byte tag for each. A longer list gets an index of sixteen-bit slots, which is never more than a quarter full. Case is folded eight bytes at a time, with no copy of the name.
 
 No search looks at more than 16 slots. If a new name would need more, the map switches from its quick hash to SipHash-1-3 with a random seed, and rebuilds the index at the same size. Removed fields are swept out in batches.
 

@@ -6,8 +6,8 @@
 import masks
 import ./names
 
-// Up to this many fields can be scanned. Their tags fit in one vector.
-pub const max_scanned = 16
+// Up to this many fields can be scanned, which is more than almost any honest message has.
+pub const max_scanned = 48
 
 // Where a field is in the buffer. Its value comes straight after its name. A removed field has no
 // end, but its name can still be read.
@@ -55,7 +55,7 @@ pub fn Store.push(edit self, name: [u8], value: [u8]) {
 // An ordinary message then takes two allocations, instead of growing both lists several times.
 fn Store.reserve_for_short_list(edit self) {
   @bytes.reserve(512)
-  @entries.reserve(max_scanned)
+  @entries.reserve(16)
 }
 
 // Returns the position of the first field with this name, from `start` on. It compares all the tags
@@ -65,7 +65,9 @@ pub fn Store.scan(self, name: [u8], start: Size) -> Size? {
 
   tag = names.tag(name)
   in_range = (u64(1) << @entries.size) - (u64(1) << start)
-  var candidates = u64(masks.bitmask_x16(k => @tags[k] == tag)) & in_range
+  early = masks.bitmask_x32(k => @tags[k] == tag)
+  late = masks.bitmask_x16(k => @tags[32 + k] == tag)
+  var candidates = (u64(early) | (u64(late) << 32)) & in_range
   while candidates != 0 {
     position = masks.first_set_bit(candidates)
     if names.are_same(@name(position), name) and not @is_removed(position) { return position }

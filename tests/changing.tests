@@ -3,7 +3,7 @@ import ./attacks { names_for_slot }
 import ./helpers { listing, map_of, padded_map_of, values_of }
 
 test "removing a name takes all its values, and leaves the rest in order" {
-  padding = each(0, 13, 50)
+  padding = each(0, 13, 45, 50)
   var map = padded_map_of(padding, [("Via", "a"), ("Host", "h"), ("VIA", "b"), ("Date", "d")])
   expect map.remove("via") == 2
   expect map.remove("via") == 0 and not map.has("Via") and map.size() == padding + 2
@@ -14,7 +14,7 @@ test "removing a name takes all its values, and leaves the rest in order" {
 }
 
 test "setting a name leaves one value, in the first one's place and spelling" {
-  padding = each(0, 14, 50)
+  padding = each(0, 14, 46, 50)
   value = each("", "new", "much longer than before")
   var map = padded_map_of(padding, [("Via", "old"), ("Host", "h"), ("VIA", "b")])
   map.set("via", value)
@@ -34,7 +34,7 @@ test "a full map can set a name that it has, and no other" {
 }
 
 test "retain can remove one value of several" {
-  padding = each(0, 14, 50)
+  padding = each(0, 14, 46, 50)
   var map = padded_map_of(padding, [("Via", "a"), ("VIA", "b"), ("via", "c")])
   map.retain(field => field.value != "b".bytes)
   expect values_of(map, "Via") == ["a", "c"]
@@ -42,14 +42,14 @@ test "retain can remove one value of several" {
 }
 
 test "a name is still found after one that it collided with is removed" {
-  [first, second] = names_for_slot(3, 128, 2) else panic("two were asked for")
-  var map = padded_map_of(20, [(first, "1"), (second, "2")])
+  [first, second] = names_for_slot(3, 256, 2) else panic("two were asked for")
+  var map = padded_map_of(50, [(first, "1"), (second, "2")])
   map.remove(first)
   expect values_of(map, second) == ["2"]
 }
 
 test "a sweep keeps the seed, and clearing forgets it" {
-  hostile = names_for_slot(0, 128, 20)
+  hostile = names_for_slot(0, 256, 52)
   var map = HeaderMap.new()
   for name in hostile { map.append(name, "v") }
   map.retain(field => field.name != hostile[0].bytes)

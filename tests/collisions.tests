@@ -20,7 +20,7 @@ test "colliding names make the map reseed, and its index is no larger than an ho
     attacked.append(name, "of {name}")
     honest.append("Honest-{n}", "")
     expect attacked.index_slots() == honest.index_slots()
-    expect attacked.is_seeded() == (n >= 16)
+    expect attacked.is_seeded() == (n >= 48)
     expect has_each(attacked, hostile[..n + 1])
   }
 
@@ -46,7 +46,7 @@ test "an attack on a large index reseeds it at the same size, and repeats surviv
 test "names with the very same hash are told apart, until there are enough to reseed" {
   count = each(10, 4000)
   var map = HeaderMap.new()
-  append_each(edit map, numbered(20))
+  append_each(edit map, numbered(50))
   for n in 0..count {
     expect quick_hash(zero_hash_name(n)) == 0
     map.append(zero_hash_name(n), "{n}")
@@ -58,31 +58,32 @@ test "names with the very same hash are told apart, until there are enough to re
 }
 
 test "a search for a missing name gives up where the longest allowed probe ends" {
-  hostile = names_for_slot(0, 128, 17)
+  hostile = names_for_slot(0, 256, 17)
   var map = HeaderMap.new()
   append_each(edit map, hostile[..16])
+  for _ in 0..32 { map.append(hostile[0], "to need an index") }
   map.append(hostile[15], "again")
-  expect map.index_slots() == 128 and not map.is_seeded()
-  expect not map.has(hostile[16]) and has_each(map, hostile[..15])
+  expect map.index_slots() == 256 and not map.is_seeded()
+  expect not map.has(hostile[16]) and has_each(map, hostile[1..15]) and map.has(hostile[0])
   expect values_of(map, hostile[15]) == ["of {hostile[15]}", "again"]
 }
 
 test "a seed that an attacker has learned is replaced" {
   Random.bytes.answer_next(List.filled(16, u8(0)))
-  first_wave = names_for_slot(0, 128, 17)
-  second_wave = names_for_slot(9, 256, 17, Seed { low: 0, high: 0 })
+  first_wave = names_for_slot(0, 256, 49)
+  second_wave = names_for_slot(9, 512, 17, Seed { low: 0, high: 0 })
   var map = HeaderMap.new()
   append_each(edit map, first_wave)
   expect Random.bytes.calls.size == 1
   append_each(edit map, second_wave)
-  expect Random.bytes.calls.size == 2 and map.index_slots() == 256
+  expect Random.bytes.calls.size == 2 and map.index_slots() == 512
   expect has_each(map, first_wave) and has_each(map, second_wave)
 }
 
 test "a new seed that doesn't help is replaced at once" {
   Random.bytes.answer_next(List.filled(16, u8(0)))
   against_seed = names_for_slot(9, 256, 17, Seed { low: 0, high: 0 })
-  against_quick = names_for_slot(0, 256, 17)
+  against_quick = names_for_slot(0, 256, 32)
   var map = HeaderMap.new()
   append_each(edit map, against_seed + against_quick)
   expect Random.bytes.calls.size == 2 and map.index_slots() == 256

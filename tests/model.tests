@@ -127,7 +127,7 @@ test "the map agrees with a plain list through a long run of calls" (seed: u64) 
   var rng = random.new(seed), map = HeaderMap.new(), model = Model {}
   names = pool[..[3, 13, pool.size, pool.size][rng.below(4)]]
   for percent_appended in [90, 50, 5, 70] {
-    for _ in 0..50 {
+    for _ in 0..90 {
       call_both(edit map, edit model, any_call(edit rng, names, percent_appended))
       expect_same(map, model, [names[rng.below(names.size)]])
     }
