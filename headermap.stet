@@ -24,7 +24,7 @@ Full is Shown {
 pub fn HeaderMap.new() -> HeaderMap { HeaderMap { store: Store.new(), index: Index.new() } }
 
 // Returns the number of fields. A repeated field counts once for each value.
-pub fn HeaderMap.size(self) -> Size { @store.field_count }
+pub fn HeaderMap.size(self) -> Size { @store.field_count() }
 
 pub fn HeaderMap.is_empty(self) -> Bool { @size() == 0 }
 
@@ -76,8 +76,8 @@ pub fn HeaderMap.remove(edit self, name: [u8]) -> ignorable Size uses Random {
 pub fn HeaderMap.retain(edit self, keep: fn(Field) -> Bool) uses Random {
   size_before = @size()
   for position in 0..@store.entries.size {
-    value = @store.value(position) else continue
-    if not keep(Field { name: @store.name(position), value }) { @store.remove(position) }
+    if @store.is_removed(position) { continue }
+    if not keep(field_at(@store, position)) { @store.remove(position) }
   }
 
   // The index can't hold a name that has lost only some of its fields, so this can't wait.
@@ -126,13 +126,17 @@ pub type Fields { store: read Store, position: Size }
 pub Fields is Iterator {
   fn next(edit self) -> Field? {
     for position in @position..@store.entries.size {
-      value = @store.value(position) else continue
+      if @store.is_removed(position) { continue }
       @position = position + 1
-      return Field { name: @store.name(position), value }
+      return field_at(@store, position)
     }
 
     none
   }
+}
+
+inline fn field_at(store: Store, position: Int) -> Field {
+  Field { name: store.name(position), value: store.value(position) }
 }
 
 // Each case holds the number of fields that come before the one at fault.

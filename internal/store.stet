@@ -3,59 +3,92 @@
 // A removed field stays where it is until the next sweep, so that removing one doesn't move the
 // rest.
 
+import hint
 import masks
 import ./names
 
 // Up to this many fields can be scanned, which is more than almost any honest message has.
 pub const max_scanned = 48
 
-// Where a field is in the buffer. Its value comes straight after its name. A removed field has no
-// end, but its name can still be read.
-pub data Entry { start: Size, value_start: Size, end: Size? }
+// Where a field is in the buffer. Its value comes straight after its name.
+data Span { start: Size, name_size: Size, value_size: Size }
+
+// A Span in a third of the memory. The name of a removed field can still be read.
+pub data Entry { start: u32, value_size: u16, name_size: u8, is_removed: Bool = false }
 
 // What an Entry takes in memory.
-const entry_bytes = 25
+const entry_bytes = 8
 
-// A field's position is its place in `entries`. The two counts leave out removed fields.
+// An Entry has this for its name's size if its Span doesn't fit in it.
+const oversized: u8 = 0xff
+
+// Leftovers of up to this many bytes aren't worth a sweep.
+const ignored_waste = 4096
+
+// A field's position is its place in `entries`, and in `oversized_spans` if it needs that.
 pub type Store {
   bytes: List<u8> = [],
   pub readonly entries: List<Entry> = [],
   tags: [u8; max_scanned] = [0; max_scanned],
-  pub readonly field_count: Size = 0,
-  byte_count: Size = 0,
+  removed_count: Size = 0,
+  wasted_bytes: Size = 0,
+  oversized_spans: List<Span> = [],
 }
 
 pub fn Store.new() -> Store { Store {} }
 
-pub inline fn Store.is_removed(self, position: Int) -> Bool { @entries[position].end is none }
+// Returns the number of fields that haven't been removed.
+pub fn Store.field_count(self) -> Size { @entries.size - @removed_count }
+
+pub inline fn Store.is_removed(self, position: Int) -> Bool { @entries[position].is_removed }
 
 pub inline fn Store.name(self, position: Int) -> [u8] {
-  entry = @entries[position]
-  @bytes[entry.start..entry.value_start]
+  span = @span(position)
+  @bytes[span.start..span.start + span.name_size]
 }
 
-// Returns none if the field has been removed.
-pub inline fn Store.value(self, position: Int) -> [u8]? {
+pub inline fn Store.value(self, position: Int) -> [u8] {
+  span = @span(position)
+  value_start = span.start + span.name_size
+  @bytes[value_start..value_start + span.value_size]
+}
+
+inline fn Store.span(self, position: Int) -> Span {
   entry = @entries[position]
-  @bytes[entry.value_start..try entry.end]
+  if entry.name_size == oversized {
+    hint.cold_path()
+    return @oversized_spans[position]
+  }
+
+  Span { start: entry.start, name_size: entry.name_size, value_size: entry.value_size }
+}
+
+// Returns the entry to keep at this position.
+inline fn Store.entry_for(edit self, position: Size, span: Span) -> Entry {
+  if span.start > 0xffff_ffff or span.name_size >= oversized or span.value_size > 0xffff {
+    hint.cold_path()
+    @oversized_spans.grow_to(position + 1, span)
+    @oversized_spans[position] = span
+    return Entry { start: 0, value_size: 0, name_size: oversized }
+  }
+
+  Entry { start: u32(span.start), value_size: u16(span.value_size), name_size: u8(span.name_size) }
 }
 
 pub fn Store.push(edit self, name: [u8], value: [u8]) {
-  if @entries.is_empty() { @reserve_for_short_list() }
-  if @entries.size < max_scanned { @tags[@entries.size] = names.tag(name) }
-  start = @bytes.size
+  position = @entries.size
+  if position == 0 { @reserve_for_short_list() }
+  if position < max_scanned { @tags[position] = names.tag(name) }
+  span = Span { start: @bytes.size, name_size: name.size, value_size: value.size }
   @bytes.extend(name)
-  value_start = @bytes.size
   @bytes.extend(value)
-  @entries.push(Entry { start, value_start, end: @bytes.size })
-  @field_count += 1
-  @byte_count += name.size + value.size
+  @entries.push(@entry_for(position, span))
 }
 
 // An ordinary message then takes two allocations, instead of growing both lists several times.
 fn Store.reserve_for_short_list(edit self) {
-  @bytes.reserve(512)
-  @entries.reserve(16)
+  @bytes.reserve(1536)
+  @entries.reserve(24)
 }
 
 // Returns the position of the first field with this name, from `start` on. It compares all the tags
@@ -77,46 +110,43 @@ pub fn Store.scan(self, name: [u8], start: Size) -> Size? {
   none
 }
 
-// Gives a field a new value. If that doesn't fit, the field's bytes move to the end of the buffer,
-// but its position stays the same.
+// Gives a field a new value. The field's bytes move to the end of the buffer, but its position
+// stays the same.
 pub fn Store.replace_value(edit self, position: Size, value: [u8]) {
-  edit entry = @entries[position]
-  old_size = (entry.end else panic("a removed field has no value to replace")) - entry.value_start
-  if value.size > old_size {
-    name_size = entry.value_start - entry.start
-    start = @bytes.size
-    @bytes.grow_by(name_size + value.size, 0)
-    @bytes.copy_items(entry.start, start, name_size)
-    entry.start = start
-    entry.value_start = start + name_size
-  }
+  require not @is_removed(position)
 
-  end = entry.value_start + value.size
-  @bytes[entry.value_start..end].copy_from(value)
-  entry.end = end
-  @byte_count += value.size - old_size
+  before = @span(position)
+  span = Span { ..before, start: @bytes.size, value_size: value.size }
+  @bytes.grow_by(span.name_size, 0)
+  @bytes.copy_items(before.start, span.start, span.name_size)
+  @bytes.extend(value)
+  @entries[position] = @entry_for(position, span)
+  @wasted_bytes += before.name_size + before.value_size
 }
 
 pub fn Store.remove(edit self, position: Size) {
-  edit entry = @entries[position]
-  end = entry.end.take() else panic("a field is only removed once")
-  @field_count -= 1
-  @byte_count -= end - entry.start
+  require not @is_removed(position)
+
+  span = @span(position)
+  @entries[position].is_removed = true
+  @removed_count += 1
+  @wasted_bytes += span.name_size + span.value_size
 }
 
 // Says whether over half of the memory in use is left over from old fields. A sweep then costs no
-// more than the changes that led to it.
+// more than the changes that led to it. A little waste is let be, unless it's most of the entries.
 pub fn Store.is_wasteful(self) -> Bool {
-  @bytes.size + @entries.size * entry_bytes > 2 * (@byte_count + @field_count * entry_bytes)
+  if @wasted_bytes <= ignored_waste and 2 * @removed_count <= @entries.size { return false }
+  2 * (@wasted_bytes + @removed_count * entry_bytes) > @bytes.size + @entries.size * entry_bytes
 }
 
 // Drops all that's left of old fields, which gives the others new positions.
 pub fn Store.sweep(edit self) {
   var swept = Store {}
-  swept.bytes.reserve(@byte_count)
-  swept.entries.reserve(@field_count)
+  swept.bytes.reserve(@bytes.size - @wasted_bytes)
+  swept.entries.reserve(@field_count())
   for position in 0..@entries.size {
-    if @value(position) is some(value) { swept.push(@name(position), value) }
+    if not @is_removed(position) { swept.push(@name(position), @value(position)) }
   }
 
   self = swept
@@ -125,6 +155,7 @@ pub fn Store.sweep(edit self) {
 pub fn Store.clear(edit self) {
   @bytes.clear()
   @entries.clear()
-  @field_count = 0
-  @byte_count = 0
+  @oversized_spans.clear()
+  @removed_count = 0
+  @wasted_bytes = 0
 }

@@ -4,7 +4,7 @@ test "a sweep leaves only the bytes of the fields that remain" {
   store.replace_value(0, "345")
   store.remove(1)
   store.replace_value(2, "6")
-  expect store.bytes.utf8_lossy() == "a12bb12ccc62a345" and store.byte_count == 8
+  expect store.bytes.utf8_lossy() == "a12bb12ccc12a345ccc6" and store.wasted_bytes == 12
 
   store.sweep()
   expect store.bytes.utf8_lossy() == "a345ccc6" and store.entries.size == 2
@@ -12,9 +12,29 @@ test "a sweep leaves only the bytes of the fields that remain" {
 
 test "a store is wasteful once old values outweigh what it holds" {
   var store = Store.new()
-  store.push("a", "x".repeat(100))
-  store.replace_value(0, "x".repeat(101))
+  store.push("a", "x".repeat(5000))
+  store.replace_value(0, "x".repeat(5001))
   expect not store.is_wasteful()
-  store.replace_value(0, "x".repeat(102))
+  store.replace_value(0, "x".repeat(5002))
   expect store.is_wasteful()
+}
+
+test "a few small changes aren't worth a sweep" {
+  var store = Store.new()
+  store.push("a", "1")
+  for _ in 0..100 { store.replace_value(0, "2") }
+  expect not store.is_wasteful()
+}
+
+test "a span comes back whole, whether or not it fits in an entry" {
+  span = Span {
+    start: each(0, 0xffff_ffff, 1 << 32, 1 << 40),
+    name_size: each(0, 254, 255, 256),
+    value_size: each(0, 0xffff, 1 << 16, 1 << 33),
+  }
+
+  var store = Store.new()
+  for name in ["a", "b"] { store.push(name, "") }
+  store.entries[1] = store.entry_for(1, span)
+  expect store.span(1) == span and store.name(0) == "a".bytes
 }
