@@ -36,7 +36,7 @@ pub fn HeaderMap.is_seeded(self) -> Bool { @index.is_seeded() }
 pub fn HeaderMap.index_slots(self) -> Size { @index.slot_count() }
 
 // Adds a field at the end, and keeps any others of that name.
-pub fn HeaderMap.append(edit self, name: [u8], value: [u8]) fails Full uses Random {
+pub simd fn HeaderMap.append(edit self, name: [u8], value: [u8]) fails Full uses Random {
   claim fails == ((old self).size() >= max_fields)
   claim if fails { identical(self, old self) }
 

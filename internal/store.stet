@@ -5,6 +5,7 @@
 
 import hint
 import masks
+import ./buffer { Buffer }
 import ./names
 
 // Up to this many fields can be scanned, which is more than almost any honest message has.
@@ -27,7 +28,7 @@ const ignored_waste = 4096
 
 // A field's position is its place in `entries`, and in `oversized_spans` if it needs that.
 pub type Store {
-  bytes: List<u8> = [],
+  buffer: Buffer = Buffer.new(),
   pub readonly entries: List<Entry> = [],
   tags: [u8; max_scanned] = [0; max_scanned],
   removed_count: Size = 0,
@@ -44,13 +45,13 @@ pub inline fn Store.is_removed(self, position: Int) -> Bool { @entries[position]
 
 pub inline fn Store.name(self, position: Int) -> [u8] {
   span = @span(position)
-  @bytes[span.start..span.start + span.name_size]
+  @buffer.bytes[span.start..span.start + span.name_size]
 }
 
 pub inline fn Store.value(self, position: Int) -> [u8] {
   span = @span(position)
   value_start = span.start + span.name_size
-  @bytes[value_start..value_start + span.value_size]
+  @buffer.bytes[value_start..value_start + span.value_size]
 }
 
 inline fn Store.span(self, position: Int) -> Span {
@@ -75,20 +76,27 @@ inline fn Store.entry_for(edit self, position: Size, span: Span) -> Entry {
   Entry { start: u32(span.start), value_size: u16(span.value_size), name_size: u8(span.name_size) }
 }
 
-pub fn Store.push(edit self, name: [u8], value: [u8]) {
+pub inline fn Store.push(edit self, name: [u8], value: [u8]) {
   position = @entries.size
-  if position == 0 { @reserve_for_short_list() }
-  if position < max_scanned { @tags[position] = names.tag(name) }
-  span = Span { start: @bytes.size, name_size: name.size, value_size: value.size }
-  @bytes.extend(name)
-  @bytes.extend(value)
-  @entries.push(@entry_for(position, span))
+  span = Span { start: @buffer.size, name_size: name.size, value_size: value.size }
+  if buffer.is_ordinary(name.size, value.size) and @buffer.has_room() {
+    if position < max_scanned { @tags[position] = names.tag(name) }
+    @buffer.add_ordinary(name, value)
+    @entries.push(@entry_for(position, span))
+  } else {
+    hint.cold_path()
+    @push_unusual(name, value)
+  }
 }
 
-// An ordinary message then takes two allocations, instead of growing both lists several times.
-fn Store.reserve_for_short_list(edit self) {
-  @bytes.reserve(1536)
-  @entries.reserve(24)
+fn Store.push_unusual(edit self, name: [u8], value: [u8]) {
+  hint.no_inline()
+  position = @entries.size
+  span = Span { start: @buffer.size, name_size: name.size, value_size: value.size }
+  if position == 0 { @entries.reserve(24) }
+  if position < max_scanned { @tags[position] = names.tag(name) }
+  @buffer.add(name, value)
+  @entries.push(@entry_for(position, span))
 }
 
 // Returns the position of the first field with this name, from `start` on. It compares all the tags
@@ -116,10 +124,8 @@ pub fn Store.replace_value(edit self, position: Size, value: [u8]) {
   require not @is_removed(position)
 
   before = @span(position)
-  span = Span { ..before, start: @bytes.size, value_size: value.size }
-  @bytes.grow_by(span.name_size, 0)
-  @bytes.copy_items(before.start, span.start, span.name_size)
-  @bytes.extend(value)
+  span = Span { ..before, start: @buffer.size, value_size: value.size }
+  @buffer.add_again(before.start, before.name_size, value)
   @entries[position] = @entry_for(position, span)
   @wasted_bytes += before.name_size + before.value_size
 }
@@ -137,13 +143,12 @@ pub fn Store.remove(edit self, position: Size) {
 // more than the changes that led to it. A little waste is let be, unless it's most of the entries.
 pub fn Store.is_wasteful(self) -> Bool {
   if @wasted_bytes <= ignored_waste and 2 * @removed_count <= @entries.size { return false }
-  2 * (@wasted_bytes + @removed_count * entry_bytes) > @bytes.size + @entries.size * entry_bytes
+  2 * (@wasted_bytes + @removed_count * entry_bytes) > @buffer.size + @entries.size * entry_bytes
 }
 
 // Drops all that's left of old fields, which gives the others new positions.
 pub fn Store.sweep(edit self) {
   var swept = Store {}
-  swept.bytes.reserve(@bytes.size - @wasted_bytes)
   swept.entries.reserve(@field_count())
   for position in 0..@entries.size {
     if not @is_removed(position) { swept.push(@name(position), @value(position)) }
@@ -153,7 +158,7 @@ pub fn Store.sweep(edit self) {
 }
 
 pub fn Store.clear(edit self) {
-  @bytes.clear()
+  @buffer.clear()
   @entries.clear()
   @oversized_spans.clear()
   @removed_count = 0

@@ -1,13 +1,15 @@
+fn contents(store: Store) -> Text { store.buffer.bytes[..store.buffer.size].utf8_lossy() }
+
 test "a sweep leaves only the bytes of the fields that remain" {
   var store = Store.new()
   for name in ["a", "bb", "ccc"] { store.push(name, "12") }
   store.replace_value(0, "345")
   store.remove(1)
   store.replace_value(2, "6")
-  expect store.bytes.utf8_lossy() == "a12bb12ccc12a345ccc6" and store.wasted_bytes == 12
+  expect contents(store) == "a12bb12ccc12a345ccc6" and store.wasted_bytes == 12
 
   store.sweep()
-  expect store.bytes.utf8_lossy() == "a345ccc6" and store.entries.size == 2
+  expect contents(store) == "a345ccc6" and store.entries.size == 2
 }
 
 test "a store is wasteful once old values outweigh what it holds" {

@@ -1,0 +1,123 @@
+// The one buffer that holds a message's names and values.
+//
+// The processor can't guess the size of the next name or value, and a wrong guess costs more than
+// copying a hundred bytes. So those of ordinary sizes are copied with no branch on their size, in
+// pieces that overlap or run past their end.
+
+import hint
+
+pub const max_ordinary_name = 32
+pub const max_ordinary_value = 128
+
+// This many bytes can be read from the start of any field, whatever its size.
+pub const window = max_ordinary_name + max_ordinary_value
+
+// What spare bytes hold at first, and what's copied in place of a piece that's too large.
+const blank: u8 = ' '
+const blanks: [u8] = "                                "
+
+// An ordinary message takes one allocation.
+const first_capacity = 1536
+const growth = 1536
+
+// The bytes from `size` on are spare, and may hold anything.
+pub type Buffer { pub readonly bytes: List<u8> = [], pub readonly size: Size = 0 }
+
+pub fn Buffer.new() -> Buffer { Buffer {} }
+
+pub inline fn is_ordinary(name_size: Int, value_size: Int) -> Bool {
+  0 < name_size <= max_ordinary_name and 0 < value_size <= max_ordinary_value
+}
+
+pub inline fn Buffer.has_room(self) -> Bool { @size + window <= @bytes.size }
+
+pub inline fn Buffer.add_ordinary(edit self, name: [u8], value: [u8]) {
+  require @has_room(), is_ordinary(name.size, value.size)
+
+  edit to = @bytes[@size..@size + window]
+  copy_up_to_32(edit to, name)
+  copy_up_to_128(edit to[name.size..], value)
+  @size += name.size + value.size
+}
+
+pub fn Buffer.add(edit self, name: [u8], value: [u8]) {
+  value_start = @size + name.size
+  end = value_start + value.size
+  @make_room(end)
+  @bytes[@size..value_start].copy_from(name)
+  @bytes[value_start..end].copy_from(value)
+  @size = end
+}
+
+// Adds a field whose name is already in the buffer.
+pub inline fn Buffer.add_again(edit self, name_start: Size, name_size: Size, value: [u8]) {
+  value_start = @size + name_size
+  end = value_start + value.size
+  if @has_room() and is_ordinary(name_size, value.size) {
+    @bytes.copy32(name_start, @size)
+    copy_up_to_128(edit @bytes[value_start..], value)
+  } else {
+    hint.cold_path()
+    @make_room(end)
+    @bytes.copy_items(name_start, @size, name_size)
+    @bytes[value_start..end].copy_from(value)
+  }
+
+  @size = end
+}
+
+// Sees that there's a window's worth of bytes after `end`.
+fn Buffer.make_room(edit self, end: Size) {
+  if end + window > @bytes.size {
+    @bytes.grow_to(max(end + window, @bytes.size + growth), blank)
+  }
+}
+
+pub fn Buffer.clear(edit self) { @size = 0 }
+
+// Each size of piece is copied in turn, from the largest down. Blanks stand in for a source that's
+// smaller than the piece, and the smaller pieces then write over them.
+inline fn copy_up_to_128(edit to: [u8], source: [u8]) {
+  require 0 < source.size <= 128 <= to.size
+
+  large = or_blanks(source, 32)
+  last = large.size - 32
+  second = min(last, 32)
+  copy_piece(edit to, large, 0, 32)
+  copy_piece(edit to, large, second, 32)
+  copy_piece(edit to, large, last - second, 32)
+  copy_piece(edit to, large, last, 32)
+  copy_up_to_32(edit to, source)
+}
+
+// Of a longer source, this copies the two ends.
+inline fn copy_up_to_32(edit to: [u8], source: [u8]) {
+  require 0 < source.size <= to.size, 32 <= to.size
+
+  medium = or_blanks(source, 16)
+  copy_piece(edit to, medium, 0, 16)
+  copy_piece(edit to, medium, medium.size - 16, 16)
+
+  small = or_blanks(source, 4)
+  last = small.size - 4
+  second = min(last, 4)
+  copy_piece(edit to, small, 0, 4)
+  copy_piece(edit to, small, second, 4)
+  copy_piece(edit to, small, last - second, 4)
+  copy_piece(edit to, small, last, 4)
+
+  to[0] = source[0]
+  to[source.size / 2] = source[source.size / 2]
+  to[source.size - 1] = source[source.size - 1]
+}
+
+// The size is a power of two. If this compared the sizes, the compiler would make it a branch.
+inline fn or_blanks(source: [u8], size: Int) -> [u8] {
+  from source
+
+  if (source.size & -size) != 0 { source } else { blanks[..size] }
+}
+
+inline fn copy_piece(edit to: [u8], source: [u8], at: Int, size: Int) {
+  to[at..at + size].copy_from(source[at..at + size])
+}
