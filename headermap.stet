@@ -155,19 +155,27 @@ Unwritable is Shown {
 // up to you. It fails if a field could be read as something else, such as two headers.
 pub fn HeaderMap.write_to(self, edit out: List<u8>) fails Unwritable {
   claim if fails { out == old out }
+  tested claim succeeds == @fields().all(field => {
+    lines.is_safe_name(field.name) and lines.is_safe_value(field.value)
+  })
 
   start = out.size
-  var written: Size = 0
-  for Field { name, value } in @fields() {
-    has_safe_name = lines.is_safe_name(name)
-    if not has_safe_name or not lines.is_safe_value(value) {
-      out.truncate(start)
-      fail if has_safe_name { :bad_value(written) } else { :bad_name(written) }
-    }
-
-    lines.write(edit out, name, value)
-    written += 1
+  is_surely_safe = lines.write(edit out, @store)
+  if not is_surely_safe and @first_unwritable() is some(fault) {
+    out.truncate(start)
+    fail fault
   }
+}
+
+fn HeaderMap.first_unwritable(self) -> Unwritable? {
+  var before: Size = 0
+  for Field { name, value } in @fields() {
+    if not lines.is_safe_name(name) { return :bad_name(before) }
+    if not lines.is_safe_value(value) { return :bad_value(before) }
+    before += 1
+  }
+
+  none
 }
 
 fn HeaderMap.is_indexed(self) -> Bool { @store.entries.size > max_scanned }

@@ -1,7 +1,16 @@
-// Writes a field as a line, and says which fields can be written that way.
+// Writes fields as lines, and says which fields can be written that way.
+
+import hint
+import masks
+import ./buffer { max_ordinary_name, max_ordinary_value, window }
+import ./store { Store }
 
 const name_bytes = ascii_set_where(byte => '!' <= byte <= '~' and byte != ':')
 const line_enders = ascii_set("\r\n\0")
+
+// A line adds a colon, a space, a CR and an LF to its field.
+const punctuation = 4
+const line_window = window + punctuation
 
 // A colon or a space would make a reader see another name, or join the line to the one above. This
 // is mail's rule for a name, which allows all that HTTP's and SIP's do.
@@ -18,11 +27,60 @@ pub fn is_safe_value(value: [u8]) -> Bool {
   value.find_in(line_enders) is none
 }
 
-pub fn write(edit out: List<u8>, name: [u8], value: [u8]) {
-  proved require is_safe_name(name) and is_safe_value(value)
+// Adds a line for each field, safe or not. Returns true if they're all sure to be safe. It's false
+// for some that are too, as when a value has a tab, so the caller then has to check each one.
+pub simd fn write(edit out: List<u8>, store: Store) -> Bool {
+  var at = out.size
+  out.grow_by(store.byte_count() + punctuation * store.field_count() + line_window, 0)
+  edit to = out[..]
+  bytes = store.buffer.bytes[..]
+  var lowest = [u8(0xff); 32], faults: u64 = 0
+  for position, entry in store.entries {
+    name_size = Int(entry.name_size)
+    value_size = Int(entry.value_size)
+    if not buffer.is_ordinary(name_size, value_size) {
+      hint.cold_path()
+      if entry.is_removed { continue }
+      name = store.name(position)
+      value = store.value(position)
+      faults |= u64(not is_safe_name(name) or not is_safe_value(value))
+      at += write_line(edit to[at..], name, value)
+      continue
+    }
 
-  out.extend(name)
-  out.extend(": ")
-  out.extend(value)
-  out.extend("\r\n")
+    // A whole window is copied, so that nothing depends on the sizes. What isn't wanted, including
+    // all of a removed field, is written over by the next line.
+    field = bytes[entry.start..Int(entry.start) + window]
+    edit line = to[at..at + line_window]
+    not_for_names = masks.bitmask_x32(k => field[k] -% '!' > '~' - '!' or field[k] == ':')
+    faults |= u64(not_for_names) & ((u64(1) << name_size) - 1)
+    line[..max_ordinary_name].copy_from(field[..max_ordinary_name])
+    line[name_size..name_size + 2].copy_from(": ")
+    for piece in 0..max_ordinary_value / 32 {
+      var row = [u8(0); 32]
+      for k in 0..32 { row[k] = field[name_size + 32 * piece + k] }
+      for k in 0..32 { lowest[k] = min(lowest[k], row[k]) }
+      for k in 0..32 { line[name_size + 2 + 32 * piece + k] = row[k] }
+    }
+
+    line_size = name_size + value_size + punctuation
+    line[line_size - 2..line_size].copy_from("\r\n")
+    at += line_size * Int(not entry.is_removed)
+  }
+
+  out.truncate(at)
+
+  // CR is the highest of the bytes that a value can't have.
+  faults == 0 and masks.bitmask_x32(k => lowest[k] <= '\r') == 0
+}
+
+// Returns the line's size.
+fn write_line(edit to: [u8], name: [u8], value: [u8]) -> Size {
+  value_start = name.size + 2
+  end = value_start + value.size
+  to[..name.size].copy_from(name)
+  to[name.size..value_start].copy_from(": ")
+  to[value_start..end].copy_from(value)
+  to[end..end + 2].copy_from("\r\n")
+  end + 2
 }

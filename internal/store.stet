@@ -28,7 +28,7 @@ const ignored_waste = 4096
 
 // A field's position is its place in `entries`, and in `oversized_spans` if it needs that.
 pub type Store {
-  buffer: Buffer = Buffer.new(),
+  pub readonly buffer: Buffer = Buffer.new(),
   pub readonly entries: List<Entry> = [],
   tags: [u8; max_scanned] = [0; max_scanned],
   removed_count: Size = 0,
@@ -40,6 +40,9 @@ pub fn Store.new() -> Store { Store {} }
 
 // Returns the number of fields that haven't been removed.
 pub fn Store.field_count(self) -> Size { @entries.size - @removed_count }
+
+// Returns the size of their names and values.
+pub fn Store.byte_count(self) -> Size { @buffer.size - @wasted_bytes }
 
 pub inline fn Store.is_removed(self, position: Int) -> Bool { @entries[position].is_removed }
 
