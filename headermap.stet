@@ -53,7 +53,7 @@ pub simd fn HeaderMap.append(edit self, name: [u8], value: [u8]) fails Full uses
 
 // Makes this the name's only value. The first field of that name keeps its place and its spelling,
 // and the others are removed. If there's none, one is added at the end.
-pub fn HeaderMap.set(edit self, name: [u8], value: [u8]) fails Full uses Random {
+pub simd fn HeaderMap.set(edit self, name: [u8], value: [u8]) fails Full uses Random {
   claim if fails {
     (old self).size() >= max_fields and identical(self, old self)
   }
@@ -66,7 +66,7 @@ pub fn HeaderMap.set(edit self, name: [u8], value: [u8]) fails Full uses Random 
 }
 
 // Removes every field with this name, and returns how many there were.
-pub fn HeaderMap.remove(edit self, name: [u8]) -> ignorable Size uses Random {
+pub simd fn HeaderMap.remove(edit self, name: [u8]) -> ignorable Size uses Random {
   removed = @remove_from(@find_first(name))
   if @store.is_wasteful() { @sweep() }
   removed
@@ -90,17 +90,17 @@ pub fn HeaderMap.clear(edit self) {
   @index.clear()
 }
 
-pub fn HeaderMap.has(self, name: [u8]) -> Bool { @find_first(name) is not none }
+pub simd fn HeaderMap.has(self, name: [u8]) -> Bool { @find_first(name) is not none }
 
 // Returns the first value of the fields with this name.
-pub fn HeaderMap.get(self, name: [u8]) -> [u8]? {
+pub simd fn HeaderMap.get(self, name: [u8]) -> [u8]? {
   from self
 
   @store.value(try @find_first(name))
 }
 
 // Returns every value of the fields with this name, in order.
-pub fn HeaderMap.get_all(self, name: [u8]) -> Values {
+pub simd fn HeaderMap.get_all(self, name: [u8]) -> Values {
   from self
 
   Values { map: self, position: @find_first(name) }
@@ -180,18 +180,18 @@ fn HeaderMap.first_unwritable(self) -> Unwritable? {
 
 fn HeaderMap.is_indexed(self) -> Bool { @store.entries.size > max_scanned }
 
-fn HeaderMap.find_first(self, name: [u8]) -> Size? {
-  if @is_indexed() { @index.find_first(@store, name) } else { @store.scan(name, 0) }
+inline fn HeaderMap.find_first(self, name: [u8]) -> Size? {
+  if @is_indexed() { @index.find_first(@store, name) } else { @store.scan(name) }
 }
 
 // Returns the position of the next field that has the same name as this one.
-fn HeaderMap.find_next(self, position: Size) -> Size? {
+inline fn HeaderMap.find_next(self, position: Size) -> Size? {
   if @is_indexed() { return @index.find_next(position) }
-  @store.scan(@store.name(position), position + 1)
+  @store.scan_after(position)
 }
 
 // Removes the field at this position and the later ones of its name, and returns how many.
-fn HeaderMap.remove_from(edit self, first: Size?) -> Size {
+inline fn HeaderMap.remove_from(edit self, first: Size?) -> Size {
   var next = first, removed: Size = 0
   while next is some(position) {
     next = @find_next(position)

@@ -3,6 +3,7 @@
 // The table's size depends only on the number of fields, and it's always mostly vacant. So a long
 // probe can only mean that the hash is failing, and the remedy is a new hash and never more slots.
 
+import hint
 import ./names { Seed }
 import ./store { Store }
 
@@ -35,6 +36,7 @@ pub fn Index.slot_count(self) -> Size { @slots.size }
 pub fn Index.is_seeded(self) -> Bool { @seed is not none }
 
 pub fn Index.find_first(self, store: Store, name: [u8]) -> Size? {
+  hint.no_inline()
   last = @slots[try @probe(store, name, @hash(name))]
   if last == vacant or store.is_removed(last) { none } else { Size(@links[last].next) }
 }

@@ -1,4 +1,7 @@
-// Compares and hashes header names without regard to ASCII case, eight bytes at a time.
+// Compares and hashes header names without regard to ASCII case, eight or more bytes at a time.
+
+import hint
+import masks
 
 const every_byte: u64 = 0x0101_0101_0101_0101
 
@@ -29,32 +32,76 @@ inline fn short_word(name: [u8]) -> u64 {
   if name.size >= 4 {
     u64(name.load_le32(0)) | (u64(name.load_le32(name.size - 4)) << 32)
   } else if name.size > 0 {
-    u64(name[0]) | (u64(name[name.size / 2]) << 8) | (u64(name[name.size - 1]) << 16)
+    three_bytes(name)
   } else {
     0
   }
-}
-
-// Returns 0 if two words have the same bytes, apart from case. This is half the work of folding
-// both.
-inline fn difference(a: u64, b: u64) -> u64 {
-  claim (result == 0) == (fold_case(a) == fold_case(b))
-
-  upper = a & ~(every_byte * 0x20)
-  (a ^ b) & ~case_bits(upper)
 }
 
 pub inline fn are_same(a: [u8], b: [u8]) -> Bool {
   tested claim result == (a.lower_ascii() == b.lower_ascii())
 
   if a.size != b.size { return false }
-  if a.size < 8 { return difference(short_word(a), short_word(b)) == 0 }
+  if 4 <= a.size <= 16 { return are_same_in_quarters(a, b) }
+  if a.size < 4 {
+    return a.is_empty() or difference(three_bytes(a), three_bytes(b)) == 0
+  }
 
-  // The last word may overlap the one before it.
-  last = a.size - 8
-  var found = difference(a.load_le64(0), b.load_le64(0))
-  for at in 8..last by 8 { found |= difference(a.load_le64(at), b.load_le64(at)) }
-  (found | difference(a.load_le64(last), b.load_le64(last))) == 0
+  if a.size > 32 { return are_same_in_blocks(a, b) }
+  last = a.size - 16
+  (differences(a, b) | differences(a[last..], b[last..])) == 0
+}
+
+inline fn three_bytes(name: [u8]) -> u32 {
+  require 0 < name.size
+
+  u32(name[0]) | (u32(name[name.size / 2]) << 8) | (u32(name[name.size - 1]) << 16)
+}
+
+// The last block may overlap the one before it.
+fn are_same_in_blocks(a: [u8], b: [u8]) -> Bool {
+  require 16 <= a.size == b.size
+
+  hint.no_inline()
+  last = a.size - 16
+  for at in 0..last by 16 {
+    if differences(a[at..], b[at..]) != 0 { return false }
+  }
+
+  differences(a[last..], b[last..]) == 0
+}
+
+// Four pieces that overlap can cover most names, with no branch on their size.
+inline fn are_same_in_quarters(a: [u8], b: [u8]) -> Bool {
+  require 4 <= a.size <= 16, a.size == b.size
+
+  last = a.size - 4
+  second = min(last, 4)
+  left = [a.load_le32(0), a.load_le32(second), a.load_le32(last - second), a.load_le32(last)]
+  right = [b.load_le32(0), b.load_le32(second), b.load_le32(last - second), b.load_le32(last)]
+  var found: u32 = 0
+  for k in 0..4 { found |= difference(left[k], right[k]) }
+  found == 0
+}
+
+// Returns a bit for each of the first 16 bytes that differs by more than its case.
+inline fn differences(a: [u8], b: [u8]) -> u16 {
+  require a.size >= 16, b.size >= 16
+
+  masks.bitmask_x16(k => {
+    case_bit: u8 = if (a[k] | 0x20) -% 'a' < 26 { 0x20 } else { 0 }
+    ((a[k] ^ b[k]) & ~case_bit) != 0
+  })
+}
+
+// Returns 0 if two words have the same bytes, apart from case. This is half the work of folding
+// both.
+inline fn difference(a: u32, b: u32) -> u32 {
+  claim (result == 0) == (fold_case(a) == fold_case(b))
+
+  lower = (a | 0x2020_2020) & 0x7f7f_7f7f
+  letters = (lower +% 0x1f1f_1f1f) & ~(lower +% 0x0505_0505) & ~a & 0x8080_8080
+  (a ^ b) & ~(letters >> 2)
 }
 
 // A byte that tells most names apart, and takes no loop to work out. It leans on the end of the
@@ -62,11 +109,9 @@ pub inline fn are_same(a: [u8], b: [u8]) -> Bool {
 pub inline fn tag(name: [u8]) -> u8 {
   if name.is_empty() { return 0 }
 
-  // Setting this bit folds a letter's case, and at worst gives two other bytes the same tag.
-  first = name[0] | 0x20
-  late = name[name.size * 3 / 4] | 0x20
-  last = name[name.size - 1] | 0x20
-  (u8.wrap(name.size) *% 37) +% (first *% 9) +% (late *% 5) +% last
+  // Multiplying by 8 drops the bit that holds a letter's case.
+  late = name[(name.size * 3 - 2) >> 2]
+  u8.wrap(name.size) +% (name[0] *% 5 +% late *% 3 +% name[name.size - 1]) *% 8
 }
 
 // A hash that's quick but has no secret, so anyone can work out names that collide.

@@ -11,17 +11,21 @@ test are_same {
 }
 
 test "two bytes match only if they're equal or the same letter" {
+  size = each(1, 4, 17)
+  var left = List.filled(size, u8('x')), right = List.filled(size, u8('X'))
   for a in 0..256 {
+    left[size - 1] = u8(a)
     for b in 0..256 {
+      right[size - 1] = u8(b)
       is_same_letter = u8(a).is_letter() and (a ^ b) == 0x20
-      expect are_same([u8(a)], [u8(b)]) == (a == b or is_same_letter)
+      expect are_same(left, right) == (a == b or is_same_letter)
     }
   }
 }
 
 test "every byte of a name counts, and its case doesn't" {
   seed = Seed { low: 1, high: 2 }
-  for size in 1..=40 {
+  for size in 1..=70 {
     name = List.filled(size, u8('k'))
     for at in 0..size {
       var other = copy name

@@ -47,14 +47,27 @@ pub fn Store.byte_count(self) -> Size { @buffer.size - @wasted_bytes }
 pub inline fn Store.is_removed(self, position: Int) -> Bool { @entries[position].is_removed }
 
 pub inline fn Store.name(self, position: Int) -> [u8] {
-  span = @span(position)
-  @buffer.bytes[span.start..span.start + span.name_size]
+  entry = @entries[position]
+  if entry.name_size == oversized {
+    hint.cold_path()
+    span = @oversized_spans[position]
+    return @buffer.bytes[span.start..][..span.name_size]
+  }
+
+  start = Int(entry.start)
+  @buffer.bytes[start..start + entry.name_size]
 }
 
 pub inline fn Store.value(self, position: Int) -> [u8] {
-  span = @span(position)
-  value_start = span.start + span.name_size
-  @buffer.bytes[value_start..value_start + span.value_size]
+  entry = @entries[position]
+  if entry.name_size == oversized {
+    hint.cold_path()
+    span = @oversized_spans[position]
+    return @buffer.bytes[span.start + span.name_size..][..span.value_size]
+  }
+
+  start = Int(entry.start) + entry.name_size
+  @buffer.bytes[start..start + entry.value_size]
 }
 
 inline fn Store.span(self, position: Int) -> Span {
@@ -102,23 +115,56 @@ fn Store.push_unusual(edit self, name: [u8], value: [u8]) {
   @entries.push(@entry_for(position, span))
 }
 
-// Returns the position of the first field with this name, from `start` on. It compares all the tags
-// at once, and then only the names whose tags match.
-pub fn Store.scan(self, name: [u8], start: Size) -> Size? {
-  require start <= @entries.size <= max_scanned
+// Returns the position of the first field with this name. It compares all the tags at once, and
+// then only the names whose tags match.
+pub inline fn Store.scan(self, name: [u8]) -> Size? {
+  require @entries.size <= max_scanned
 
-  tag = names.tag(name)
-  in_range = (u64(1) << @entries.size) - (u64(1) << start)
-  early = masks.bitmask_x32(k => @tags[k] == tag)
-  late = masks.bitmask_x16(k => @tags[32 + k] == tag)
-  var candidates = (u64(early) | (u64(late) << 32)) & in_range
+  @first_named(name, @tagged(names.tag(name)))
+}
+
+// Returns the position of the next field that has the same name as this one.
+pub inline fn Store.scan_after(self, position: Size) -> Size? {
+  require position < @entries.size <= max_scanned
+
+  later = @tagged(@tags[position]) & (~u64(1) <<% position)
+  if later == 0 { none } else { @first_named(@name(position), later) }
+}
+
+// The first of these positions is nearly always the one, so the loop is kept out of the way.
+inline fn Store.first_named(self, name: [u8], positions: u64) -> Size? {
+  if positions == 0 { return none }
+  position = masks.first_set_bit(positions)
+  if @is_named(position, name) {
+    position
+  } else {
+    @search(name, masks.clear_first_set_bit(positions))
+  }
+}
+
+inline fn Store.is_named(self, position: Int, name: [u8]) -> Bool {
+  not @is_removed(position) and names.are_same(name, @name(position))
+}
+
+fn Store.search(self, name: [u8], positions: u64) -> Size? {
+  hint.no_inline()
+  var candidates = positions
   while candidates != 0 {
     position = masks.first_set_bit(candidates)
-    if names.are_same(@name(position), name) and not @is_removed(position) { return position }
+    if @is_named(position, name) { return position }
     candidates = masks.clear_first_set_bit(candidates)
   }
 
   none
+}
+
+// Returns a bit for each position that has this tag.
+inline fn Store.tagged(self, tag: u8) -> u64 {
+  require @entries.size <= max_scanned
+
+  early = masks.bitmask_x32(k => @tags[k] == tag)
+  late = masks.bitmask_x16(k => @tags[32 + k] == tag)
+  (u64(early) | (u64(late) << 32)) & ((u64(1) << @entries.size) - 1)
 }
 
 // Gives a field a new value. The field's bytes move to the end of the buffer, but its position
