@@ -20,6 +20,9 @@ const blanks: [u8] = "                                "
 const first_capacity = 1536
 const growth = 1536
 
+// A server has too many maps for the cache, so the next few fields' bytes are asked for early.
+const prefetch_distance = 384
+
 // The bytes from `size` on are spare, and may hold anything.
 pub type Buffer { pub readonly bytes: List<u8> = [], pub readonly size: Size = 0 }
 
@@ -34,16 +37,18 @@ pub inline fn Buffer.has_room(self) -> Bool { @size + window <= @bytes.size }
 pub inline fn Buffer.add_ordinary(edit self, name: [u8], value: [u8]) {
   require @has_room(), is_ordinary(name.size, value.size)
 
+  @bytes.prefetch(@size + prefetch_distance)
   edit to = @bytes[@size..@size + window]
-  copy_up_to_32(edit to, name)
-  copy_up_to_128(edit to[name.size..], value)
+  copy_name(edit to, name)
+  copy_value(edit to[name.size..], value)
   @size += name.size + value.size
 }
 
-pub fn Buffer.add(edit self, name: [u8], value: [u8]) {
+pub inline fn Buffer.add(edit self, name: [u8], value: [u8]) {
   value_start = @size + name.size
   end = value_start + value.size
   @make_room(end)
+  if is_ordinary(name.size, value.size) { return @add_ordinary(name, value) }
   @bytes[@size..value_start].copy_from(name)
   @bytes[value_start..end].copy_from(value)
   @size = end
@@ -55,7 +60,7 @@ pub inline fn Buffer.add_again(edit self, name_start: Size, name_size: Size, val
   end = value_start + value.size
   if @has_room() and is_ordinary(name_size, value.size) {
     @bytes.copy32(name_start, @size)
-    copy_up_to_128(edit @bytes[value_start..], value)
+    copy_value(edit @bytes[value_start..], value)
   } else {
     hint.cold_path()
     @make_room(end)
@@ -67,45 +72,54 @@ pub inline fn Buffer.add_again(edit self, name_start: Size, name_size: Size, val
 }
 
 // Sees that there's a window's worth of bytes after `end`.
-fn Buffer.make_room(edit self, end: Size) {
+inline fn Buffer.make_room(edit self, end: Size) {
   if end + window > @bytes.size {
     @bytes.grow_to(max(end + window, @bytes.size + growth), blank)
   }
 }
 
-pub fn Buffer.clear(edit self) { @size = 0 }
+pub fn Buffer.clear(edit self) {
+  @size = 0
+  for at in 0..prefetch_distance by 64 { @bytes.prefetch(at) }
+}
 
 // Each size of piece is copied in turn, from the largest down. Blanks stand in for a source that's
 // smaller than the piece, and the smaller pieces then write over them.
-inline fn copy_up_to_128(edit to: [u8], source: [u8]) {
-  require 0 < source.size <= 128 <= to.size
+inline fn copy_name(edit to: [u8], name: [u8]) {
+  require 0 < name.size <= max_ordinary_name <= to.size
 
-  large = or_blanks(source, 32)
-  last = large.size - 32
-  second = min(last, 32)
-  copy_piece(edit to, large, 0, 32)
-  copy_piece(edit to, large, second, 32)
-  copy_piece(edit to, large, last - second, 32)
-  copy_piece(edit to, large, last, 32)
-  copy_up_to_32(edit to, source)
+  copy_ends(edit to, or_blanks(name, 16), 16)
+  copy_quarters(edit to, or_blanks(name, 4), 4)
+  copy_three_bytes(edit to, name)
 }
 
-// Of a longer source, this copies the two ends.
-inline fn copy_up_to_32(edit to: [u8], source: [u8]) {
-  require 0 < source.size <= to.size, 32 <= to.size
+// Few values are under four bytes, so a branch is cheaper for those.
+inline fn copy_value(edit to: [u8], value: [u8]) {
+  require 0 < value.size <= max_ordinary_value <= to.size
 
-  medium = or_blanks(source, 16)
-  copy_piece(edit to, medium, 0, 16)
-  copy_piece(edit to, medium, medium.size - 16, 16)
+  if value.size < 4 { return copy_three_bytes(edit to, value) }
+  copy_quarters(edit to, or_blanks(value, 32), 32)
+  copy_ends(edit to, or_blanks(value, 16), 16)
+  copy_quarters(edit to, value, 4)
+}
 
-  small = or_blanks(source, 4)
-  last = small.size - 4
-  second = min(last, 4)
-  copy_piece(edit to, small, 0, 4)
-  copy_piece(edit to, small, second, 4)
-  copy_piece(edit to, small, last - second, 4)
-  copy_piece(edit to, small, last, 4)
+// Copies all of a source that's up to two pieces long.
+inline fn copy_ends(edit to: [u8], source: [u8], piece_size: Int) {
+  copy_piece(edit to, source, 0, piece_size)
+  copy_piece(edit to, source, source.size - piece_size, piece_size)
+}
 
+// Copies all of a source that's up to four pieces long.
+inline fn copy_quarters(edit to: [u8], source: [u8], piece_size: Int) {
+  last = source.size - piece_size
+  second = min(last, piece_size)
+  copy_piece(edit to, source, 0, piece_size)
+  copy_piece(edit to, source, second, piece_size)
+  copy_piece(edit to, source, last - second, piece_size)
+  copy_piece(edit to, source, last, piece_size)
+}
+
+inline fn copy_three_bytes(edit to: [u8], source: [u8]) {
   to[0] = source[0]
   to[source.size / 2] = source[source.size / 2]
   to[source.size - 1] = source[source.size - 1]

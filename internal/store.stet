@@ -92,21 +92,24 @@ inline fn Store.entry_for(edit self, position: Size, span: Span) -> Entry {
   Entry { start: u32(span.start), value_size: u16(span.value_size), name_size: u8(span.name_size) }
 }
 
-pub inline fn Store.push(edit self, name: [u8], value: [u8]) {
-  position = @entries.size
-  span = Span { start: @buffer.size, name_size: name.size, value_size: value.size }
-  if buffer.is_ordinary(name.size, value.size) and @buffer.has_room() {
-    if position < max_scanned { @tags[position] = names.tag(name) }
-    @buffer.add_ordinary(name, value)
-    @entries.push(@entry_for(position, span))
-  } else {
-    hint.cold_path()
-    @push_unusual(name, value)
-  }
+// Says whether `push_quickly` can add a field of these sizes.
+pub inline fn Store.is_ready_for(self, name_size: Size, value_size: Size) -> Bool {
+  @entries.size < max_scanned
+    and buffer.is_ordinary(name_size, value_size)
+    and @buffer.has_room()
+    and @buffer.size <= 0xffff_ffff
 }
 
-fn Store.push_unusual(edit self, name: [u8], value: [u8]) {
-  hint.no_inline()
+pub inline fn Store.push_quickly(edit self, name: [u8], value: [u8]) {
+  require @is_ready_for(name.size, value.size)
+
+  entry = Entry { start: u32(@buffer.size), value_size: u16(value.size), name_size: u8(name.size) }
+  @tags[@entries.size] = names.tag(name)
+  @buffer.add_ordinary(name, value)
+  @entries.push(entry)
+}
+
+pub inline fn Store.push(edit self, name: [u8], value: [u8]) {
   position = @entries.size
   span = Span { start: @buffer.size, name_size: name.size, value_size: value.size }
   if position == 0 { @entries.reserve(24) }
@@ -208,6 +211,8 @@ pub fn Store.sweep(edit self) {
 
 pub fn Store.clear(edit self) {
   @buffer.clear()
+  @entries.prefetch(0)
+  @entries.prefetch(8)
   @entries.clear()
   @oversized_spans.clear()
   @removed_count = 0
