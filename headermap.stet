@@ -67,15 +67,19 @@ pub simd fn HeaderMap.set(edit self, name: [u8], value: [u8]) fails Full uses Ra
   }
 
   first = @find_first(name) else return @append(name, value)
-  repeats = @remove_from(@find_next(first))
-  if repeats > 0 and @is_indexed() { @index.forget_repeats(@store, first) }
+  if @find_next(first) is some(second) {
+    _ = @remove_from(second)
+    if @is_indexed() { @index.forget_repeats(@store, first) }
+  }
+
   @store.replace_value(first, value)
   if @store.is_wasteful() { @sweep() }
 }
 
 // Removes every field with this name, and returns how many there were.
 pub simd fn HeaderMap.remove(edit self, name: [u8]) -> ignorable Size uses Random {
-  removed = @remove_from(@find_first(name))
+  first = @find_first(name) else return 0
+  removed = @remove_from(first)
   if @store.is_wasteful() { @sweep() }
   removed
 }
@@ -199,8 +203,8 @@ inline fn HeaderMap.find_next(self, position: Size) -> Size? {
 }
 
 // Removes the field at this position and the later ones of its name, and returns how many.
-inline fn HeaderMap.remove_from(edit self, first: Size?) -> Size {
-  var next = first, removed: Size = 0
+simd fn HeaderMap.remove_from(edit self, first: Size) -> Size {
+  var next: Size? = first, removed: Size = 0
   while next is some(position) {
     next = @find_next(position)
     @store.remove(position)

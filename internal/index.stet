@@ -35,9 +35,9 @@ pub fn Index.slot_count(self) -> Size { @slots.size }
 
 pub fn Index.is_seeded(self) -> Bool { @seed is not none }
 
-pub fn Index.find_first(self, store: Store, name: [u8]) -> Size? {
+pub simd fn Index.find_first(self, store: Store, name: [u8]) -> Size? {
   hint.no_inline()
-  last = @slots[try @probe(store, name, @hash(name))]
+  last = @slots[try @slot_for(store, name, @hash(name))]
   if last == vacant or store.is_removed(last) { none } else { Size(@links[last].next) }
 }
 
@@ -47,7 +47,7 @@ pub fn Index.find_next(self, position: Size) -> Size? {
 }
 
 // Adds the fields that the store has gained since the last call.
-pub fn Index.catch_up(edit self, store: Store) {
+pub simd fn Index.catch_up(edit self, store: Store) {
   // Only the number of fields decides the size, and the result is between 1/8 and 1/4 full.
   spec count = store.entries.size
 
@@ -57,23 +57,21 @@ pub fn Index.catch_up(edit self, store: Store) {
     4 * count <= @slots.size < 8 * count
   }
 
-  var start = @links.size
-  for position in start..store.entries.size {
-    @links.push(Link { hash: @hash(store.name(position)), next: u16(position) })
+  hint.no_inline()
+  var is_placed = store.entries.size * slots_per_field <= @slots.size or @grow(store)
+  for position in @links.size..store.entries.size {
+    name = store.name(position)
+    hash = @hash(name)
+    @links.push(Link { hash, next: u16(position) })
+    is_placed = is_placed and (store.is_removed(position) or @place(store, position, name, hash))
   }
 
-  if store.entries.size * slots_per_field > @slots.size {
-    @slots.clear()
-    @slots.grow_to(slots_for(store.entries.size), vacant)
-    start = 0
-  }
-
-  if not @place_from(store, start) { @reseed(store) }
+  if not is_placed { @reseed(store) }
 }
 
 // Makes this field, which is the first of its name, the only one in its ring.
 pub fn Index.forget_repeats(edit self, store: Store, first: Size) {
-  slot = @probe(store, store.name(first), @links[first].hash) else panic("every ring has a slot")
+  slot = @slot_for(store, store.name(first), @links[first].hash) else panic("every ring has a slot")
   @slots[slot] = u16(first)
   @links[first].next = u16(first)
 }
@@ -104,12 +102,13 @@ fn slots_for(field_count: Size) -> Size {
 fn Index.reseed(edit self, store: Store) {
   claim @is_seeded() and @slots.size == old @slots.size
 
+  hint.no_inline()
   loop {
     random = Random.bytes(16)
     @seed = Seed { low: random.load_le64(0), high: random.load_le64(8) }
     for position in 0..@links.size { @links[position].hash = @hash(store.name(position)) }
     @slots.fill(vacant)
-    if @place_from(store, 0) { return }
+    if @place_all(store) { return }
   }
 }
 
@@ -119,13 +118,24 @@ inline fn Index.hash(self, name: [u8]) -> u32 {
 
 // Returns the slot that has this name, or else the vacant one where it belongs. Returns none if all
 // the slots that it may have are taken by other names.
-inline fn Index.probe(self, store: Store, name: [u8], hash: u32) -> Size? {
-  mask = @slots.size - 1
+inline fn Index.slot_for(self, store: Store, name: [u8], hash: u32) -> Size? {
+  // The first name that has this hash is nearly always the one.
+  slot = try probe(@slots, hash, last => @links[last].hash == hash)
+  if @slots[slot] == vacant or names.are_same(name, store.name(@slots[slot])) { return slot }
+  @slot_among_collisions(store, name, hash)
+}
+
+fn Index.slot_among_collisions(self, store: Store, name: [u8], hash: u32) -> Size? {
+  hint.no_inline()
+  probe(@slots, hash, last => @links[last].hash == hash and names.are_same(name, store.name(last)))
+}
+
+// Returns the first slot for this hash that's vacant or holds a wanted position.
+inline fn probe(slots: [u16], hash: u32, is_wanted: fn(u16) -> Bool) -> Size? {
+  mask = slots.size - 1
   var slot = Int(hash) & mask
   for step in 1..=max_probes {
-    last = @slots[slot]
-    if last == vacant { return slot }
-    if @links[last].hash == hash and names.are_same(store.name(last), name) { return slot }
+    if slots[slot] == vacant or is_wanted(slots[slot]) { return slot }
 
     // Steps that get longer keep neighboring names from merging into one long run.
     slot = (slot + step) & mask
@@ -134,18 +144,42 @@ inline fn Index.probe(self, store: Store, name: [u8], hash: u32) -> Size? {
   none
 }
 
-// Puts each field from `start` on at the end of its name's ring. Stops and returns false if one
-// would take too many probes.
-fn Index.place_from(edit self, store: Store, start: Size) -> Bool {
-  for position in start..@links.size {
+// Moves each ring to a larger table. No two have the same name, so no names are compared. Stops and
+// returns false if one would take too many probes.
+fn Index.grow(edit self, store: Store) -> Bool {
+  claim 4 * store.entries.size <= @slots.size < 8 * store.entries.size
+
+  hint.no_inline()
+  @slots.clear()
+  @slots.grow_to(slots_for(store.entries.size), vacant)
+  for position, link in @links {
+    is_last = link.next <= position
+    if not is_last or store.is_removed(position) { continue }
+    slot = probe(@slots, link.hash, _ => false) else return false
+    @slots[slot] = u16(position)
+  }
+
+  true
+}
+
+// Puts a field at the end of its name's ring. Returns false if that would take too many probes.
+inline fn Index.place(edit self, store: Store, position: Size, name: [u8], hash: u32) -> Bool {
+  slot = @slot_for(store, name, hash) else return false
+  last = replace(edit @slots[slot], u16(position))
+  if last == vacant or store.is_removed(last) {
+    @links[position].next = u16(position)
+  } else {
+    @links[position].next = replace(edit @links[last].next, u16(position))
+  }
+
+  true
+}
+
+// Puts every field in an empty table. Stops and returns false if one would take too many probes.
+fn Index.place_all(edit self, store: Store) -> Bool {
+  for position in 0..@links.size {
     if store.is_removed(position) { continue }
-    slot = @probe(store, store.name(position), @links[position].hash) else return false
-    last = replace(edit @slots[slot], u16(position))
-    if last == vacant or store.is_removed(last) {
-      @links[position].next = u16(position)
-    } else {
-      @links[position].next = replace(edit @links[last].next, u16(position))
-    }
+    if not @place(store, position, store.name(position), @links[position].hash) { return false }
   }
 
   true

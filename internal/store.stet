@@ -131,7 +131,7 @@ pub inline fn Store.scan_after(self, position: Size) -> Size? {
   require position < @entries.size <= max_scanned
 
   later = @tagged(@tags[position]) & (~u64(1) <<% position)
-  if later == 0 { none } else { @first_named(@name(position), later) }
+  if later == 0 { none } else { @search(@name(position), later) }
 }
 
 // The first of these positions is nearly always the one, so the loop is kept out of the way.
@@ -172,7 +172,7 @@ inline fn Store.tagged(self, tag: u8) -> u64 {
 
 // Gives a field a new value. The field's bytes move to the end of the buffer, but its position
 // stays the same.
-pub fn Store.replace_value(edit self, position: Size, value: [u8]) {
+pub inline fn Store.replace_value(edit self, position: Size, value: [u8]) {
   require not @is_removed(position)
 
   before = @span(position)

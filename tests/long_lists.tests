@@ -26,3 +26,17 @@ test "a full map refuses another field, and keeps what it has" {
   for n in 0..max_fields { expect values_of(map, "h{n}") == ["{n}"] }
   expect "{Full {}}" == "a message can't have more than 32768 headers"
 }
+
+test "a name that was removed or set stays that way as the index grows" {
+  var map = HeaderMap.new()
+  for n in 0..60 {
+    map.append(["Via", "Cookie", "Date", "N{n}", "M{n}", "L{n}"][n % 6], "{n}")
+  }
+
+  map.remove("via")
+  map.set("cookie", "only")
+  for n in 0..100 { map.append("Later-{n}", "") }
+  expect map.index_slots() == 1024 and not map.has("Via")
+  expect values_of(map, "Cookie") == ["only"]
+  expect values_of(map, "Date") == List.filled_by(10, n => "{6 * n + 2}")
+}
