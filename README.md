@@ -33,7 +33,7 @@ Names and values are bytes, and you can pass text for either. What you read back
 | `remove(name)` | Removes all the name's fields, and returns how many there were. |
 | `retain(keep)` | Removes each field for which `keep` returns false. |
 | `write_to(edit out)` | Adds a `Name: value` line for each field. It fails with `Unwritable` if a value has a CR, LF or NUL, or if a name is empty, has a colon or isn't all visible ASCII. |
-| `clear()` | Empties the map, and keeps its memory for the next message. |
+| `clear()` | Empties the map, and keeps its memory for the next message. What a huge message took is given back once a much smaller one has been cleared. |
 | `size()`, `is_empty()` | Counts the fields, including repeats. |
 | `is_seeded()`, `index_slots()` | Says whether collisions have forced a new hash, and how large the index is. |
 

@@ -96,8 +96,14 @@ pub fn HeaderMap.retain(edit self, keep: fn(Field) -> Bool) uses Random {
   if @size() < size_before { @sweep() }
 }
 
-// Removes every field and forgets any seed, but keeps the memory for the next message.
+// Removes every field and forgets any seed, but keeps the memory for the next message. What a huge
+// message took is given back once a much smaller one has been cleared.
 pub fn HeaderMap.clear(edit self) {
+  if @store.is_bloated() {
+    self = HeaderMap.new()
+    return
+  }
+
   @store.clear()
   @index.clear()
 }

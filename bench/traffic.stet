@@ -61,7 +61,7 @@ pub fn generate() -> Traffic {
 
   for turn in 0..6 {
     for _ in 1..messages_per_huge_one { messages.push(ordinary_message(edit rng)) }
-    messages.push(huge_message(edit rng, turn))
+    messages.insert(messages.size - rng.below(messages_per_huge_one), huge_message(edit rng, turn))
   }
 
   // With one more, each pass over the messages puts them into other maps.

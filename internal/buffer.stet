@@ -16,8 +16,7 @@ pub const window = max_ordinary_name + max_ordinary_value
 const blank: u8 = ' '
 const blanks: [u8] = "                                "
 
-// An ordinary message takes one allocation.
-const first_capacity = 1536
+// Spare bytes are added this many at a time, which is enough for an ordinary message.
 const growth = 1536
 
 // A server has too many maps for the cache, so the next few fields' bytes are asked for early.

@@ -77,14 +77,12 @@ pub fn Index.forget_repeats(edit self, store: Store, first: Size) {
 }
 
 // Forgets every field, but keeps the seed, since the names that called for it may come back.
-pub fn Index.forget_fields(edit self) {
-  @slots.clear()
-  @links.clear()
-}
+pub fn Index.forget_fields(edit self) { self = Index { seed: @seed } }
 
 // Goes back to how it began, but keeps its memory.
 pub fn Index.clear(edit self) {
-  @forget_fields()
+  @slots.clear()
+  @links.clear()
   @seed = none
 }
 

@@ -26,6 +26,9 @@ const oversized: u8 = 0xff
 // Leftovers of up to this many bytes aren't worth a sweep.
 const ignored_waste = 4096
 
+// A store may always keep this many bytes for its next message.
+const always_kept = 8192
+
 // A field's position is its place in `entries`, and in `oversized_spans` if it needs that.
 pub type Store {
   pub readonly buffer: Buffer = Buffer.new(),
@@ -34,6 +37,7 @@ pub type Store {
   removed_count: Size = 0,
   wasted_bytes: Size = 0,
   oversized_spans: List<Span> = [],
+  largest_footprint: Size = 0,
 }
 
 pub fn Store.new() -> Store { Store {} }
@@ -195,7 +199,7 @@ pub fn Store.remove(edit self, position: Size) {
 // more than the changes that led to it. A little waste is let be, unless it's most of the entries.
 pub fn Store.is_wasteful(self) -> Bool {
   if @wasted_bytes <= ignored_waste and 2 * @removed_count <= @entries.size { return false }
-  2 * (@wasted_bytes + @removed_count * entry_bytes) > @buffer.size + @entries.size * entry_bytes
+  2 * (@wasted_bytes + @removed_count * entry_bytes) > @footprint()
 }
 
 // Drops all that's left of old fields, which gives the others new positions.
@@ -209,7 +213,13 @@ pub fn Store.sweep(edit self) {
   self = swept
 }
 
+// Says whether an earlier message has left it with far more memory than this one needs.
+pub fn Store.is_bloated(self) -> Bool { @largest_footprint > max(always_kept, 4 * @footprint()) }
+
+fn Store.footprint(self) -> Int { @buffer.size + @entries.size * entry_bytes }
+
 pub fn Store.clear(edit self) {
+  @largest_footprint = max(@largest_footprint, @footprint())
   @buffer.clear()
   @entries.prefetch(0)
   @entries.prefetch(8)
