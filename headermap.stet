@@ -93,7 +93,7 @@ pub fn HeaderMap.retain(edit self, keep: fn(Field) -> Bool) uses Random {
   }
 
   // The index can't hold a name that has lost only some of its fields, so this can't wait.
-  if @size() < size_before { @sweep() }
+  if (@is_indexed() and @size() < size_before) or @store.is_wasteful() { @sweep() }
 }
 
 // Removes every field and forgets any seed, but keeps the memory for the next message. What a huge

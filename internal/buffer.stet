@@ -18,6 +18,7 @@ const blanks: [u8] = "                                "
 
 // Spare bytes are added this many at a time, which is enough for an ordinary message.
 const growth = 1536
+const spare_after_large = 512
 
 // A server has too many maps for the cache, so the next few fields' bytes are asked for early.
 const prefetch_distance = 384
@@ -27,8 +28,11 @@ pub type Buffer { pub readonly bytes: List<u8> = [], pub readonly size: Size = 0
 
 pub fn Buffer.new() -> Buffer { Buffer {} }
 
+// Lets this many bytes be added without moving the buffer.
+pub fn Buffer.reserve(edit self, more: Size) { @bytes.reserve(more + growth) }
+
 pub inline fn is_ordinary(name_size: Int, value_size: Int) -> Bool {
-  0 < name_size <= max_ordinary_name and 0 < value_size <= max_ordinary_value
+  0 < name_size <= max_ordinary_name and 0 <= value_size <= max_ordinary_value
 }
 
 pub inline fn Buffer.has_room(self) -> Bool { @size + window <= @bytes.size }
@@ -44,37 +48,50 @@ pub inline fn Buffer.add_ordinary(edit self, name: [u8], value: [u8]) {
 }
 
 pub inline fn Buffer.add(edit self, name: [u8], value: [u8]) {
-  value_start = @size + name.size
-  end = value_start + value.size
-  @make_room(end)
-  if is_ordinary(name.size, value.size) { return @add_ordinary(name, value) }
-  @bytes[@size..value_start].copy_from(name)
-  @bytes[value_start..end].copy_from(value)
-  @size = end
+  if is_ordinary(name.size, value.size) {
+    if not @has_room() { @bytes.grow_by(growth, blank) }
+    @add_ordinary(name, value)
+  } else {
+    @add_bytes(name)
+    @add_bytes(value)
+  }
 }
 
 // Adds a field whose name is already in the buffer.
 pub inline fn Buffer.add_again(edit self, name_start: Size, name_size: Size, value: [u8]) {
-  value_start = @size + name_size
-  end = value_start + value.size
   if @has_room() and is_ordinary(name_size, value.size) {
     @bytes.copy32(name_start, @size)
-    copy_value(edit @bytes[value_start..], value)
+    copy_value(edit @bytes[@size + name_size..], value)
+    @size += name_size + value.size
   } else {
     hint.cold_path()
-    @make_room(end)
+    if @size + name_size > @bytes.size { @bytes.grow_by(name_size, blank) }
     @bytes.copy_items(name_start, @size, name_size)
-    @bytes[value_start..end].copy_from(value)
+    @size += name_size
+    @add_bytes(value)
+  }
+}
+
+pub fn Buffer.overwrite(edit self, start: Size, bytes: [u8]) {
+  require start + bytes.size <= @size
+
+  @bytes[start..start + bytes.size].copy_from(bytes)
+}
+
+// Leaves a window's worth of spare bytes. What doesn't fit is only written once, and not as blanks
+// first.
+fn Buffer.add_bytes(edit self, more: [u8]) {
+  end = @size + more.size
+  if end + window <= @bytes.size {
+    @bytes[@size..end].copy_from(more)
+  } else {
+    @bytes.truncate(@size)
+    @bytes.reserve(max(more.size + spare_after_large, growth))
+    @bytes.extend(more)
+    @bytes.grow_by(spare_after_large, blank)
   }
 
   @size = end
-}
-
-// Sees that there's a window's worth of bytes after `end`.
-inline fn Buffer.make_room(edit self, end: Size) {
-  if end + window > @bytes.size {
-    @bytes.grow_to(max(end + window, @bytes.size + growth), blank)
-  }
 }
 
 pub fn Buffer.clear(edit self) {
@@ -94,9 +111,12 @@ inline fn copy_name(edit to: [u8], name: [u8]) {
 
 // Few values are under four bytes, so a branch is cheaper for those.
 inline fn copy_value(edit to: [u8], value: [u8]) {
-  require 0 < value.size <= max_ordinary_value <= to.size
+  require value.size <= max_ordinary_value <= to.size
 
-  if value.size < 4 { return copy_three_bytes(edit to, value) }
+  if value.size < 4 {
+    return copy_three_bytes(edit to, if value.is_empty() { blanks } else { value })
+  }
+
   copy_quarters(edit to, or_blanks(value, 32), 32)
   copy_ends(edit to, or_blanks(value, 16), 16)
   copy_quarters(edit to, value, 4)

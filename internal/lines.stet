@@ -12,6 +12,9 @@ const line_enders = ascii_set("\r\n\0")
 const punctuation = 4
 const line_window = window + punctuation
 
+// The output is lengthened with zeros this many at a time, ahead of the lines.
+const growth = 2048
+
 // A colon or a space would make a reader see another name, or join the line to the one above. This
 // is mail's rule for a name, which allows all that HTTP's and SIP's do.
 pub fn is_safe_name(name: [u8]) -> Bool {
@@ -30,9 +33,11 @@ pub fn is_safe_value(value: [u8]) -> Bool {
 // Adds a line for each field, safe or not. Returns true if they're all sure to be safe. It's false
 // for some that are too, as when a value has a tab, so the caller then has to check each one.
 pub simd fn write(edit out: List<u8>, store: Store) -> Bool {
+  if store.entries.is_empty() { return true }
   var at = out.size
-  out.grow_by(store.byte_count() + punctuation * store.field_count() + line_window, 0)
-  edit to = out[..]
+  end = at + store.byte_count() + punctuation * store.field_count() + line_window
+  out.reserve(end - at)
+  out.grow_to(min(end, at + growth), 0)
   bytes = store.buffer.bytes[..]
   var lowest = [u8(0xff); 32], faults: u64 = 0
   for position, entry in store.entries {
@@ -44,14 +49,19 @@ pub simd fn write(edit out: List<u8>, store: Store) -> Bool {
       name = store.name(position)
       value = store.value(position)
       faults |= u64(not is_safe_name(name) or not is_safe_value(value))
-      at += write_line(edit to[at..], name, value)
+      at = write_line(edit out, at, name, value)
       continue
+    }
+
+    if at + line_window > out.size {
+      hint.cold_path()
+      out.grow_to(min(end, at + growth), 0)
     }
 
     // A whole window is copied, so that nothing depends on the sizes. What isn't wanted, including
     // all of a removed field, is written over by the next line.
     field = bytes[entry.start..Int(entry.start) + window]
-    edit line = to[at..at + line_window]
+    edit line = out[at..at + line_window]
     not_for_names = masks.bitmask_x32(k => field[k] -% '!' > '~' - '!' or field[k] == ':')
     faults |= u64(not_for_names) & ((u64(1) << name_size) - 1)
     line[..max_ordinary_name].copy_from(field[..max_ordinary_name])
@@ -74,13 +84,13 @@ pub simd fn write(edit out: List<u8>, store: Store) -> Bool {
   faults == 0 and masks.bitmask_x32(k => lowest[k] <= '\r') == 0
 }
 
-// Returns the line's size.
-fn write_line(edit to: [u8], name: [u8], value: [u8]) -> Size {
-  value_start = name.size + 2
-  end = value_start + value.size
-  to[..name.size].copy_from(name)
-  to[name.size..value_start].copy_from(": ")
-  to[value_start..end].copy_from(value)
-  to[end..end + 2].copy_from("\r\n")
-  end + 2
+// Returns where the line ends.
+fn write_line(edit out: List<u8>, start: Size, name: [u8], value: [u8]) -> Size {
+  hint.no_inline()
+  out.truncate(start)
+  out.extend(name)
+  out.extend(": ")
+  out.extend(value)
+  out.extend("\r\n")
+  out.size
 }

@@ -5,7 +5,7 @@
 
 import hint
 import masks
-import ./buffer { Buffer }
+import ./buffer { Buffer, max_ordinary_value }
 import ./names
 
 // Up to this many fields can be scanned, which is more than almost any honest message has.
@@ -174,16 +174,23 @@ inline fn Store.tagged(self, tag: u8) -> u64 {
   (u64(early) | (u64(late) << 32)) & ((u64(1) << @entries.size) - 1)
 }
 
-// Gives a field a new value. The field's bytes move to the end of the buffer, but its position
-// stays the same.
+// Gives a field a new value. Its position stays the same, but its bytes usually move to the end of
+// the buffer, which for a small value is quicker than asking whether it fits.
 pub inline fn Store.replace_value(edit self, position: Size, value: [u8]) {
   require not @is_removed(position)
 
   before = @span(position)
-  span = Span { ..before, start: @buffer.size, value_size: value.size }
-  @buffer.add_again(before.start, before.name_size, value)
+  var span = Span { ..before, value_size: value.size }
+  if value.size > max_ordinary_value and value.size <= before.value_size {
+    @buffer.overwrite(before.start + before.name_size, value)
+    @wasted_bytes += before.value_size - value.size
+  } else {
+    span.start = @buffer.size
+    @buffer.add_again(before.start, before.name_size, value)
+    @wasted_bytes += before.name_size + before.value_size
+  }
+
   @entries[position] = @entry_for(position, span)
-  @wasted_bytes += before.name_size + before.value_size
 }
 
 pub fn Store.remove(edit self, position: Size) {
@@ -205,6 +212,7 @@ pub fn Store.is_wasteful(self) -> Bool {
 // Drops all that's left of old fields, which gives the others new positions.
 pub fn Store.sweep(edit self) {
   var swept = Store {}
+  if @field_count() > 0 { swept.buffer.reserve(@byte_count()) }
   swept.entries.reserve(@field_count())
   for position in 0..@entries.size {
     if not @is_removed(position) { swept.push(@name(position), @value(position)) }

@@ -40,3 +40,12 @@ test "a span comes back whole, whether or not it fits in an entry" {
   store.entries[1] = store.entry_for(1, span)
   expect store.span(1) == span and store.name(0) == "a".bytes
 }
+
+test "a large value is written over one that's no smaller" {
+  var store = Store.new()
+  store.push("a", "x".repeat(200))
+  store.push("b", "1")
+  store.replace_value(0, "y".repeat(150))
+  expect store.buffer.size == 203 and store.wasted_bytes == 50
+  expect store.value(0) == "y".repeat(150).bytes and store.value(1) == "1".bytes
+}
