@@ -42,9 +42,9 @@ pub inline fn Buffer.add_ordinary(edit self, name: [u8], value: [u8]) {
 
   @bytes.prefetch(@size + prefetch_distance)
   edit to = @bytes[@size..@size + window]
+  @size += name.size + value.size
   copy_name(edit to, name)
   copy_value(edit to[name.size..], value)
-  @size += name.size + value.size
 }
 
 pub inline fn Buffer.add(edit self, name: [u8], value: [u8]) {

@@ -38,7 +38,7 @@ pub type Store {
   wasted_bytes: Size = 0,
   oversized_spans: List<Span> = [],
   largest_footprint: Size = 0,
-}
+} where removed_count <= entries.size
 
 pub fn Store.new() -> Store { Store {} }
 
@@ -109,8 +109,8 @@ pub inline fn Store.push_quickly(edit self, name: [u8], value: [u8]) {
 
   entry = Entry { start: u32(@buffer.size), value_size: u16(value.size), name_size: u8(name.size) }
   @tags[@entries.size] = names.tag(name)
-  @buffer.add_ordinary(name, value)
   @entries.push(entry)
+  @buffer.add_ordinary(name, value)
 }
 
 pub inline fn Store.push(edit self, name: [u8], value: [u8]) {
@@ -228,11 +228,11 @@ fn Store.footprint(self) -> Int { @buffer.size + @entries.size * entry_bytes }
 
 pub fn Store.clear(edit self) {
   @largest_footprint = max(@largest_footprint, @footprint())
+  @removed_count = 0
   @buffer.clear()
   @entries.prefetch(0)
   @entries.prefetch(8)
   @entries.clear()
   @oversized_spans.clear()
-  @removed_count = 0
   @wasted_bytes = 0
 }
