@@ -53,12 +53,9 @@ pub fn Traffic.value(self, line: Line) -> [u8] {
 }
 
 pub fn generate() -> Traffic {
-  var rng = random.new(1), names = List<Text>(), messages = List<Message>()
+  var rng = random.new(1), messages = List<Message>()
   different = List.filled_by(max_huge_fields, n => "X-Custom-Field-{n}")
-  for name in real_names + different + names_for_slot(0, 512, max_huge_fields) {
-    names.extend([name, name.lower_ascii(), name.upper_ascii()])
-  }
-
+  names = real_names + different + names_for_slot(0, 512, max_huge_fields)
   for turn in 0..6 {
     for _ in 1..messages_per_huge_one { messages.push(ordinary_message(edit rng)) }
     messages.insert(messages.size - rng.below(messages_per_huge_one), huge_message(edit rng, turn))
@@ -66,8 +63,21 @@ pub fn generate() -> Traffic {
 
   // With one more, each pass over the messages puts them into other maps.
   messages.push(ordinary_message(edit rng))
-  value_bytes = List.filled_by(8192, _ => u8(rng.between(' ', '~')))
-  Traffic { names, value_bytes, messages }
+  traffic_of(edit rng, names, messages)
+}
+
+// Returns a few messages with no huge ones, for a test.
+pub fn sample(edit rng: random.Rng, count: Size) -> Traffic {
+  messages = List.filled_by(count, _ => ordinary_message(edit rng))
+  traffic_of(edit rng, real_names, messages)
+}
+
+fn traffic_of(edit rng: random.Rng, names: [Text], take messages: List<Message>) -> Traffic {
+  Traffic {
+    names: names.flat_map(name => [name, name.lower_ascii(), name.upper_ascii()]),
+    value_bytes: List.filled_by(8192, _ => u8(rng.between(' ', '~'))),
+    messages,
+  }
 }
 
 fn ordinary_message(edit rng: random.Rng) -> Message {

@@ -33,6 +33,8 @@ pub fn is_safe_value(value: [u8]) -> Bool {
 // Adds a line for each field, safe or not. Returns true if they're all sure to be safe. It's false
 // for some that are too, as when a value has a tab, so the caller then has to check each one.
 pub simd fn write(edit out: List<u8>, store: Store) -> Bool {
+  claim out.size >= old out.size and out[..old out.size] == old out
+
   if store.entries.is_empty() { return true }
   var at = out.size
   end = at + store.byte_count() + punctuation * store.field_count() + line_window
@@ -41,6 +43,8 @@ pub simd fn write(edit out: List<u8>, store: Store) -> Bool {
   bytes = store.buffer.bytes[..]
   var lowest = [u8(0xff); 32], faults: u64 = 0
   for position, entry in store.entries {
+    invariant old out.size <= at <= out.size and out[..old out.size] == old out
+
     name_size = Int(entry.name_size)
     value_size = Int(entry.value_size)
     if not buffer.is_ordinary(name_size, value_size) {
@@ -86,6 +90,10 @@ pub simd fn write(edit out: List<u8>, store: Store) -> Bool {
 
 // Returns where the line ends.
 fn write_line(edit out: List<u8>, start: Size, name: [u8], value: [u8]) -> Size {
+  require start <= out.size
+
+  claim start <= result == out.size and out[..start] == (old out)[..start]
+
   hint.no_inline()
   out.truncate(start)
   out.extend(name)

@@ -99,6 +99,7 @@ inline fn differences(a: [u8], b: [u8]) -> u16 {
 inline fn difference(a: u32, b: u32) -> u32 {
   claim (result == 0) == (fold_case(a) == fold_case(b))
 
+  // As in `case_bits`, the sums set a byte's top bit if it's from a on, and if it's past z.
   lower = (a | 0x2020_2020) & 0x7f7f_7f7f
   letters = (lower +% 0x1f1f_1f1f) & ~(lower +% 0x0505_0505) & ~a & 0x8080_8080
   (a ^ b) & ~(letters >> 2)

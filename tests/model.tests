@@ -2,6 +2,7 @@
 
 import headermap { HeaderMap, Unwritable }
 import random
+import ../bench/traffic { Traffic }
 import ./attacks { names_for_slot }
 
 data Line { name: List<u8>, value: List<u8> }
@@ -193,5 +194,29 @@ test "the map agrees with a plain list on every small size of name and value" {
     call_both(edit map, edit model, :set(line))
     call_both(edit map, edit model, :append(line))
     expect_same(map, model, [name.lower_ascii()])
+  }
+}
+
+fn name_in(load: Traffic, name: u16) -> List<u8> { load.names[name].bytes.list() }
+
+fn line_in(load: Traffic, line: traffic.Line) -> Line {
+  Line { name: name_in(load, line.name), value: load.value(line) }
+}
+
+test "the map agrees with a plain list on a proxy's messages" (seed: u64) {
+  var rng = random.new(seed), map = HeaderMap.new(), model = Model {}
+  load = traffic.sample(edit rng, 10)
+  for message in load.messages {
+    call_both(edit map, edit model, :clear)
+    for line in message.lines {
+      call_both(edit map, edit model, :append(line_in(load, line)))
+    }
+
+    for name in message.removed {
+      call_both(edit map, edit model, :remove(name_in(load, name)))
+    }
+
+    for line in message.set { call_both(edit map, edit model, :set(line_in(load, line))) }
+    expect_same(map, model, (message.wanted + [message.listed]).map(name => name_in(load, name)))
   }
 }

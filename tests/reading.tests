@@ -35,3 +35,12 @@ test "names that differ only in their second byte aren't confused" {
   expect values_of(map, "X2-FIELD") == ["2"] and values_of(map, "X1-FIELD") == ["1", "3"]
   expect not map.has("X3-Field")
 }
+
+test "a scanned list can be full of names that share a tag" {
+  var map = HeaderMap.new()
+  for n in 0..48 { map.append("X{10 + n % 24}-Field-Name", "{n}") }
+  expect map.index_slots() == 0 and not map.has("X99-Field-Name")
+  for n in 0..24 {
+    expect values_of(map, "x{10 + n}-field-name") == ["{n}", "{n + 24}"]
+  }
+}
