@@ -56,7 +56,7 @@ simd fn HeaderMap.append_slowly(edit self, name: [u8], value: [u8]) fails Full u
   if @size() >= max_fields { fail Full {} }
   if @store.entries.size == max_positions { @sweep() }
   @store.push(name, value)
-  if @is_indexed() { @index.catch_up(@store) }
+  if @is_indexed() { @index.add_last(@store, name) }
 }
 
 // Makes this the name's only value. The first field of that name keeps its place and its spelling,
@@ -173,9 +173,7 @@ Unwritable is Shown {
 // up to you. It fails if a field could be read as something else, such as two headers.
 pub fn HeaderMap.write_to(self, edit out: List<u8>) fails Unwritable {
   claim if fails { out == old out }
-  tested claim succeeds == @fields().all(field => {
-    lines.is_safe_name(field.name) and lines.is_safe_value(field.value)
-  })
+  tested claim succeeds == (@first_unwritable() is none)
 
   start = out.size
   is_surely_safe = lines.write(edit out, @store)

@@ -46,6 +46,20 @@ pub fn Index.find_next(self, position: Size) -> Size? {
   if next > position { next } else { none }
 }
 
+// Adds the store's newest field. Its name is hashed from the caller's copy, since bytes that have
+// just been stored in pieces are slow to read.
+pub inline fn Index.add_last(edit self, store: Store, name: [u8]) {
+  position = @links.size
+  if position + 1 != store.entries.size or store.entries.size * slots_per_field > @slots.size {
+    hint.cold_path()
+    return @catch_up(store)
+  }
+
+  hash = @hash(name)
+  @links.push(Link { hash, next: u16(position) })
+  if not @place(store, position, name, hash) { @reseed(store) }
+}
+
 // Adds the fields that the store has gained since the last call.
 pub simd fn Index.catch_up(edit self, store: Store) {
   // Only the number of fields decides the size, and the result is between 1/8 and 1/4 full.
