@@ -22,3 +22,5 @@
 - A name that's removed and added again goes at the end, with its new spelling.
 - A map that has reseeded stays seeded until `clear`.
 - Removed fields count toward the index's size, and toward the 48 that are scanned, until they're swept out.
+- `clear` frees the map's memory if an earlier message took over 8 KB, and over four times what this one did.
+- `write_to` may make `out` reserve up to 164 bytes more than the lines need, even when it fails.

@@ -40,29 +40,35 @@ Names and values are bytes, and you can pass text for either. What you read back
 The map doesn't limit the size of a name or a value, so limit a message's bytes where you read it.
 
 ## How it works
-All names and values are in one byte buffer. Up to 48 fields are scanned, by comparing a one-byte tag for each. A longer list gets an index of sixteen-bit slots, which is never more than a quarter full. Case is folded eight bytes at a time, with no copy of the name.
+All names and values are in one byte buffer, with eight bytes for each field to say where it is. Up to 48 fields are scanned, by comparing a one-byte tag for each. A longer list gets an index of sixteen-bit slots, which is never more than a quarter full. Case is folded eight or more bytes at a time, with no copy of the name.
 
-No search looks at more than 16 slots. If a new name would need more, the map switches from its quick hash to SipHash-1-3 with a random seed, and rebuilds the index at the same size. Removed fields are swept out in batches.
+A scan compares at most 48 names, and no search of the index looks at more than 16 slots. If a new name would need more, the map switches from its quick hash to SipHash-1-3 with a random seed, and rebuilds the index at the same size. Removed fields are swept out in batches.
+
+A name of up to 32 bytes with a value of up to 128 is stored and written in pieces of fixed sizes, so the processor has few branches to guess. `write_to` checks the bytes as it copies them, and only goes back over each field if it saw something odd, such as a tab. A map takes about 2 KB once it has a field.
 
 These are rough times for each field, on one core of a Xeon server. To take your own, run `stet build bench/main.stet -o tmp/bench && tmp/bench`.
 
 | Message | Append | Get | Write |
 |-|-|-|-|
-| 12 fields | 10 ns | 16 ns | 12 ns |
-| 4,000 fields | 30 ns | 20 ns | 9 ns |
-| 4,000 that collide | 34 ns | 24 ns | 8 ns |
-| 32,768 fields | 42 ns | 24 ns | 9 ns |
+| 12 fields | 9 ns | 12 ns | 6 ns |
+| 4,000 fields | 24 ns | 19 ns | 5 ns |
+| 4,000 that collide | 33 ns | 28 ns | 5 ns |
+| 32,768 fields | 27 ns | 22 ns | 6 ns |
+
+bench/proxy.stet times a busy proxy, with a thousand maps alive and the odd huge or hostile message. Filling a message, looking up ten names, making six changes and writing it out takes about 780 ns.
 
 ## What's proved
 - An `append` never grows an index that has four slots for each field, counting the new one and any that wait to be swept, whatever the name collides with. Reseeding leaves the index's size as it was.
 - `append` is refused exactly when `size()` has reached `max_fields`, and `set` only then. A refusal leaves the map as it was.
-- `write_to` only writes a line for a name and a value that follow the rules in the table, and if it fails, `out` is as it was. What it writes is only tested.
+- If `write_to` fails, `out` is as it was. Its exact checks of one name and one value follow the rules in the table. That its quick check lets no bad field skip them is only tested, and so is what it writes.
 - Folding eight bytes at once lowers A to Z and changes nothing else. Comparing and hashing whole names are only tested.
 
 ## What's only tested
-- Lookups, repeats, order, spelling and `size()` are compared with a plain list over random calls, and tried on a full map.
+- Lookups, repeats, order, spelling, `size()` and what `write_to` writes or refuses are compared with a plain list, over random calls, fields of many sizes and a proxy's messages. Lookups and `size()` are also tried on a full map.
+- `write_to` refuses a forbidden byte at any place in a name or a value.
 - Colliding names cause a reseed and can all still be found, even if the attacker has learned a seed. Honest names don't cause one.
 - The seeded hash agrees with std's SipHash-1-3 on names of eight bytes or more.
 - Endless changes don't use up memory, and removing thousands of fields takes only a few sweeps.
+- A cleared map takes no new memory for a message like the last, and gives back a huge one's after a small one.
 
 Indexes and sums that the compiler couldn't prove safe are checked at run time.
