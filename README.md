@@ -55,7 +55,7 @@ These are rough times for each field, on one core of a Xeon server. To take your
 | 4,000 that collide | 33 ns | 28 ns | 5 ns |
 | 32,768 fields | 27 ns | 22 ns | 6 ns |
 
-bench/proxy.stet times a busy proxy, with a thousand maps alive and the odd huge or hostile message. Filling a message, looking up ten names, making six changes and writing it out takes about 780 ns.
+bench/proxy.stet times a busy proxy, with a thousand maps alive and the odd huge or hostile message. Filling a message, looking up ten names, making six changes and writing it out takes about 790 ns.
 
 ## What's proved
 - An `append` never grows an index that has four slots for each field, counting the new one and any that wait to be swept, whatever the name collides with. Reseeding leaves the index's size as it was.

@@ -4,7 +4,6 @@
 
 pub module
 
-import hint
 import ./internal/index { Index, max_positions }
 import ./internal/lines
 import ./internal/store { Store, max_scanned }
@@ -52,7 +51,6 @@ pub simd fn HeaderMap.append(edit self, name: [u8], value: [u8]) fails Full uses
 
 // Handles a long list, an unusual field or a buffer that has to grow.
 simd fn HeaderMap.append_slowly(edit self, name: [u8], value: [u8]) fails Full uses Random {
-  hint.no_inline()
   if @size() >= max_fields { fail Full {} }
   if @store.entries.size == max_positions { @sweep() }
   @store.push(name, value)

@@ -4,8 +4,6 @@
 // copying a hundred bytes. So those of ordinary sizes are copied with no branch on their size, in
 // pieces that overlap or run past their end.
 
-import hint
-
 pub const max_ordinary_name = 32
 pub const max_ordinary_value = 128
 
@@ -64,7 +62,6 @@ pub inline fn Buffer.add_again(edit self, name_start: Size, name_size: Size, val
     copy_value(edit @bytes[@size + name_size..], value)
     @size += name_size + value.size
   } else {
-    hint.cold_path()
     if @size + name_size > @bytes.size { @bytes.grow_by(name_size, blank) }
     @bytes.copy_items(name_start, @size, name_size)
     @size += name_size

@@ -3,7 +3,6 @@
 // The table's size depends only on the number of fields, and it's always mostly vacant. So a long
 // probe can only mean that the hash is failing, and the remedy is a new hash and never more slots.
 
-import hint
 import ./names { Seed }
 import ./store { Store }
 
@@ -36,7 +35,6 @@ pub fn Index.slot_count(self) -> Size { @slots.size }
 pub fn Index.is_seeded(self) -> Bool { @seed is not none }
 
 pub simd fn Index.find_first(self, store: Store, name: [u8]) -> Size? {
-  hint.no_inline()
   last = @slots[try @slot_for(store, name, @hash(name))]
   if last == vacant or store.is_removed(last) { none } else { Size(@links[last].next) }
 }
@@ -51,7 +49,6 @@ pub fn Index.find_next(self, position: Size) -> Size? {
 pub inline fn Index.add_last(edit self, store: Store, name: [u8]) {
   position = @links.size
   if position + 1 != store.entries.size or store.entries.size * slots_per_field > @slots.size {
-    hint.cold_path()
     return @catch_up(store)
   }
 
@@ -71,7 +68,6 @@ pub simd fn Index.catch_up(edit self, store: Store) {
     4 * count <= @slots.size < 8 * count
   }
 
-  hint.no_inline()
   var is_placed = store.entries.size * slots_per_field <= @slots.size or @grow(store)
   for position in @links.size..store.entries.size {
     name = store.name(position)
@@ -114,7 +110,6 @@ fn slots_for(field_count: Size) -> Size {
 fn Index.reseed(edit self, store: Store) {
   claim @is_seeded() and @slots.size == old @slots.size
 
-  hint.no_inline()
   loop {
     random = Random.bytes(16)
     @seed = Seed { low: random.load_le64(0), high: random.load_le64(8) }
@@ -138,7 +133,6 @@ inline fn Index.slot_for(self, store: Store, name: [u8], hash: u32) -> Size? {
 }
 
 fn Index.slot_among_collisions(self, store: Store, name: [u8], hash: u32) -> Size? {
-  hint.no_inline()
   probe(@slots, hash, last => @links[last].hash == hash and names.are_same(name, store.name(last)))
 }
 
@@ -161,7 +155,6 @@ inline fn probe(slots: [u16], hash: u32, is_wanted: fn(u16) -> Bool) -> Size? {
 fn Index.grow(edit self, store: Store) -> Bool {
   claim 4 * store.entries.size <= @slots.size < 8 * store.entries.size
 
-  hint.no_inline()
   @slots.clear()
   @slots.grow_to(slots_for(store.entries.size), vacant)
   for position, link in @links {

@@ -1,6 +1,5 @@
 // Writes fields as lines, and says which fields can be written that way.
 
-import hint
 import masks
 import ./buffer { max_ordinary_name, max_ordinary_value, window }
 import ./store { Store }
@@ -48,7 +47,6 @@ pub simd fn write(edit out: List<u8>, store: Store) -> Bool {
     name_size = Int(entry.name_size)
     value_size = Int(entry.value_size)
     if not buffer.is_ordinary(name_size, value_size) {
-      hint.cold_path()
       if entry.is_removed { continue }
       name = store.name(position)
       value = store.value(position)
@@ -57,10 +55,7 @@ pub simd fn write(edit out: List<u8>, store: Store) -> Bool {
       continue
     }
 
-    if at + line_window > out.size {
-      hint.cold_path()
-      out.grow_to(min(end, at + growth), 0)
-    }
+    if at + line_window > out.size { out.grow_to(min(end, at + growth), 0) }
 
     // A whole window is copied, so that nothing depends on the sizes. What isn't wanted, including
     // all of a removed field, is written over by the next line.
@@ -94,7 +89,6 @@ fn write_line(edit out: List<u8>, start: Size, name: [u8], value: [u8]) -> Size 
 
   claim start <= result == out.size and out[..start] == (old out)[..start]
 
-  hint.no_inline()
   out.truncate(start)
   out.extend(name)
   out.extend(": ")

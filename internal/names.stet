@@ -1,6 +1,5 @@
 // Compares and hashes header names without regard to ASCII case, eight or more bytes at a time.
 
-import hint
 import masks
 
 const every_byte: u64 = 0x0101_0101_0101_0101
@@ -62,7 +61,6 @@ inline fn three_bytes(name: [u8]) -> u32 {
 fn are_same_in_blocks(a: [u8], b: [u8]) -> Bool {
   require 16 <= a.size == b.size
 
-  hint.no_inline()
   last = a.size - 16
   for at in 0..last by 16 {
     if differences(a[at..], b[at..]) != 0 { return false }

@@ -3,7 +3,6 @@
 // A removed field stays where it is until the next sweep, so that removing one doesn't move the
 // rest.
 
-import hint
 import masks
 import ./buffer { Buffer, max_ordinary_value }
 import ./names
@@ -53,7 +52,6 @@ pub inline fn Store.is_removed(self, position: Int) -> Bool { @entries[position]
 pub inline fn Store.name(self, position: Int) -> [u8] {
   entry = @entries[position]
   if entry.name_size == oversized {
-    hint.cold_path()
     span = @oversized_spans[position]
     return @buffer.bytes[span.start..][..span.name_size]
   }
@@ -65,7 +63,6 @@ pub inline fn Store.name(self, position: Int) -> [u8] {
 pub inline fn Store.value(self, position: Int) -> [u8] {
   entry = @entries[position]
   if entry.name_size == oversized {
-    hint.cold_path()
     span = @oversized_spans[position]
     return @buffer.bytes[span.start + span.name_size..][..span.value_size]
   }
@@ -76,10 +73,7 @@ pub inline fn Store.value(self, position: Int) -> [u8] {
 
 inline fn Store.span(self, position: Int) -> Span {
   entry = @entries[position]
-  if entry.name_size == oversized {
-    hint.cold_path()
-    return @oversized_spans[position]
-  }
+  if entry.name_size == oversized { return @oversized_spans[position] }
 
   Span { start: entry.start, name_size: entry.name_size, value_size: entry.value_size }
 }
@@ -87,7 +81,6 @@ inline fn Store.span(self, position: Int) -> Span {
 // Returns the entry to keep at this position.
 inline fn Store.entry_for(edit self, position: Size, span: Span) -> Entry {
   if span.start > 0xffff_ffff or span.name_size >= oversized or span.value_size > 0xffff {
-    hint.cold_path()
     @oversized_spans.grow_to(position + 1, span)
     @oversized_spans[position] = span
     return Entry { start: 0, value_size: 0, name_size: oversized }
@@ -154,7 +147,6 @@ inline fn Store.is_named(self, position: Int, name: [u8]) -> Bool {
 }
 
 fn Store.search(self, name: [u8], positions: u64) -> Size? {
-  hint.no_inline()
   var candidates = positions
   while candidates != 0 {
     position = masks.first_set_bit(candidates)
