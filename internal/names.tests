@@ -51,3 +51,23 @@ test "the seeded hash is SipHash-1-3 in lower case" (key: [u8; 16], first: u64, 
   seed = Seed { low: key.load_le64(0), high: key.load_le64(8) }
   expect seeded_hash(seed, name) == siphash.siphash13(key, lower.load_le64(0), lower[8..])
 }
+
+// Uses the key from SipHash's paper, whose bytes count from 0 to 15.
+fn hash_with_sample_key(name: [u8]) -> u64 {
+  seeded_hash(Seed { low: 0x0706_0504_0302_0100, high: 0x0f0e_0d0c_0b0a_0908 }, name)
+}
+
+// std's function can't take under eight bytes. These are what Rust's SipHasher13 gives for the
+// names in lower case.
+test hash_with_sample_key {
+  ""          => 0xabac_0158_050f_c4dc
+  "A"         => 0x1c26_97ab_786a_6237
+  "TE"        => 0x3110_b31a_1a5f_aae6
+  "Via"       => 0x5a9f_bf07_f380_59f4
+  "Host"      => 0xf3cb_e30b_6927_f0ac
+  "Range"     => 0x74a7_f6df_b107_0b5c
+  "Cookie"    => 0xd2ff_dd70_7792_a581
+  "Referer"   => 0x7856_5ad8_b383_1e8f
+  "If-Match"  => 0x34a6_55f9_c533_7d50
+  "Forwarded" => 0x5aa7_2fcd_5df8_0f36
+}
