@@ -1,5 +1,7 @@
 // Compares and hashes header names without regard to ASCII case, eight or more bytes at a time.
 
+part proofs/names
+
 import masks
 
 const every_byte: u64 = 0x0101_0101_0101_0101
@@ -37,8 +39,26 @@ inline fn short_word(name: [u8]) -> u64 {
   }
 }
 
+// Two names match if they have the same key.
+pub spec fn key(name: [u8]) -> List<u8> {
+  opaque
+
+  claim result.size == name.size
+
+  name.map(byte => byte.lower_ascii())
+}
+
+// Says whether these bytes of two names differ by no more than their case.
+spec fn match_between(a: [u8], b: [u8], start: Int, end: Int) -> Bool {
+  0 <= start
+    and end <= a.size
+    and end <= b.size
+    and every at in start..end { a[at].lower_ascii() == b[at].lower_ascii() }
+}
+
 pub inline fn are_same(a: [u8], b: [u8]) -> Bool {
-  tested claim result == (a.lower_ascii() == b.lower_ascii())
+  claim result == (key(a) == key(b)) by { keys_go_by_bytes(a, b) }
+  claim result == (a.lower_ascii() == b.lower_ascii())
 
   if a.size != b.size { return false }
   if 4 <= a.size <= 16 { return are_same_in_quarters(a, b) }
@@ -61,8 +81,12 @@ inline fn three_bytes(name: [u8]) -> u32 {
 fn are_same_in_blocks(a: [u8], b: [u8]) -> Bool {
   require 16 <= a.size == b.size
 
+  claim result == match_between(a, b, 0, a.size)
+
   last = a.size - 16
   for at in 0..last by 16 {
+    invariant match_between(a, b, 0, at)
+
     if differences(a[at..], b[at..]) != 0 { return false }
   }
 
@@ -73,10 +97,19 @@ fn are_same_in_blocks(a: [u8], b: [u8]) -> Bool {
 inline fn are_same_in_quarters(a: [u8], b: [u8]) -> Bool {
   require 4 <= a.size <= 16, a.size == b.size
 
+  claim result == match_between(a, b, 0, a.size)
+
   last = a.size - 4
   second = min(last, 4)
   left = [a.load_le32(0), a.load_le32(second), a.load_le32(last - second), a.load_le32(last)]
   right = [b.load_le32(0), b.load_le32(second), b.load_le32(last - second), b.load_le32(last)]
+  proof {
+    halves_match(a, b, 0)
+    halves_match(a, b, second)
+    halves_match(a, b, last - second)
+    halves_match(a, b, last)
+  }
+
   var found: u32 = 0
   for k in 0..4 { found |= difference(left[k], right[k]) }
   found == 0
@@ -85,6 +118,8 @@ inline fn are_same_in_quarters(a: [u8], b: [u8]) -> Bool {
 // Returns a bit for each of the first 16 bytes that differs by more than its case.
 inline fn differences(a: [u8], b: [u8]) -> u16 {
   require a.size >= 16, b.size >= 16
+
+  claim (result == 0) == match_between(a, b, 0, 16)
 
   masks.bitmask_x16(k => {
     case_bit: u8 = if (a[k] | 0x20) -% 'a' < 26 { 0x20 } else { 0 }
