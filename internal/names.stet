@@ -138,9 +138,31 @@ inline fn difference(a: u32, b: u32) -> u32 {
   (a ^ b) & ~(letters >> 2)
 }
 
+// However a name is capitalized, it has the same tag and the same hashes.
+pub proof fn case_is_ignored(a: [u8], b: [u8]) {
+  require key(a) == key(b)
+
+  claim tag(a) == tag(b) by {
+    keys_go_by_bytes(a, b)
+    tags_match(a, b)
+  }
+
+  claim quick_hash(a) == quick_hash(b) by {
+    keys_go_by_bytes(a, b)
+    quick_hashes_match(a, b)
+  }
+
+  claim every seed: Seed { seeded_hash(seed, a) == seeded_hash(seed, b) } by {
+    keys_go_by_bytes(a, b)
+    seeded_hashes_match(seed, a, b)
+  }
+}
+
 // A byte that tells most names apart, and takes no loop to work out. It leans on the end of the
 // name, since so many begin alike.
 pub inline fn tag(name: [u8]) -> u8 {
+  claim never panics
+
   if name.is_empty() { return 0 }
 
   // Multiplying by 8 drops the bit that holds a letter's case.
@@ -150,6 +172,8 @@ pub inline fn tag(name: [u8]) -> u8 {
 
 // A hash that's quick but has no secret, so anyone can work out names that collide.
 pub inline fn quick_hash(name: [u8]) -> u64 {
+  claim never panics
+
   var hash = u64(name.size) *% golden_ratio
   if name.size < 8 { return finish(mix(hash, short_word(name), 0)) }
 
@@ -177,6 +201,8 @@ pub data Seed { low: u64, high: u64 }
 // SipHash-1-3 of the name in lower case. Without the seed, nobody can choose names that collide.
 // std's version would need a lower-case copy of the name.
 pub fn seeded_hash(seed: Seed, name: [u8]) -> u64 {
+  claim never panics
+
   var state = SipState {
     a: seed.low ^ 0x736f_6d65_7073_6575,
     b: seed.high ^ 0x646f_7261_6e64_6f6d,
