@@ -23,6 +23,10 @@ const prefetch_distance = 384
 
 // The bytes from `size` on are spare, and may hold anything.
 pub type Buffer { pub readonly bytes: List<u8> = [], pub readonly size: Size = 0 }
+  claim @size <= @bytes.size
+
+// Each change claims exactly what this is afterward, so no piece that runs over can damage it.
+pub spec fn Buffer.used(self) -> [u8] { @bytes[..@size] }
 
 pub fn Buffer.new() -> Buffer { Buffer {} }
 
@@ -38,6 +42,8 @@ pub inline fn Buffer.has_room(self) -> Bool { @size + window <= @bytes.size }
 pub inline fn Buffer.add_ordinary(edit self, name: [u8], value: [u8]) {
   require @has_room(), is_ordinary(name.size, value.size)
 
+  claim @used() == (old self).used() + name + value
+
   @bytes.prefetch(@size + prefetch_distance)
   edit to = @bytes[@size..@size + window]
   @size += name.size + value.size
@@ -46,6 +52,8 @@ pub inline fn Buffer.add_ordinary(edit self, name: [u8], value: [u8]) {
 }
 
 pub inline fn Buffer.add(edit self, name: [u8], value: [u8]) {
+  claim @used() == (old self).used() + name + value
+
   if is_ordinary(name.size, value.size) {
     if not @has_room() { @bytes.grow_by(growth, blank) }
     @add_ordinary(name, value)
@@ -57,6 +65,12 @@ pub inline fn Buffer.add(edit self, name: [u8], value: [u8]) {
 
 // Adds a field whose name is already in the buffer.
 pub inline fn Buffer.add_again(edit self, name_start: Size, name_size: Size, value: [u8]) {
+  spec before = (old self).used()
+
+  claim if name_start + name_size <= before.size {
+    @used() == before + before[name_start..name_start + name_size] + value
+  }
+
   if @has_room() and is_ordinary(name_size, value.size) {
     @bytes.copy32(name_start, @size)
     copy_value(edit @bytes[@size + name_size..], value)
@@ -72,12 +86,18 @@ pub inline fn Buffer.add_again(edit self, name_start: Size, name_size: Size, val
 pub fn Buffer.overwrite(edit self, start: Size, bytes: [u8]) {
   require start + bytes.size <= @size
 
+  spec before = (old self).used()
+
+  claim @used() == before[..start] + bytes + before[start + bytes.size..]
+
   @bytes[start..start + bytes.size].copy_from(bytes)
 }
 
 // Leaves a window's worth of spare bytes. What doesn't fit is only written once, and not as blanks
 // first.
 fn Buffer.add_bytes(edit self, more: [u8]) {
+  claim @used() == (old self).used() + more
+
   end = @size + more.size
   if end + window <= @bytes.size {
     @bytes[@size..end].copy_from(more)
@@ -101,6 +121,8 @@ pub fn Buffer.clear(edit self) {
 inline fn copy_name(edit to: [u8], name: [u8]) {
   require 0 < name.size <= max_ordinary_name <= to.size
 
+  claim appears_at(to, name, 0)
+
   copy_ends(edit to, or_blanks(name, 16), 16)
   copy_quarters(edit to, or_blanks(name, 4), 4)
   copy_three_bytes(edit to, name)
@@ -109,6 +131,8 @@ inline fn copy_name(edit to: [u8], name: [u8]) {
 // Few values are under four bytes, so a branch is cheaper for those.
 inline fn copy_value(edit to: [u8], value: [u8]) {
   require value.size <= max_ordinary_value <= to.size
+
+  claim appears_at(to, value, 0)
 
   if value.size < 4 {
     return copy_three_bytes(edit to, if value.is_empty() { blanks } else { value })
@@ -121,12 +145,20 @@ inline fn copy_value(edit to: [u8], value: [u8]) {
 
 // Copies all of a source that's up to two pieces long.
 inline fn copy_ends(edit to: [u8], source: [u8], piece_size: Int) {
+  claim if source.size <= 2 * piece_size or appears_at(old to, source, 0) {
+    appears_at(to, source, 0)
+  }
+
   copy_piece(edit to, source, 0, piece_size)
   copy_piece(edit to, source, source.size - piece_size, piece_size)
 }
 
 // Copies all of a source that's up to four pieces long.
 inline fn copy_quarters(edit to: [u8], source: [u8], piece_size: Int) {
+  claim if source.size <= 4 * piece_size or appears_at(old to, source, 0) {
+    appears_at(to, source, 0)
+  }
+
   last = source.size - piece_size
   second = min(last, piece_size)
   copy_piece(edit to, source, 0, piece_size)
@@ -136,6 +168,8 @@ inline fn copy_quarters(edit to: [u8], source: [u8], piece_size: Int) {
 }
 
 inline fn copy_three_bytes(edit to: [u8], source: [u8]) {
+  claim if source.size <= 3 or appears_at(old to, source, 0) { appears_at(to, source, 0) }
+
   to[0] = source[0]
   to[source.size / 2] = source[source.size / 2]
   to[source.size - 1] = source[source.size - 1]
@@ -145,9 +179,16 @@ inline fn copy_three_bytes(edit to: [u8], source: [u8]) {
 inline fn or_blanks(source: [u8], size: Int) -> [u8] {
   from source
 
+  proved require size is 4 | 16 | 32
+  claim if source.size >= size { result == source }
+
   if (source.size & -size) != 0 { source } else { blanks[..size] }
 }
 
 inline fn copy_piece(edit to: [u8], source: [u8], at: Int, size: Int) {
+  claim every k in 0..to.size {
+    to[k] == if at <= k < at + size { source[k] } else { (old to)[k] }
+  }
+
   to[at..at + size].copy_from(source[at..at + size])
 }
