@@ -5,6 +5,7 @@
 
 import masks
 import ./buffer { Buffer, max_ordinary_value }
+import ./model { Line, Record, live }
 import ./names
 
 // Up to this many fields can be scanned, which is more than almost any honest message has.
@@ -37,12 +38,54 @@ pub type Store {
   wasted_bytes: Size = 0,
   oversized_spans: List<Span> = [],
   largest_footprint: Size = 0,
+  pub readonly records: ProofOnly<List<Record>> = proof_only([]),
 } where removed_count <= entries.size
+  // `records` is what the store was given, and the real fields agree with it.
+  claim @records.size == @entries.size
+  claim every at in 0..@entries.size { @entries[at].is_removed == @records[at].is_removed }
+  claim every at in 0..@entries.size {
+    @entries[at].name_size != oversized or at < @oversized_spans.size
+  }
+  claim @removed_count == @records.count(record => record.is_removed)
+  claim every at in 0..@entries.size {
+    holds(@buffer.used(), span_at(@entries, @oversized_spans, at), @records[at].line)
+  }
+  // No two fields share a byte, so writing over one value leaves the others alone.
+  claim every at in 0..@entries.size {
+    every earlier in 0..at {
+      are_apart(
+        span_at(@entries, @oversized_spans, earlier),
+        span_at(@entries, @oversized_spans, at),
+      )
+    }
+  }
+
+spec fn span_at(entries: [Entry], oversized_spans: [Span], at: Int) -> Span {
+  require 0 <= at < entries.size
+
+  entry = entries[at]
+  if entry.name_size == oversized and at < oversized_spans.size { return oversized_spans[at] }
+  Span { start: entry.start, name_size: entry.name_size, value_size: entry.value_size }
+}
+
+spec fn Span.end(self) -> Int { @start + @name_size + @value_size }
+
+spec fn are_apart(a: Span, b: Span) -> Bool { a.end() <= b.start or b.end() <= a.start }
+
+spec fn holds(bytes: [u8], span: Span, line: Line) -> Bool {
+  span.end() <= bytes.size
+    and line.name == bytes[span.start..span.start + span.name_size]
+    and line.value == bytes[span.start + span.name_size..span.end()]
+}
 
 pub fn Store.new() -> Store { Store {} }
 
 // Returns the number of fields that haven't been removed.
-pub fn Store.field_count(self) -> Size { @entries.size - @removed_count }
+pub fn Store.field_count(self) -> Size {
+  claim result == live(@records).size
+
+  @entries.size - @removed_count
+}
 
 // Returns the size of their names and values.
 pub fn Store.byte_count(self) -> Size { @buffer.size - @wasted_bytes }
@@ -50,6 +93,8 @@ pub fn Store.byte_count(self) -> Size { @buffer.size - @wasted_bytes }
 pub inline fn Store.is_removed(self, position: Int) -> Bool { @entries[position].is_removed }
 
 pub inline fn Store.name(self, position: Int) -> [u8] {
+  claim 0 <= position < @records.size and result == @records[position].line.name
+
   entry = @entries[position]
   if entry.name_size == oversized {
     span = @oversized_spans[position]
@@ -61,6 +106,8 @@ pub inline fn Store.name(self, position: Int) -> [u8] {
 }
 
 pub inline fn Store.value(self, position: Int) -> [u8] {
+  claim 0 <= position < @records.size and result == @records[position].line.value
+
   entry = @entries[position]
   if entry.name_size == oversized {
     span = @oversized_spans[position]
@@ -79,10 +126,10 @@ inline fn Store.span(self, position: Int) -> Span {
 }
 
 // Returns the entry to keep at this position.
-inline fn Store.entry_for(edit self, position: Size, span: Span) -> Entry {
+inline fn entry_for(edit oversized_spans: List<Span>, position: Size, span: Span) -> Entry {
   if span.start > 0xffff_ffff or span.name_size >= oversized or span.value_size > 0xffff {
-    @oversized_spans.grow_to(position + 1, span)
-    @oversized_spans[position] = span
+    oversized_spans.grow_to(position + 1, span)
+    oversized_spans[position] = span
     return Entry { start: 0, value_size: 0, name_size: oversized }
   }
 
@@ -100,19 +147,33 @@ pub inline fn Store.is_ready_for(self, name_size: Size, value_size: Size) -> Boo
 pub inline fn Store.push_quickly(edit self, name: [u8], value: [u8]) {
   require @is_ready_for(name.size, value.size)
 
+  claim @records == old @records + [Record { line: Line { name, value } }]
+
   entry = Entry { start: u32(@buffer.size), value_size: u16(value.size), name_size: u8(name.size) }
   @tags[@entries.size] = names.tag(name)
   @entries.push(entry)
   @buffer.add_ordinary(name, value)
+  @records = proof_only(@records + [Record { line: Line { name, value } }])
+  prove every at in 0..old @entries.size {
+    span_at(@entries, @oversized_spans, at) == span_at(old @entries, old @oversized_spans, at)
+  }
 }
 
 pub inline fn Store.push(edit self, name: [u8], value: [u8]) {
+  claim @records == old @records + [Record { line: Line { name, value } }]
+
   position = @entries.size
   span = Span { start: @buffer.size, name_size: name.size, value_size: value.size }
   if position == 0 { @entries.reserve(24) }
   if position < max_scanned { @tags[position] = names.tag(name) }
   @buffer.add(name, value)
-  @entries.push(@entry_for(position, span))
+  @entries.push(entry_for(edit @oversized_spans, position, span))
+  @records = proof_only(@records + [Record { line: Line { name, value } }])
+  prove every at in 0..old @entries.size {
+    span_at(@entries, @oversized_spans, at) == span_at(old @entries, old @oversized_spans, at)
+  }
+
+  prove span_at(@entries, @oversized_spans, position) == span
 }
 
 // Returns the position of the first field with this name. It compares all the tags at once, and
@@ -171,6 +232,10 @@ inline fn Store.tagged(self, tag: u8) -> u64 {
 pub inline fn Store.replace_value(edit self, position: Size, value: [u8]) {
   require not @is_removed(position)
 
+  claim @records == (old @records).with_item_at(position, Record {
+    line: Line { name: (old @records)[position].line.name, value },
+  })
+
   before = @span(position)
   var span = Span { ..before, value_size: value.size }
   if value.size > max_ordinary_value and value.size <= before.value_size {
@@ -182,16 +247,34 @@ pub inline fn Store.replace_value(edit self, position: Size, value: [u8]) {
     @wasted_bytes += before.name_size + before.value_size
   }
 
-  @entries[position] = @entry_for(position, span)
+  @entries[position] = entry_for(edit @oversized_spans, position, span)
+  @records = proof_only(
+    @records.with_item_at(position, Record {
+      line: Line { name: @records[position].line.name, value },
+    })
+  )
+  prove every at in 0..@entries.size {
+    span_at(@entries, @oversized_spans, at)
+      == if at == position { span } else { span_at(old @entries, old @oversized_spans, at) }
+  }
+
+  prove holds(@buffer.used(), span, @records[position].line)
 }
 
 pub fn Store.remove(edit self, position: Size) {
   require not @is_removed(position)
 
+  claim @records == (old @records).with_item_at(position, Record {
+    ..(old @records)[position],
+    is_removed: true,
+  })
+
   span = @span(position)
   @entries[position].is_removed = true
   @removed_count += 1
   @wasted_bytes += span.name_size + span.value_size
+  @records =
+    proof_only(@records.with_item_at(position, Record { ..@records[position], is_removed: true }))
 }
 
 // Says whether over half of the memory in use is left over from old fields. A sweep then costs no
@@ -203,10 +286,16 @@ pub fn Store.is_wasteful(self) -> Bool {
 
 // Drops all that's left of old fields, which gives the others new positions.
 pub fn Store.sweep(edit self) {
+  claim live(@records) == live(old @records)
+  claim @records.size == (old self).field_count()
+
   var swept = Store {}
   if @field_count() > 0 { swept.buffer.reserve(@byte_count()) }
   swept.entries.reserve(@field_count())
   for position in 0..@entries.size {
+    invariant live(swept.records) == live(@records[..position])
+    invariant swept.removed_count == 0
+
     if not @is_removed(position) { swept.push(@name(position), @value(position)) }
   }
 
@@ -219,6 +308,8 @@ pub fn Store.is_bloated(self) -> Bool { @largest_footprint > max(always_kept, 4 
 fn Store.footprint(self) -> Int { @buffer.size + @entries.size * entry_bytes }
 
 pub fn Store.clear(edit self) {
+  claim @records.size == 0
+
   @largest_footprint = max(@largest_footprint, @footprint())
   @removed_count = 0
   @buffer.clear()
@@ -227,4 +318,5 @@ pub fn Store.clear(edit self) {
   @entries.clear()
   @oversized_spans.clear()
   @wasted_bytes = 0
+  @records = proof_only([])
 }

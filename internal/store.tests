@@ -37,7 +37,7 @@ test "a span comes back whole, whether or not it fits in an entry" {
 
   var store = Store.new()
   for name in ["a", "b"] { store.push(name, "") }
-  store.entries[1] = store.entry_for(1, span)
+  store.entries[1] = entry_for(edit store.oversized_spans, 1, span)
   expect store.span(1) == span and store.name(0) == "a".bytes
 }
 
