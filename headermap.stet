@@ -6,6 +6,7 @@ pub module
 
 import ./internal/index { Index, max_positions }
 import ./internal/lines
+import ./internal/model { is_writable_name, live, written }
 import ./internal/store { Store, max_scanned }
 
 // The most fields that a map can hold. It's half of what a sixteen-bit slot can refer to, which
@@ -14,6 +15,13 @@ pub const max_fields = 1 << 15
 
 pub type HeaderMap { store: Store, index: Index }
 
+// A field as claims see it.
+pub type Line = model.Line
+
+// The map's fields as a plain list, in order and as they were spelled. The claims below say what
+// each call does in terms of this.
+pub spec fn HeaderMap.contents(self) -> List<Line> { live(@store.records) }
+
 pub data Full {}
 
 Full is Shown {
@@ -21,10 +29,18 @@ Full is Shown {
 }
 
 // Returns an empty map, which has allocated nothing yet.
-pub fn HeaderMap.new() -> HeaderMap { HeaderMap { store: Store.new(), index: Index.new() } }
+pub fn HeaderMap.new() -> HeaderMap {
+  claim result.contents().size == 0
+
+  HeaderMap { store: Store.new(), index: Index.new() }
+}
 
 // Returns the number of fields. A repeated field counts once for each value.
-pub fn HeaderMap.size(self) -> Size { @store.field_count() }
+pub fn HeaderMap.size(self) -> Size {
+  claim result == @contents().size
+
+  @store.field_count()
+}
 
 pub fn HeaderMap.is_empty(self) -> Bool { @size() == 0 }
 
@@ -39,6 +55,9 @@ pub fn HeaderMap.index_slots(self) -> Size { @index.slot_count() }
 pub simd fn HeaderMap.append(edit self, name: [u8], value: [u8]) fails Full uses Random {
   claim fails == ((old self).size() >= max_fields)
   claim if fails { identical(self, old self) }
+  claim if succeeds {
+    @contents() == (old self).contents() + [Line { name, value }]
+  }
 
   // Whatever the name collides with, the index doesn't grow if it has four slots for each field.
   claim if 4 * (old @store.entries.size + 1) <= (old self).index_slots() {
@@ -97,6 +116,8 @@ pub fn HeaderMap.retain(edit self, keep: fn(Field) -> Bool) uses Random {
 // Removes every field and forgets any seed, but keeps the memory for the next message. What a huge
 // message took is given back once a much smaller one has been cleared.
 pub fn HeaderMap.clear(edit self) {
+  claim @contents().size == 0 and not @is_seeded()
+
   if @store.is_bloated() {
     self = HeaderMap.new()
     return
@@ -133,15 +154,31 @@ pub Values is Iterator {
 }
 
 // Returns every field, in order and as it was spelled.
-pub fn HeaderMap.fields(self) -> Fields { Fields { store: @store, position: 0 } }
+pub fn HeaderMap.fields(self) -> Fields {
+  claim result.remaining() == @contents()
+
+  Fields { store: @store, position: 0 }
+}
 
 pub data Field { name: [u8], value: [u8] }
 
 pub type Fields { store: read Store, position: Size }
+  claim @position <= @store.entries.size
+
+pub spec fn Fields.remaining(self) -> List<Line> { live(@store.records[@position..]) }
 
 pub Fields is Iterator {
   fn next(edit self) -> Field? {
+    claim if result is some(field) {
+      (old self).remaining() == [Line { name: field.name, value: field.value }] + @remaining()
+    } else {
+      (old self).remaining().size == 0 and @remaining().size == 0
+    }
+
     for position in @position..@store.entries.size {
+      invariant live(@store.records[position..]) == (old self).remaining()
+
+      proof model.live_step(@store.records, position)
       if @store.is_removed(position) { continue }
       @position = position + 1
       return field_at(@store, position)
@@ -171,7 +208,9 @@ Unwritable is Shown {
 // up to you. It fails if a field could be read as something else, such as two headers.
 pub fn HeaderMap.write_to(self, edit out: List<u8>) fails Unwritable {
   claim if fails { out == old out }
-  tested claim succeeds == (@first_unwritable() is none)
+  claim succeeds == every line in @contents() { line.is_writable() }
+  claim if succeeds { out == old out + written(@contents()) }
+  claim if fails fault { is_first_fault(fault, @contents()) }
 
   start = out.size
   is_surely_safe = lines.write(edit out, @store)
@@ -181,9 +220,29 @@ pub fn HeaderMap.write_to(self, edit out: List<u8>) fails Unwritable {
   }
 }
 
+spec fn is_first_fault(fault: Unwritable, contents: [Line]) -> Bool {
+  before = match fault {
+    :bad_name(count) | :bad_value(count) => count
+  }
+
+  before < contents.size
+    and (every at in 0..before { contents[at].is_writable() })
+    and not contents[before].is_writable()
+    and (fault is :bad_value(_)) == is_writable_name(contents[before].name)
+}
+
 fn HeaderMap.first_unwritable(self) -> Unwritable? {
+  claim if result is some(fault) {
+    is_first_fault(fault, @contents())
+  } else {
+    every line in @contents() { line.is_writable() }
+  }
+
   var before: Size = 0
   for Field { name, value } in @fields() {
+    invariant before <= @contents().size and _rest.remaining() == @contents()[before..]
+    invariant every at in 0..before { @contents()[at].is_writable() }
+
     if not lines.is_safe_name(name) { return :bad_name(before) }
     if not lines.is_safe_value(value) { return :bad_value(before) }
     before += 1

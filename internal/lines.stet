@@ -2,6 +2,7 @@
 
 import masks
 import ./buffer { max_ordinary_name, max_ordinary_value, window }
+import ./model { Line, is_writable_name, is_writable_value, live, written }
 import ./store { Store }
 
 const name_bytes = ascii_set_where(byte => '!' <= byte <= '~' and byte != ':')
@@ -17,14 +18,14 @@ const growth = 2048
 // A colon or a space would make a reader see another name, or join the line to the one above. This
 // is mail's rule for a name, which allows all that HTTP's and SIP's do.
 pub fn is_safe_name(name: [u8]) -> Bool {
-  claim result == (name.size > 0 and every byte in name { 33 <= byte <= 126 and byte != ':' })
+  claim result == is_writable_name(name)
 
   name.size > 0 and name.skip(0, name_bytes) == name.size
 }
 
 // A line break would start another header, and a reader in C may take a NUL for the end.
 pub fn is_safe_value(value: [u8]) -> Bool {
-  claim result == every byte in value { byte != '\r' and byte != '\n' and byte != 0 }
+  claim result == is_writable_value(value)
 
   value.find_in(line_enders) is none
 }
@@ -32,7 +33,10 @@ pub fn is_safe_value(value: [u8]) -> Bool {
 // Adds a line for each field, safe or not. Returns true if they're all sure to be safe. It's false
 // for some that are too, as when a value has a tab, so the caller then has to check each one.
 pub simd fn write(edit out: List<u8>, store: Store) -> Bool {
-  claim out.size >= old out.size and out[..old out.size] == old out
+  claim out == old out + written(live(store.records))
+  claim if result {
+    every line in live(store.records) { line.is_writable() }
+  }
 
   if store.entries.is_empty() { return true }
   var at = out.size
@@ -42,8 +46,18 @@ pub simd fn write(edit out: List<u8>, store: Store) -> Bool {
   bytes = store.buffer.bytes[..]
   var lowest = [u8(0xff); 32], faults: u64 = 0
   for position, entry in store.entries {
-    invariant old out.size <= at <= out.size and out[..old out.size] == old out
+    invariant 0 <= at <= out.size
+      and out[..at] == old out + written(live(store.records[..position]))
+    invariant if faults == 0 and are_above_cr(lowest) {
+      every line in live(store.records[..position]) { line.is_writable() }
+    }
 
+    spec given = store.records[position].line
+    spec done = out[..at]
+    proof model.live_step(store.records, position)
+    prove written(live(store.records[..position + 1]))
+      == written(live(store.records[..position]))
+        + if entry.is_removed { [] } else { given.written() }
     name_size = Int(entry.name_size)
     value_size = Int(entry.value_size)
     if not buffer.is_ordinary(name_size, value_size) {
@@ -60,34 +74,100 @@ pub simd fn write(edit out: List<u8>, store: Store) -> Bool {
     // A whole window is copied, so that nothing depends on the sizes. What isn't wanted, including
     // all of a removed field, is written over by the next line.
     field = bytes[entry.start..Int(entry.start) + window]
-    edit line = out[at..at + line_window]
-    not_for_names = masks.bitmask_x32(k => field[k] -% '!' > '~' - '!' or field[k] == ':')
-    faults |= u64(not_for_names) & ((u64(1) << name_size) - 1)
-    line[..max_ordinary_name].copy_from(field[..max_ordinary_name])
-    line[name_size..name_size + 2].copy_from(": ")
-    for piece in 0..max_ordinary_value / 32 {
-      var row = [u8(0); 32]
-      for k in 0..32 { row[k] = field[name_size + 32 * piece + k] }
-      for k in 0..32 { lowest[k] = min(lowest[k], row[k]) }
-      for k in 0..32 { line[name_size + 2 + 32 * piece + k] = row[k] }
-    }
-
+    proof store.entry_is_exact(position)
+    prove field[..name_size] == given.name
+      and field[name_size..name_size + value_size] == given.value
+    faults |= name_faults(field, name_size)
+    write_window(edit out[at..at + line_window], field, name_size, value_size, edit lowest)
     line_size = name_size + value_size + punctuation
-    line[line_size - 2..line_size].copy_from("\r\n")
+    prove out[..at] == done and out[at..at + line_size] == given.written()
+    prove out[..at + line_size] == done + given.written()
     at += line_size * Int(not entry.is_removed)
   }
 
   out.truncate(at)
 
-  // CR is the highest of the bytes that a value can't have.
   faults == 0 and masks.bitmask_x32(k => lowest[k] <= '\r') == 0
+}
+
+// CR is the highest of the bytes that a value can't have.
+spec fn are_above_cr(bytes: [u8]) -> Bool {
+  every k in 0..bytes.size { bytes[k] > '\r' }
+}
+
+// Returns a bit for each byte of this window's name that a name can't have.
+inline fn name_faults(field: [u8], name_size: Int) -> u64 {
+  require field.size == window, 0 < name_size <= max_ordinary_name
+
+  claim if result == 0 { is_writable_name(field[..name_size]) }
+
+  not_for_names = masks.bitmask_x32(k => field[k] -% '!' > '~' - '!' or field[k] == ':')
+  faults = u64(not_for_names) & ((u64(1) << name_size) - 1)
+  prove every k in 0..32 {
+    faults != 0 or k >= name_size or not has_bit(not_for_names, k)
+  } by bits
+
+  faults
+}
+
+// Turns a window of the buffer into a line. It lowers `lowest` by each byte of the value, and by
+// some that follow it.
+inline fn write_window(
+  edit line: [u8],
+  field: [u8],
+  name_size: Int,
+  value_size: Int,
+  edit lowest: [u8; 32],
+) {
+  require line.size == line_window, field.size == window, buffer.is_ordinary(name_size, value_size)
+
+  claim line[..name_size + value_size + punctuation]
+    == field[..name_size] + ": ".bytes + field[name_size..name_size + value_size] + "\r\n".bytes
+  claim if are_above_cr(lowest) {
+    are_above_cr(old lowest) and is_writable_value(field[name_size..name_size + value_size])
+  }
+
+  line[..max_ordinary_name].copy_from(field[..max_ordinary_name])
+  line[name_size..name_size + 2].copy_from(": ")
+  for piece in 0..max_ordinary_value / 32 {
+    invariant every k in 0..name_size { line[k] == field[k] }
+    invariant line[name_size] == ':' and line[name_size + 1] == ' '
+    invariant every k in name_size..name_size + 32 * piece { line[k + 2] == field[k] }
+    invariant if are_above_cr(lowest) {
+      are_above_cr(old lowest) and every k in name_size..name_size + 32 * piece { field[k] > '\r' }
+    }
+
+    copy_row(edit line, field, name_size + 32 * piece, edit lowest)
+  }
+
+  line_size = name_size + value_size + punctuation
+  line[line_size - 2..line_size].copy_from("\r\n")
+}
+
+// Copies 32 bytes of a value, which is two bytes further along in its line than in its field.
+inline fn copy_row(edit line: [u8], field: [u8], start: Int, edit lowest: [u8; 32]) {
+  require line.size == line_window, field.size == window, 0 <= start <= window - 32
+
+  claim every k in 0..line.size {
+    line[k] == if start <= k - 2 < start + 32 { field[k - 2] } else { (old line)[k] }
+  }
+
+  claim if are_above_cr(lowest) {
+    are_above_cr(old lowest) and every k in start..start + 32 { field[k] > '\r' }
+  }
+
+  var row = [u8(0); 32]
+  for k in 0..32 { row[k] = field[start + k] }
+  for k in 0..32 { lowest[k] = min(lowest[k], row[k]) }
+  prove every k in start..start + 32 { lowest[k - start] <= field[k] }
+  for k in 0..32 { line[start + 2 + k] = row[k] }
 }
 
 // Returns where the line ends.
 fn write_line(edit out: List<u8>, start: Size, name: [u8], value: [u8]) -> Size {
   require start <= out.size
 
-  claim start <= result == out.size and out[..start] == (old out)[..start]
+  claim result == out.size and out == (old out)[..start] + name + ": ".bytes + value + "\r\n".bytes
 
   out.truncate(start)
   out.extend(name)

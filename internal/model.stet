@@ -6,10 +6,43 @@ pub data Line { name: List<u8>, value: List<u8> }
 // What a store has at one position. A removed field keeps its position until the next sweep.
 pub data Record { line: Line, is_removed: Bool = false }
 
+pub spec fn Record.lines(self) -> List<Line> {
+  if @is_removed { [] } else { [@line] }
+}
+
 // The fields that haven't been removed, in order.
 pub spec fn live(records: [Record]) -> List<Line> {
   claim result.size == records.size - records.count(record => record.is_removed)
 
   last = records.last() else return []
-  live(records[..records.size - 1]) + if last.is_removed { [] } else { [last.line] }
+  live(records[..records.size - 1]) + last.lines()
+}
+
+pub spec fn is_writable_name(name: [u8]) -> Bool {
+  name.size > 0 and every byte in name { 33 <= byte <= 126 and byte != ':' }
+}
+
+pub spec fn is_writable_value(value: [u8]) -> Bool {
+  every byte in value { byte != '\r' and byte != '\n' and byte != 0 }
+}
+
+pub spec fn Line.is_writable(self) -> Bool { is_writable_name(@name) and is_writable_value(@value) }
+
+pub spec fn Line.written(self) -> List<u8> { @name + ": ".bytes + @value + "\r\n".bytes }
+
+pub spec fn written(lines: [Line]) -> List<u8> { lines.flat_map(line => line.written()) }
+
+pub proof fn live_step(records: [Record], at: Int) {
+  require 0 <= at < records.size
+
+  claim live(records[..at + 1]) == live(records[..at]) + records[at].lines()
+  claim live(records[at..]) == records[at].lines() + live(records[at + 1..])
+
+  live_join([records[at]], records[at + 1..])
+}
+
+pub proof fn live_join(a: [Record], b: [Record]) {
+  claim live(a + b) == live(a) + live(b)
+
+  if b.size > 0 { live_join(a, b[..b.size - 1]) }
 }
