@@ -1,6 +1,8 @@
 // The plain list of fields that the claims compare a map with. Only proofs use it, so it takes no
 // time or memory.
 
+import ./names { key }
+
 pub data Line { name: List<u8>, value: List<u8> }
 
 // What a store has at one position. A removed field keeps its position until the next sweep.
@@ -16,6 +18,18 @@ pub spec fn live(records: [Record]) -> List<Line> {
 
   last = records.last() else return []
   live(records[..records.size - 1]) + last.lines()
+}
+
+pub spec fn Line.is_named(self, name: [u8]) -> Bool { key(@name) == key(name) }
+
+pub spec fn Record.is_named(self, name: [u8]) -> Bool { not @is_removed and @line.is_named(name) }
+
+// Says whether `found` is the position of the first field with this name, from `start` on.
+pub spec fn is_first(found: Size?, records: [Record], name: [u8], start: Int) -> Bool {
+  end = found else records.size
+  0 <= start
+    and (found is none or (start <= end < records.size and records[end].is_named(name)))
+    and every at in start..end { not records[at].is_named(name) }
 }
 
 pub spec fn is_writable_name(name: [u8]) -> Bool {

@@ -3,9 +3,11 @@
 // A removed field stays where it is until the next sweep, so that removing one doesn't move the
 // rest.
 
+part proofs/store
+
 import masks
 import ./buffer { Buffer, max_ordinary_value }
-import ./model { Line, Record, live }
+import ./model { Line, Record, is_first, live }
 import ./names
 
 // Up to this many fields can be scanned, which is more than almost any honest message has.
@@ -49,6 +51,9 @@ pub type Store {
   claim @removed_count == @records.count(record => record.is_removed)
   claim every at in 0..@entries.size {
     holds(@buffer.used(), span_at(@entries, @oversized_spans, at), @records[at].line)
+  }
+  claim every at in 0..min(@entries.size, max_scanned) {
+    @tags[at] == names.tag(@records[at].line.name)
   }
   // No two fields share a byte, so writing over one value leaves the others alone.
   claim every at in 0..@entries.size {
@@ -195,6 +200,9 @@ pub inline fn Store.push(edit self, name: [u8], value: [u8]) {
 pub inline fn Store.scan(self, name: [u8]) -> Size? {
   require @entries.size <= max_scanned
 
+  claim is_first(result, @records, name, 0)
+
+  proof @tags_match(name)
   @first_named(name, @tagged(names.tag(name)))
 }
 
@@ -202,12 +210,28 @@ pub inline fn Store.scan(self, name: [u8]) -> Size? {
 pub inline fn Store.scan_after(self, position: Size) -> Size? {
   require position < @entries.size <= max_scanned
 
+  claim is_first(result, @records, @records[position].line.name, position + 1)
+
   later = @tagged(@tags[position]) & (~u64(1) <<% position)
+  proof @tags_match(@records[position].line.name)
+  proof later_bits(@tagged(@tags[position]), position)
   if later == 0 { none } else { @search(@name(position), later) }
+}
+
+// Says whether `found` is the first of these positions that has this name.
+spec fn Store.is_first_among(self, found: Size?, name: [u8], positions: u64) -> Bool {
+  end = found else @records.size
+  (found is none
+      or (end < @records.size and has_bit(positions, end) and @records[end].is_named(name)))
+    and every at in 0..end {
+      not has_bit(positions, at) or not @records[at].is_named(name)
+    }
 }
 
 // The first of these positions is nearly always the one, so the loop is kept out of the way.
 inline fn Store.first_named(self, name: [u8], positions: u64) -> Size? {
+  claim @is_first_among(result, name, positions)
+
   if positions == 0 { return none }
   position = masks.first_set_bit(positions)
   if @is_named(position, name) {
@@ -218,15 +242,30 @@ inline fn Store.first_named(self, name: [u8], positions: u64) -> Size? {
 }
 
 inline fn Store.is_named(self, position: Int, name: [u8]) -> Bool {
+  claim 0 <= position < @records.size and result == @records[position].is_named(name)
+
   not @is_removed(position) and names.are_same(name, @name(position))
 }
 
 fn Store.search(self, name: [u8], positions: u64) -> Size? {
+  claim @is_first_among(result, name, positions)
+
   var candidates = positions
+  spec var done = 0
   while candidates != 0 {
+    invariant 0 <= done <= @records.size
+    invariant every at in 0..64 {
+      has_bit(candidates, at) == (at >= done and has_bit(positions, at))
+    }
+
+    invariant every at in 0..done {
+      not has_bit(positions, at) or not @records[at].is_named(name)
+    }
+
     position = masks.first_set_bit(candidates)
     if @is_named(position, name) { return position }
     candidates = masks.clear_first_set_bit(candidates)
+    spec done = position + 1
   }
 
   none
@@ -236,8 +275,13 @@ fn Store.search(self, name: [u8], positions: u64) -> Size? {
 inline fn Store.tagged(self, tag: u8) -> u64 {
   require @entries.size <= max_scanned
 
+  claim every at in 0..64 {
+    has_bit(result, at) == (at < @entries.size and @tags[at] == tag)
+  }
+
   early = masks.bitmask_x32(k => @tags[k] == tag)
   late = masks.bitmask_x16(k => @tags[32 + k] == tag)
+  proof joined_bits(early, late, @entries.size)
   (u64(early) | (u64(late) << 32)) & ((u64(1) << @entries.size) - 1)
 }
 
