@@ -4,7 +4,7 @@
 
 pub module
 
-import ./internal/index { Index, max_positions }
+import ./internal/index { Index, is_sized_for, max_positions }
 import ./internal/lines
 import ./internal/model { is_writable_name, live, written }
 import ./internal/store { Store, max_scanned }
@@ -14,6 +14,26 @@ import ./internal/store { Store, max_scanned }
 pub const max_fields = 1 << 15
 
 pub type HeaderMap { store: Store, index: Index }
+  claim are_in_step(@store, @index)
+  // Whatever a name collides with, no call grows an index that has four slots for each field.
+  claim every pub method {
+    if (old self).has_spare_slots() { @index_slots() <= (old self).index_slots() }
+  }
+
+// The number of fields decides the index's size exactly, so their names have no say in it.
+spec fn are_in_step(store: Store, index: Index) -> Bool {
+  if is_indexed(store) {
+    is_sized_for(index.slot_count(), store.entries.size)
+  } else {
+    index.slot_count() == 0
+  }
+}
+
+// Says whether there are four slots for each field and one more, counting any that wait to be
+// swept.
+pub spec fn HeaderMap.has_spare_slots(self) -> Bool {
+  4 * (@store.entries.size + 1) <= @index_slots()
+}
 
 // A field as claims see it.
 pub type Line = model.Line
@@ -59,11 +79,6 @@ pub simd fn HeaderMap.append(edit self, name: [u8], value: [u8]) fails Full uses
     @contents() == (old self).contents() + [Line { name, value }]
   }
 
-  // Whatever the name collides with, the index doesn't grow if it has four slots for each field.
-  claim if 4 * (old @store.entries.size + 1) <= (old self).index_slots() {
-    @index_slots() <= (old self).index_slots()
-  }
-
   if not @store.is_ready_for(name.size, value.size) { return @append_slowly(name, value) }
   @store.push_quickly(name, value)
 }
@@ -71,9 +86,9 @@ pub simd fn HeaderMap.append(edit self, name: [u8], value: [u8]) fails Full uses
 // Handles a long list, an unusual field or a buffer that has to grow.
 simd fn HeaderMap.append_slowly(edit self, name: [u8], value: [u8]) fails Full uses Random {
   if @size() >= max_fields { fail Full {} }
-  if @store.entries.size == max_positions { @sweep() }
+  if @store.entries.size == max_positions { sweep(edit @store, edit @index) }
   @store.push(name, value)
-  if @is_indexed() { @index.add_last(@store, name) }
+  if is_indexed(@store) { @index.add_last(@store, name) }
 }
 
 // Makes this the name's only value. The first field of that name keeps its place and its spelling,
@@ -84,25 +99,29 @@ pub simd fn HeaderMap.set(edit self, name: [u8], value: [u8]) fails Full uses Ra
   }
 
   first = @find_first(name) else return @append(name, value)
-  if @find_next(first) is some(second) {
-    _ = @remove_from(second)
-    if @is_indexed() { @index.forget_repeats(@store, first) }
+  if find_next(@store, @index, first) is some(second) {
+    _ = remove_from(edit @store, @index, second)
+    if is_indexed(@store) { @index.forget_repeats(@store, first) }
   }
 
   @store.replace_value(first, value)
-  if @store.is_wasteful() { @sweep() }
+  if @store.is_wasteful() { sweep(edit @store, edit @index) }
 }
 
 // Removes every field with this name, and returns how many there were.
 pub simd fn HeaderMap.remove(edit self, name: [u8]) -> ignorable Size uses Random {
+  claim @index_slots() <= (old self).index_slots()
+
   first = @find_first(name) else return 0
-  removed = @remove_from(first)
-  if @store.is_wasteful() { @sweep() }
+  removed = remove_from(edit @store, @index, first)
+  if @store.is_wasteful() { sweep(edit @store, edit @index) }
   removed
 }
 
 // Removes each field for which `keep` returns false.
 pub fn HeaderMap.retain(edit self, keep: fn(Field) -> Bool) uses Random {
+  claim @index_slots() <= (old self).index_slots()
+
   size_before = @size()
   for position in 0..@store.entries.size {
     if @store.is_removed(position) { continue }
@@ -110,7 +129,9 @@ pub fn HeaderMap.retain(edit self, keep: fn(Field) -> Bool) uses Random {
   }
 
   // The index can't hold a name that has lost only some of its fields, so this can't wait.
-  if (@is_indexed() and @size() < size_before) or @store.is_wasteful() { @sweep() }
+  if (is_indexed(@store) and @store.field_count() < size_before) or @store.is_wasteful() {
+    sweep(edit @store, edit @index)
+  }
 }
 
 // Removes every field and forgets any seed, but keeps the memory for the next message. What a huge
@@ -148,7 +169,7 @@ pub type Values { map: read HeaderMap, position: Size? }
 pub Values is Iterator {
   fn next(edit self) -> [u8]? {
     position = try @position
-    @position = @map.find_next(position)
+    @position = find_next(@map.store, @map.index, position)
     @map.store.value(position)
   }
 }
@@ -251,32 +272,37 @@ fn HeaderMap.first_unwritable(self) -> Unwritable? {
   none
 }
 
-fn HeaderMap.is_indexed(self) -> Bool { @store.entries.size > max_scanned }
-
 inline fn HeaderMap.find_first(self, name: [u8]) -> Size? {
-  if @is_indexed() { @index.find_first(@store, name) } else { @store.scan(name) }
+  if is_indexed(@store) { @index.find_first(@store, name) } else { @store.scan(name) }
 }
 
+// This and the helpers below take a map's parts, since they're called while those are out of step.
+fn is_indexed(store: Store) -> Bool { store.entries.size > max_scanned }
+
 // Returns the position of the next field that has the same name as this one.
-inline fn HeaderMap.find_next(self, position: Size) -> Size? {
-  if @is_indexed() { return @index.find_next(position) }
-  @store.scan_after(position)
+inline fn find_next(store: Store, index: Index, position: Size) -> Size? {
+  if is_indexed(store) { return index.find_next(position) }
+  store.scan_after(position)
 }
 
 // Removes the field at this position and the later ones of its name, and returns how many.
-simd fn HeaderMap.remove_from(edit self, first: Size) -> Size {
+simd fn remove_from(edit store: Store, index: Index, first: Size) -> Size {
   var next: Size? = first, removed: Size = 0
   while next is some(position) {
-    next = @find_next(position)
-    @store.remove(position)
+    next = find_next(store, index, position)
+    store.remove(position)
     removed += 1
   }
 
   removed
 }
 
-fn HeaderMap.sweep(edit self) {
-  @store.sweep()
-  @index.forget_fields()
-  if @is_indexed() { @index.catch_up(@store) }
+fn sweep(edit store: Store, edit index: Index) {
+  claim live(store.records) == live(old store.records)
+  claim store.entries.size == (old store).field_count()
+  claim are_in_step(store, index)
+
+  store.sweep()
+  index.forget_fields()
+  if is_indexed(store) { index.catch_up(store) }
 }

@@ -65,7 +65,7 @@ pub simd fn Index.catch_up(edit self, store: Store) {
   claim if 4 * count <= old @slots.size {
     @slots.size == old @slots.size
   } else {
-    4 * count <= @slots.size < 8 * count
+    is_sized_for(@slots.size, count)
   }
 
   var is_placed = store.entries.size * slots_per_field <= @slots.size or @grow(store)
@@ -96,11 +96,16 @@ pub fn Index.clear(edit self) {
   @seed = none
 }
 
+// Only one power of two fits any count.
+pub spec fn is_sized_for(slot_count: Int, field_count: Int) -> Bool {
+  4 * field_count <= slot_count < 8 * field_count and any bits in 0..19 { slot_count == 1 << bits }
+}
+
 // Returns the smallest power of two that has room for this many fields.
 fn slots_for(field_count: Size) -> Size {
   require 0 < field_count <= max_positions
 
-  claim 4 * field_count <= result < 8 * field_count
+  claim is_sized_for(result, field_count)
 
   1 << (field_count * slots_per_field - 1).bit_width()
 }
@@ -153,7 +158,7 @@ inline fn probe(slots: [u16], hash: u32, is_wanted: fn(u16) -> Bool) -> Size? {
 // Moves each ring to a larger table. No two have the same name, so no names are compared. Stops and
 // returns false if one would take too many probes.
 fn Index.grow(edit self, store: Store) -> Bool {
-  claim 4 * store.entries.size <= @slots.size < 8 * store.entries.size
+  claim is_sized_for(@slots.size, store.entries.size)
 
   @slots.clear()
   @slots.grow_to(slots_for(store.entries.size), vacant)
