@@ -3,6 +3,9 @@
 // The table's size depends only on the number of fields, and it's always mostly vacant. So a long
 // probe can only mean that the hash is failing, and the remedy is a new hash and never more slots.
 
+part index_rules, proofs/index
+
+import ./model { Record }
 import ./names { Seed }
 import ./store { Store }
 
@@ -125,20 +128,35 @@ fn Index.reseed(edit self, store: Store) {
 }
 
 inline fn Index.hash(self, name: [u8]) -> u32 {
+  claim result == hash_of(@seed, name)
+
   u32.wrap(if @seed is some(seed) { names.seeded_hash(seed, name) } else { names.quick_hash(name) })
 }
 
 // Returns the slot that has this name, or else the vacant one where it belongs. Returns none if all
 // the slots that it may have are taken by other names.
 inline fn Index.slot_for(self, store: Store, name: [u8], hash: u32) -> Size? {
+  claim if @has_hashes(store.records) and hash == hash_of(@seed, name) {
+    result == slot_of(@slots, @seed, store.records, name)
+  }
+
+  proof @hashes_match(store.records, name)
+
   // The first name that has this hash is nearly always the one.
   slot = try probe(@slots, hash, last => @links[last].hash == hash)
-  if @slots[slot] == vacant or names.are_same(name, store.name(@slots[slot])) { return slot }
+  if @slots[slot] == vacant or store.has_name(@slots[slot], name) { return slot }
   @slot_among_collisions(store, name, hash)
 }
 
 fn Index.slot_among_collisions(self, store: Store, name: [u8], hash: u32) -> Size? {
-  probe(@slots, hash, last => @links[last].hash == hash and names.are_same(name, store.name(last)))
+  claim if @has_hashes(store.records) and hash == hash_of(@seed, name) {
+    result == slot_of(@slots, @seed, store.records, name)
+  }
+
+  proof @hashes_match(store.records, name)
+  found = probe(@slots, hash, last => @links[last].hash == hash and store.has_name(last, name))
+  prove if found is some(slot) { not has_other_name(@slots, store.records, name, slot) }
+  found
 }
 
 // Returns the first slot for this hash that's vacant or holds a wanted position.
@@ -146,6 +164,13 @@ inline fn probe(slots: [u16], hash: u32, is_wanted: fn(u16) -> Bool) -> Size? {
   mask = slots.size - 1
   var slot = Int(hash) & mask
   for step in 1..=max_probes {
+    invariant slot == slot_at(hash, slots.size, step - 1)
+    invariant every n in 0..step - 1 {
+      slots.get(slot_at(hash, slots.size, n)) is some(last)
+        and last != vacant
+        and not is_wanted(last)
+    }
+
     if slots[slot] == vacant or is_wanted(slots[slot]) { return slot }
 
     // Steps that get longer keep neighboring names from merging into one long run.

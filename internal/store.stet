@@ -244,7 +244,14 @@ inline fn Store.first_named(self, name: [u8], positions: u64) -> Size? {
 inline fn Store.is_named(self, position: Int, name: [u8]) -> Bool {
   claim 0 <= position < @records.size and result == @records[position].is_named(name)
 
-  not @is_removed(position) and names.are_same(name, @name(position))
+  not @is_removed(position) and @has_name(position, name)
+}
+
+// This is true of a removed field too.
+pub inline fn Store.has_name(self, position: Int, name: [u8]) -> Bool {
+  claim 0 <= position < @records.size and result == @records[position].line.is_named(name)
+
+  names.are_same(name, @name(position))
 }
 
 fn Store.search(self, name: [u8], positions: u64) -> Size? {
