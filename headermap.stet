@@ -6,7 +6,7 @@ pub module
 
 import ./internal/index { Index, is_sized_for, max_positions }
 import ./internal/lines
-import ./internal/model { is_writable_name, live, written }
+import ./internal/model { Record, are_removed_between, is_first, is_writable_name, live, written }
 import ./internal/store { Store, max_scanned }
 
 // The most fields that a map can hold. It's half of what a sixteen-bit slot can refer to, which
@@ -22,11 +22,13 @@ pub type HeaderMap { store: Store, index: Index }
 
 // The number of fields decides the index's size exactly, so their names have no say in it.
 spec fn are_in_step(store: Store, index: Index) -> Bool {
-  if is_indexed(store) {
-    is_sized_for(index.slot_count(), store.entries.size)
-  } else {
-    index.slot_count() == 0
-  }
+  index.is_right(store.records)
+    and if is_indexed(store) {
+      index.field_count() == store.entries.size
+        and is_sized_for(index.slot_count(), store.entries.size)
+    } else {
+      index.field_count() == 0 and index.slot_count() == 0
+    }
 }
 
 // Says whether there are four slots for each field and one more, counting any that wait to be
@@ -87,7 +89,9 @@ pub simd fn HeaderMap.append(edit self, name: [u8], value: [u8]) fails Full uses
 simd fn HeaderMap.append_slowly(edit self, name: [u8], value: [u8]) fails Full uses Random {
   if @size() >= max_fields { fail Full {} }
   if @store.entries.size == max_positions { sweep(edit @store, edit @index) }
+  spec before = @store.records
   @store.push(name, value)
+  proof @index.ignores_values(before, @store.records)
   if is_indexed(@store) { @index.add_last(@store, name) }
 }
 
@@ -99,12 +103,28 @@ pub simd fn HeaderMap.set(edit self, name: [u8], value: [u8]) fails Full uses Ra
   }
 
   first = @find_first(name) else return @append(name, value)
-  if find_next(@store, @index, first) is some(second) {
+  next = find_next(@store, @index, first)
+  prove is_first(next, @store.records, name, first + 1)
+  if next is some(second) {
     _ = remove_from(edit @store, @index, second)
+    proof @index.ignores_removal(
+      old @store.records,
+      @store.records.with_item_at(first, Record { ..@store.records[first], is_removed: true }),
+      name,
+    )
     if is_indexed(@store) { @index.forget_repeats(@store, first) }
   }
 
+  spec without_repeats = @store.records
+  prove are_removed_between(
+    old @store.records,
+    without_repeats,
+    name,
+    first + 1,
+    without_repeats.size,
+  )
   @store.replace_value(first, value)
+  proof @index.ignores_values(without_repeats, @store.records)
   if @store.is_wasteful() { sweep(edit @store, edit @index) }
 }
 
@@ -114,6 +134,7 @@ pub simd fn HeaderMap.remove(edit self, name: [u8]) -> ignorable Size uses Rando
 
   first = @find_first(name) else return 0
   removed = remove_from(edit @store, @index, first)
+  proof @index.ignores_removal(old @store.records, @store.records, name)
   if @store.is_wasteful() { sweep(edit @store, edit @index) }
   removed
 }
@@ -273,6 +294,8 @@ fn HeaderMap.first_unwritable(self) -> Unwritable? {
 }
 
 inline fn HeaderMap.find_first(self, name: [u8]) -> Size? {
+  claim is_first(result, @store.records, name, 0)
+
   if is_indexed(@store) { @index.find_first(@store, name) } else { @store.scan(name) }
 }
 
@@ -287,9 +310,22 @@ inline fn find_next(store: Store, index: Index, position: Size) -> Size? {
 
 // Removes the field at this position and the later ones of its name, and returns how many.
 simd fn remove_from(edit store: Store, index: Index, first: Size) -> Size {
+  spec before = old store.records
+
+  proved require are_in_step(store, index), first < before.size, not before[first].is_removed
+  claim are_removed_between(before, store.records, before[first].line.name, first, before.size)
+  claim result == (old store).field_count() - store.field_count()
+
   var next: Size? = first, removed: Size = 0
   while next is some(position) {
+    spec name = before[first].line.name
+
+    invariant if next is some(at) { first <= at < before.size and before[at].is_named(name) }
+    invariant are_removed_between(before, store.records, name, first, next else before.size)
+    invariant removed == (old store).field_count() - store.field_count()
+
     next = find_next(store, index, position)
+    prove is_first(next, before, name, position + 1)
     store.remove(position)
     removed += 1
   }
@@ -298,6 +334,7 @@ simd fn remove_from(edit store: Store, index: Index, first: Size) -> Size {
 }
 
 fn sweep(edit store: Store, edit index: Index) {
+  proved require store.entries.size <= max_positions
   claim live(store.records) == live(old store.records)
   claim store.entries.size == (old store).field_count()
   claim are_in_step(store, index)

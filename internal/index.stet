@@ -5,7 +5,7 @@
 
 part index_rules, proofs/index
 
-import ./model { Record }
+import ./model { Line, Record, is_first }
 import ./names { Seed }
 import ./store { Store }
 
@@ -38,6 +38,14 @@ pub fn Index.slot_count(self) -> Size { @slots.size }
 pub fn Index.is_seeded(self) -> Bool { @seed is not none }
 
 pub simd fn Index.find_first(self, store: Store, name: [u8]) -> Size? {
+  claim if @is_right(store.records) and @field_count() == store.entries.size {
+    is_first(result, store.records, name, 0)
+  }
+
+  proof if @is_right(store.records) {
+    slot_has_last(@slots, @seed, store.records, @links.size, name)
+  }
+
   last = @slots[try @slot_for(store, name, @hash(name))]
   if last == vacant or store.is_removed(last) { none } else { Size(@links[last].next) }
 }
@@ -50,6 +58,11 @@ pub fn Index.find_next(self, position: Size) -> Size? {
 // Adds the store's newest field. Its name is hashed from the caller's copy, since bytes that have
 // just been stored in pieces are slow to read.
 pub inline fn Index.add_last(edit self, store: Store, name: [u8]) {
+  proved require store.records.last() is some(last)
+    and last == Record { line: Line { ..last.line, name } }
+  proved require @is_right(store.records), store.entries.size <= max_positions
+  claim @is_right(store.records) and @field_count() == store.entries.size
+
   position = @links.size
   if position + 1 != store.entries.size or store.entries.size * slots_per_field > @slots.size {
     return @catch_up(store)
@@ -65,6 +78,8 @@ pub simd fn Index.catch_up(edit self, store: Store) {
   // Only the number of fields decides the size, and the result is between 1/8 and 1/4 full.
   spec count = store.entries.size
 
+  proved require @is_right(store.records), store.entries.size <= max_positions
+  claim @is_right(store.records) and @field_count() == store.entries.size
   claim if 4 * count <= old @slots.size {
     @slots.size == old @slots.size
   } else {
@@ -73,6 +88,9 @@ pub simd fn Index.catch_up(edit self, store: Store) {
 
   var is_placed = store.entries.size * slots_per_field <= @slots.size or @grow(store)
   for position in @links.size..store.entries.size {
+    invariant @links.size == position and @has_hashes(store.records)
+    invariant if is_placed { @has_placed(store.records, position) }
+
     name = store.name(position)
     hash = @hash(name)
     @links.push(Link { hash, next: u16(position) })
@@ -84,9 +102,30 @@ pub simd fn Index.catch_up(edit self, store: Store) {
 
 // Makes this field, which is the first of its name, the only one in its ring.
 pub fn Index.forget_repeats(edit self, store: Store, first: Size) {
+  // The index knows nothing of which fields are removed, so it's also right if this one is.
+  proved require first < @field_count() == store.entries.size, not store.records[first].is_removed
+  proved require @is_right(store.records.with_item_at(first, Record {
+    ..store.records[first],
+    is_removed: true,
+  }))
+
+  proved require every at in 0..store.records.size {
+    at == first or not store.records[at].is_named(store.records[first].line.name)
+  }
+
+  claim @is_right(store.records) and @field_count() == store.entries.size
+
   slot = @slot_for(store, store.name(first), @links[first].hash) else panic("every ring has a slot")
   @slots[slot] = u16(first)
   @links[first].next = u16(first)
+  proof ring_is_restored(
+    old self,
+    self,
+    store.records.with_item_at(first, Record { ..store.records[first], is_removed: true }),
+    store.records,
+    first,
+    slot,
+  )
 }
 
 // Forgets every field, but keeps the seed, since the names that called for it may come back.
@@ -116,12 +155,21 @@ fn slots_for(field_count: Size) -> Size {
 // Rebuilds the table in the slots that it has. A seed almost never fails, but if one does, the next
 // is independent of it.
 fn Index.reseed(edit self, store: Store) {
+  proved require @links.size <= min(store.records.size, max_positions)
   claim @is_seeded() and @slots.size == old @slots.size
+  claim @is_right(store.records) and @links.size == old @links.size
 
   loop {
     random = Random.bytes(16)
     @seed = Seed { low: random.load_le64(0), high: random.load_le64(8) }
-    for position in 0..@links.size { @links[position].hash = @hash(store.name(position)) }
+    for position in 0..@links.size {
+      invariant every at in 0..position {
+        @links[at].hash == hash_of(@seed, store.records[at].line.name)
+      }
+
+      @links[position].hash = @hash(store.name(position))
+    }
+
     @slots.fill(vacant)
     if @place_all(store) { return }
   }
@@ -183,15 +231,28 @@ inline fn probe(slots: [u16], hash: u32, is_wanted: fn(u16) -> Bool) -> Size? {
 // Moves each ring to a larger table. No two have the same name, so no names are compared. Stops and
 // returns false if one would take too many probes.
 fn Index.grow(edit self, store: Store) -> Bool {
+  proved require @is_right(store.records)
   claim is_sized_for(@slots.size, store.entries.size)
+  claim if result { @is_right(store.records) }
 
   @slots.clear()
   @slots.grow_to(slots_for(store.entries.size), vacant)
   for position, link in @links {
+    invariant has_moved(@slots, @seed, @links, store.records, position)
+
     is_last = link.next <= position
     if not is_last or store.is_removed(position) { continue }
     slot = probe(@slots, link.hash, _ => false) else return false
+    proof is_not_moved_yet(@slots, @seed, @links, store.records, position)
+    prove slot_of(@slots, @seed, store.records, store.records[position].line.name) == slot
+    proof slot_is_taken(@slots, @seed, store.records, position, slot)
     @slots[slot] = u16(position)
+  }
+
+  prove every at in 0..@links.size {
+    if not store.records[at].is_removed { is_reachable(@slots, @seed, store.records, at) }
+  } by {
+    ring_leads_to_last(@slots, @seed, @links, store.records, at)
   }
 
   true
@@ -199,6 +260,13 @@ fn Index.grow(edit self, store: Store) -> Bool {
 
 // Puts a field at the end of its name's ring. Returns false if that would take too many probes.
 inline fn Index.place(edit self, store: Store, position: Size, name: [u8], hash: u32) -> Bool {
+  proved require @has_hashes(store.records), @has_placed(store.records, position)
+  proved require position < min(@links.size, max_positions), not store.records[position].is_removed
+  proved require name == store.records[position].line.name, hash == hash_of(@seed, name)
+  claim result == (slot_of(old @slots, @seed, store.records, name) is not none)
+  claim @has_hashes(store.records) and @links.size == old @links.size
+  claim if result { @has_placed(store.records, position + 1) }
+
   slot = @slot_for(store, name, hash) else return false
   last = replace(edit @slots[slot], u16(position))
   if last == vacant or store.is_removed(last) {
@@ -207,12 +275,30 @@ inline fn Index.place(edit self, store: Store, position: Size, name: [u8], hash:
     @links[position].next = replace(edit @links[last].next, u16(position))
   }
 
+  proof slot_is_taken(old @slots, @seed, store.records, position, slot)
+  proof slot_has_last(old @slots, @seed, store.records, position, name)
+  proof if last == vacant or store.records[last].is_removed {
+    ring_begins(old @links, @links, store.records, position)
+  } else {
+    ring_gains(old @links, @links, store.records, position, last)
+  }
+
+  prove reaches_all(@slots, @seed, store.records, position + 1)
   true
 }
 
 // Puts every field in an empty table. Stops and returns false if one would take too many probes.
 fn Index.place_all(edit self, store: Store) -> Bool {
+  proved require @has_hashes(store.records),
+    @has_placed(store.records, 0),
+    @links.size <= max_positions
+  claim @links.size == old @links.size
+  claim if result { @is_right(store.records) }
+
   for position in 0..@links.size {
+    invariant @links.size == old @links.size
+    invariant @has_hashes(store.records) and @has_placed(store.records, position)
+
     if store.is_removed(position) { continue }
     if not @place(store, position, store.name(position), @links[position].hash) { return false }
   }

@@ -47,6 +47,8 @@ spec fn probe_length(slots: [u16], records: [Record], name: [u8], hash: u32, pas
 spec fn slot_of(slots: [u16], seed: Seed?, records: [Record], name: [u8]) -> Int? {
   opaque
 
+  claim if result is some(slot) { not has_other_name(slots, records, name, slot) }
+
   hash = hash_of(seed, name)
   passed = probe_length(slots, records, name, hash, 0)
   if passed == max_probes { none } else { slot_at(hash, slots.size, passed) }
@@ -55,4 +57,54 @@ spec fn slot_of(slots: [u16], seed: Seed?, records: [Record], name: [u8]) -> Int
 spec fn Index.has_hashes(self, records: [Record]) -> Bool {
   @links.size <= records.size
     and every at in 0..@links.size { @links[at].hash == hash_of(@seed, records[at].line.name) }
+}
+
+// A search for this field's name ends at the field, or at a later one of that name.
+spec fn is_reachable(slots: [u16], seed: Seed?, records: [Record], at: Int) -> Bool {
+  0 <= at < records.size
+    and slot_of(slots, seed, records, records[at].line.name) is some(slot)
+    and 0 <= slot < slots.size
+    and slots[slot] != vacant
+    and at <= slots[slot] < records.size
+    and not records[slots[slot]].is_removed
+}
+
+// The slots lead to each of the first `count` fields, and to no others.
+spec fn reaches_all(slots: [u16], seed: Seed?, records: [Record], count: Int) -> Bool {
+  0 <= count <= min(records.size, max_positions)
+    and (every slot in 0..slots.size { slots[slot] == vacant or slots[slot] < count })
+    and every at in 0..count {
+      records[at].is_removed or is_reachable(slots, seed, records, at)
+    }
+}
+
+// `next` is the following field of this one's name, or the first if this is the last.
+spec fn is_next_in_ring(records: [Record], count: Int, at: Int, next: Int) -> Bool {
+  0 <= at < count
+    and 0 <= next < count
+    and count <= records.size
+    and records[next].is_named(records[at].line.name)
+    and every other in 0..count {
+      if records[other].is_named(records[at].line.name) {
+        if next > at { other <= at or other >= next } else { next <= other <= at }
+      }
+    }
+}
+
+spec fn has_rings(links: [Link], records: [Record], count: Int) -> Bool {
+  0 <= count <= min(links.size, records.size) and every at in 0..count {
+    records[at].is_removed or is_next_in_ring(records, count, at, links[at].next)
+  }
+}
+
+spec fn Index.has_placed(self, records: [Record], count: Int) -> Bool {
+  reaches_all(@slots, @seed, records, count) and has_rings(@links, records, count)
+}
+
+// How many of a store's fields the index has been given.
+pub spec fn Index.field_count(self) -> Int { @links.size }
+
+// The index is right about all the fields that it has been given.
+pub spec fn Index.is_right(self, records: [Record]) -> Bool {
+  @has_hashes(records) and @has_placed(records, @links.size)
 }

@@ -32,6 +32,21 @@ pub spec fn is_first(found: Size?, records: [Record], name: [u8], start: Int) ->
     and every at in start..end { not records[at].is_named(name) }
 }
 
+// Says whether the only change is that this name's fields from `start` up to `end` are removed.
+pub spec fn are_removed_between(
+  before: [Record],
+  after: [Record],
+  name: [u8],
+  start: Int,
+  end: Int,
+) -> Bool {
+  after.size == before.size and every at in 0..before.size {
+    after[at].line == before[at].line
+      and after[at].is_removed
+        == (before[at].is_removed or (start <= at < end and before[at].is_named(name)))
+  }
+}
+
 pub spec fn is_writable_name(name: [u8]) -> Bool {
   name.size > 0 and every byte in name { 33 <= byte <= 126 and byte != ':' }
 }
