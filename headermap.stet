@@ -6,7 +6,9 @@ pub module
 
 import ./internal/index { Index, is_sized_for, max_positions }
 import ./internal/lines
-import ./internal/model { Record, are_removed_between, is_first, is_writable_name, live, written }
+import ./internal/model {
+  Record, are_removed_between, is_first, is_writable_name, live, values_of, written,
+}
 import ./internal/store { Store, max_scanned }
 
 // The most fields that a map can hold. It's half of what a sixteen-bit slot can refer to, which
@@ -169,11 +171,17 @@ pub fn HeaderMap.clear(edit self) {
   @index.clear()
 }
 
-pub simd fn HeaderMap.has(self, name: [u8]) -> Bool { @find_first(name) is not none }
+pub simd fn HeaderMap.has(self, name: [u8]) -> Bool {
+  claim result == (values_of(@contents(), name).size > 0)
+
+  @find_first(name) is not none
+}
 
 // Returns the first value of the fields with this name.
 pub simd fn HeaderMap.get(self, name: [u8]) -> [u8]? {
   from self
+
+  claim result == values_of(@contents(), name).first()
 
   @store.value(try @find_first(name))
 }
@@ -182,15 +190,39 @@ pub simd fn HeaderMap.get(self, name: [u8]) -> [u8]? {
 pub simd fn HeaderMap.get_all(self, name: [u8]) -> Values {
   from self
 
-  Values { map: self, position: @find_first(name) }
+  claim result.remaining() == values_of(@contents(), name)
+
+  Values { map: self, position: @find_first(name), name: proof_only(name) }
 }
 
-pub type Values { map: read HeaderMap, position: Size? }
+pub type Values { map: read HeaderMap, position: Size?, name: ProofOnly<List<u8>> }
+  claim if @position is some(at) {
+    at < @map.store.records.size and @map.store.records[at].is_named(@name)
+  }
+
+pub spec fn Values.remaining(self) -> List<List<u8>> {
+  values_from(@map.store.records, @name, @position)
+}
+
+spec fn values_from(records: [Record], name: [u8], position: Size?) -> List<List<u8>> {
+  if position is some(at) and at < records.size {
+    [records[at].line.value] + values_of(live(records[at + 1..]), name)
+  } else {
+    []
+  }
+}
 
 pub Values is Iterator {
   fn next(edit self) -> [u8]? {
+    claim if result is some(value) {
+      (old self).remaining() == [value] + @remaining()
+    } else {
+      (old self).remaining().size == 0 and @remaining().size == 0
+    }
+
     position = try @position
     @position = find_next(@map.store, @map.index, position)
+    proof model.first_value(@position, @map.store.records, @name, position + 1)
     @map.store.value(position)
   }
 }
@@ -295,8 +327,11 @@ fn HeaderMap.first_unwritable(self) -> Unwritable? {
 
 inline fn HeaderMap.find_first(self, name: [u8]) -> Size? {
   claim is_first(result, @store.records, name, 0)
+  claim values_from(@store.records, name, result) == values_of(@contents(), name)
 
-  if is_indexed(@store) { @index.find_first(@store, name) } else { @store.scan(name) }
+  first = if is_indexed(@store) { @index.find_first(@store, name) } else { @store.scan(name) }
+  proof model.first_value(first, @store.records, name, 0)
+  first
 }
 
 // This and the helpers below take a map's parts, since they're called while those are out of step.

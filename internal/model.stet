@@ -1,6 +1,8 @@
 // The plain list of fields that the claims compare a map with. Only proofs use it, so it takes no
 // time or memory.
 
+part proofs/model
+
 import ./names { key }
 
 pub data Line { name: List<u8>, value: List<u8> }
@@ -23,6 +25,10 @@ pub spec fn live(records: [Record]) -> List<Line> {
 pub spec fn Line.is_named(self, name: [u8]) -> Bool { key(@name) == key(name) }
 
 pub spec fn Record.is_named(self, name: [u8]) -> Bool { not @is_removed and @line.is_named(name) }
+
+pub spec fn values_of(lines: [Line], name: [u8]) -> List<List<u8>> {
+  lines.filter(line => line.is_named(name)).map(line => line.value)
+}
 
 // Says whether `found` is the position of the first field with this name, from `start` on.
 pub spec fn is_first(found: Size?, records: [Record], name: [u8], start: Int) -> Bool {
@@ -60,18 +66,3 @@ pub spec fn Line.is_writable(self) -> Bool { is_writable_name(@name) and is_writ
 pub spec fn Line.written(self) -> List<u8> { @name + ": ".bytes + @value + "\r\n".bytes }
 
 pub spec fn written(lines: [Line]) -> List<u8> { lines.flat_map(line => line.written()) }
-
-pub proof fn live_step(records: [Record], at: Int) {
-  require 0 <= at < records.size
-
-  claim live(records[..at + 1]) == live(records[..at]) + records[at].lines()
-  claim live(records[at..]) == records[at].lines() + live(records[at + 1..])
-
-  live_join([records[at]], records[at + 1..])
-}
-
-pub proof fn live_join(a: [Record], b: [Record]) {
-  claim live(a + b) == live(a) + live(b)
-
-  if b.size > 0 { live_join(a, b[..b.size - 1]) }
-}
