@@ -7,7 +7,8 @@ pub module
 import ./internal/index { Index, is_sized_for, max_positions }
 import ./internal/lines
 import ./internal/model {
-  Record, are_removed_between, is_first, is_writable_name, live, values_of, written,
+  Record, are_removed_between, is_first, is_writable_name, live, values_of, with_only_value,
+  without_name, written,
 }
 import ./internal/store { Store, max_scanned }
 
@@ -100,11 +101,22 @@ simd fn HeaderMap.append_slowly(edit self, name: [u8], value: [u8]) fails Full u
 // Makes this the name's only value. The first field of that name keeps its place and its spelling,
 // and the others are removed. If there's none, one is added at the end.
 pub simd fn HeaderMap.set(edit self, name: [u8], value: [u8]) fails Full uses Random {
-  claim if fails {
-    (old self).size() >= max_fields and identical(self, old self)
+  claim if fails { identical(self, old self) }
+  claim fails
+    == ((old self).size() >= max_fields and values_of((old self).contents(), name).size == 0)
+  claim if succeeds {
+    @contents() == with_only_value((old self).contents(), name, value)
   }
 
-  first = @find_first(name) else return @append(name, value)
+  claim if values_of((old self).contents(), name).size > 0 {
+    @index_slots() <= (old self).index_slots()
+  }
+
+  first = @find_first(name) else {
+    proof model.none_is_named(@store.records, name)
+    return @append(name, value)
+  }
+
   next = find_next(@store, @index, first)
   prove is_first(next, @store.records, name, first + 1)
   if next is some(second) {
@@ -127,28 +139,47 @@ pub simd fn HeaderMap.set(edit self, name: [u8], value: [u8]) fails Full uses Ra
   )
   @store.replace_value(first, value)
   proof @index.ignores_values(without_repeats, @store.records)
+  proof model.name_is_set(old @store.records, without_repeats, @store.records, first, name, value)
   if @store.is_wasteful() { sweep(edit @store, edit @index) }
 }
 
 // Removes every field with this name, and returns how many there were.
 pub simd fn HeaderMap.remove(edit self, name: [u8]) -> ignorable Size uses Random {
+  claim @contents() == without_name((old self).contents(), name)
+  claim result == values_of((old self).contents(), name).size
   claim @index_slots() <= (old self).index_slots()
 
   first = @find_first(name) else return 0
   removed = remove_from(edit @store, @index, first)
   proof @index.ignores_removal(old @store.records, @store.records, name)
+  proof model.name_is_removed(old @store.records, @store.records, name)
   if @store.is_wasteful() { sweep(edit @store, edit @index) }
   removed
 }
 
 // Removes each field for which `keep` returns false.
 pub fn HeaderMap.retain(edit self, keep: fn(Field) -> Bool) uses Random {
+  claim @contents()
+    == (old self).contents().filter(line => keep(Field { name: line.name, value: line.value }))
   claim @index_slots() <= (old self).index_slots()
 
   size_before = @size()
   for position in 0..@store.entries.size {
+    spec before = old @store.records
+
+    invariant @store.records.size == before.size and @store.field_count() <= size_before
+    invariant every at in position..before.size { @store.records[at] == before[at] }
+    invariant @store.field_count() < size_before or @store.records == before
+    invariant live(@store.records[..position])
+      == live(before[..position]).filter(line => keep(Field { name: line.name, value: line.value }))
+
+    spec done = @store.records[..position]
+    proof model.live_step(before, position)
+    proof model.live_step(@store.records, position)
     if @store.is_removed(position) { continue }
     if not keep(field_at(@store, position)) { @store.remove(position) }
+    prove @store.records[..position] == done
+    proof model.live_step(@store.records, position)
   }
 
   // The index can't hold a name that has lost only some of its fields, so this can't wait.

@@ -30,6 +30,18 @@ pub spec fn values_of(lines: [Line], name: [u8]) -> List<List<u8>> {
   lines.filter(line => line.is_named(name)).map(line => line.value)
 }
 
+pub spec fn without_name(lines: [Line], name: [u8]) -> List<Line> {
+  lines.filter(line => not line.is_named(name))
+}
+
+// The name's first field gets this value and its others go. If it has none, one is added.
+pub spec fn with_only_value(lines: [Line], name: [u8], value: [u8]) -> List<Line> {
+  first = lines.find_where(line => line.is_named(name)) else return lines + [Line { name, value }]
+  lines[..first]
+    + [Line { name: lines[first].name, value }]
+    + without_name(lines[first + 1..], name)
+}
+
 // Says whether `found` is the position of the first field with this name, from `start` on.
 pub spec fn is_first(found: Size?, records: [Record], name: [u8], start: Int) -> Bool {
   end = found else records.size

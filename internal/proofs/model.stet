@@ -21,7 +21,7 @@ proof fn values_join(a: [Line], b: [Line], name: [u8]) {
   claim values_of(a + b, name) == values_of(a, name) + values_of(b, name)
 }
 
-proof fn none_is_named(records: [Record], name: [u8]) {
+pub proof fn none_is_named(records: [Record], name: [u8]) {
   require every at in 0..records.size { not records[at].is_named(name) }
 
   claim every line in live(records) { not line.is_named(name) }
@@ -49,4 +49,61 @@ pub proof fn first_value(found: Size?, records: [Record], name: [u8], start: Int
     values_join(live(records[start..at]), live(records[at..]), name)
     values_join([records[at].line], live(records[at + 1..]), name)
   }
+}
+
+pub proof fn name_is_removed(before: [Record], after: [Record], name: [u8]) {
+  require are_removed_between(before, after, name, 0, before.size)
+
+  claim live(after) == without_name(live(before), name)
+  claim live(before).size - live(after).size == values_of(live(before), name).size
+
+  if before.size > 0 {
+    name_is_removed(before[..before.size - 1], after[..after.size - 1], name)
+  }
+}
+
+proof fn live_around(records: [Record], at: Int) {
+  require 0 <= at < records.size, not records[at].is_removed
+
+  claim live(records) == live(records[..at]) + [records[at].line] + live(records[at + 1..])
+
+  live_join(records[..at + 1], records[at + 1..])
+  live_step(records, at)
+}
+
+proof fn first_is_set(earlier: [Line], first: Line, later: [Line], name: [u8], value: [u8]) {
+  require first.is_named(name), every line in earlier { not line.is_named(name) }
+
+  claim with_only_value(earlier + [first] + later, name, value)
+    == earlier + [Line { name: first.name, value }] + without_name(later, name)
+
+  lines = earlier + [first] + later
+  prove lines[earlier.size] == first
+  prove lines.find_where(line => line.is_named(name)) == earlier.size
+  prove lines[..earlier.size] == earlier and lines[earlier.size + 1..] == later
+}
+
+pub proof fn name_is_set(
+  before: [Record],
+  without_repeats: [Record],
+  after: [Record],
+  first: Size,
+  name: [u8],
+  value: [u8],
+) {
+  require is_first(first, before, name, 0)
+  require are_removed_between(before, without_repeats, name, first + 1, before.size)
+  require after == without_repeats.with_item_at(first, Record {
+    line: Line { name: before[first].line.name, value },
+  })
+
+  claim live(after) == with_only_value(live(before), name, value)
+
+  live_around(before, first)
+  live_around(after, first)
+  prove every at in 0..first { after[at] == before[at] }
+  prove after[..first] == before[..first]
+  none_is_named(before[..first], name)
+  name_is_removed(before[first + 1..], after[first + 1..], name)
+  first_is_set(live(before[..first]), before[first].line, live(before[first + 1..]), name, value)
 }
