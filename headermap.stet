@@ -18,6 +18,9 @@ pub const max_fields = 1 << 15
 
 pub type HeaderMap { store: Store, index: Index }
   claim are_in_step(@store, @index)
+  claim every pub method except [clear] {
+    if (old self).is_seeded() { @is_seeded() }
+  }
   // Whatever a name collides with, no call grows an index that has four slots for each field.
   claim every pub method {
     if (old self).has_spare_slots() { @index_slots() <= (old self).index_slots() }
@@ -38,6 +41,20 @@ spec fn are_in_step(store: Store, index: Index) -> Bool {
 // swept.
 pub spec fn HeaderMap.has_spare_slots(self) -> Bool {
   4 * (@store.entries.size + 1) <= @index_slots()
+}
+
+// Says whether other names have all 16 of the slots where this one may go.
+pub spec fn HeaderMap.has_long_probe(self, name: [u8]) -> Bool {
+  @index.has_long_probe(@store.records, name)
+}
+
+// However a name got in, and however the index has grown or been swept since, it's within 16
+// probes.
+pub proof fn every_name_has_a_short_probe(map: HeaderMap, name: [u8]) {
+  claim if map.has_long_probe(name) { values_of(map.contents(), name).size == 0 } by {
+    map.index.has_short_probes(map.store.records, name)
+    model.none_is_named(map.store.records, name)
+  }
 }
 
 // A field as claims see it.
@@ -84,6 +101,17 @@ pub simd fn HeaderMap.append(edit self, name: [u8], value: [u8]) fails Full uses
     @contents() == (old self).contents() + [Line { name, value }]
   }
 
+  // Unless the index is due to grow or be swept, a long probe reseeds it and nothing else does.
+  claim if (old self).size() < max_fields
+      and (old self).has_spare_slots()
+      and old @store.entries.size < max_positions {
+    if (old self).has_long_probe(name) {
+      Random.bytes called and @is_seeded()
+    } else {
+      Random.bytes never called and @is_seeded() == (old self).is_seeded()
+    }
+  }
+
   if not @store.is_ready_for(name.size, value.size) { return @append_slowly(name, value) }
   @store.push_quickly(name, value)
 }
@@ -95,6 +123,7 @@ simd fn HeaderMap.append_slowly(edit self, name: [u8], value: [u8]) fails Full u
   spec before = @store.records
   @store.push(name, value)
   proof @index.ignores_values(before, @store.records)
+  proof @index.ignores_next_field(before, Record { line: Line { name, value } }, name)
   if is_indexed(@store) { @index.add_last(@store, name) }
 }
 
@@ -404,6 +433,7 @@ fn sweep(edit store: Store, edit index: Index) {
   claim live(store.records) == live(old store.records)
   claim store.entries.size == (old store).field_count()
   claim are_in_step(store, index)
+  claim if (old index).is_seeded() { index.is_seeded() }
 
   store.sweep()
   index.forget_fields()

@@ -62,6 +62,13 @@ pub inline fn Index.add_last(edit self, store: Store, name: [u8]) {
     and last == Record { line: Line { ..last.line, name } }
   proved require @is_right(store.records), store.entries.size <= max_positions
   claim @is_right(store.records) and @field_count() == store.entries.size
+  claim if old @links.size + 1 == store.entries.size and 4 * store.entries.size <= old @slots.size {
+    if (old self).has_long_probe(store.records, name) {
+      Random.bytes called and @is_seeded()
+    } else {
+      Random.bytes never called and @is_seeded() == (old self).is_seeded()
+    }
+  }
 
   position = @links.size
   if position + 1 != store.entries.size or store.entries.size * slots_per_field > @slots.size {
@@ -80,6 +87,7 @@ pub simd fn Index.catch_up(edit self, store: Store) {
 
   proved require @is_right(store.records), store.entries.size <= max_positions
   claim @is_right(store.records) and @field_count() == store.entries.size
+  claim if (old self).is_seeded() { @is_seeded() }
   claim if 4 * count <= old @slots.size {
     @slots.size == old @slots.size
   } else {
@@ -157,6 +165,9 @@ fn slots_for(field_count: Size) -> Size {
 fn Index.reseed(edit self, store: Store) {
   proved require @links.size <= min(store.records.size, max_positions)
   claim @is_seeded() and @slots.size == old @slots.size
+  claim last Random.bytes returned drawn
+    and drawn.size == 16
+    and @seed == Seed { low: drawn.load_le64(0), high: drawn.load_le64(8) }
   claim @is_right(store.records) and @links.size == old @links.size
 
   loop {

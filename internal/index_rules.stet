@@ -2,6 +2,9 @@
 
 part of index
 
+// The README's limit. It's kept apart from `max_probes`, so that changing that fails the proofs.
+const promised_probes = 16
+
 spec fn hash_of(seed: Seed?, name: [u8]) -> u32 {
   opaque
 
@@ -24,18 +27,18 @@ spec fn has_other_name(slots: [u16], records: [Record], name: [u8], slot: Int) -
 
 // How many other names a search passes, if it has passed this many already.
 spec fn probe_length(slots: [u16], records: [Record], name: [u8], hash: u32, passed: Int) -> Int {
-  require 0 <= passed <= max_probes
-  decreases max_probes - passed
+  require 0 <= passed <= promised_probes
+  decreases promised_probes - passed
 
-  claim passed <= result <= max_probes
+  claim passed <= result <= promised_probes
   claim every n in passed..result {
     has_other_name(slots, records, name, slot_at(hash, slots.size, n))
   }
 
-  claim result == max_probes
+  claim result == promised_probes
     or not has_other_name(slots, records, name, slot_at(hash, slots.size, result))
 
-  if passed == max_probes
+  if passed == promised_probes
       or not has_other_name(slots, records, name, slot_at(hash, slots.size, passed)) {
     return passed
   }
@@ -51,7 +54,11 @@ spec fn slot_of(slots: [u16], seed: Seed?, records: [Record], name: [u8]) -> Int
 
   hash = hash_of(seed, name)
   passed = probe_length(slots, records, name, hash, 0)
-  if passed == max_probes { none } else { slot_at(hash, slots.size, passed) }
+  if passed == promised_probes { none } else { slot_at(hash, slots.size, passed) }
+}
+
+pub spec fn Index.has_long_probe(self, records: [Record], name: [u8]) -> Bool {
+  slot_of(@slots, @seed, records, name) is none
 }
 
 spec fn Index.has_hashes(self, records: [Record]) -> Bool {

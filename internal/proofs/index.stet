@@ -199,6 +199,24 @@ pub proof fn Index.ignores_values(self, records: [Record], new_records: [Record]
   same_searches(self, records, new_records)
 }
 
+pub proof fn Index.ignores_next_field(self, records: [Record], next: Record, name: [u8]) {
+  require @is_right(records)
+
+  claim @has_long_probe(records + [next], name) == @has_long_probe(records, name)
+
+  same_search(@slots, records, name, @slots, records + [next], name, @seed)
+}
+
+pub proof fn Index.has_short_probes(self, records: [Record], name: [u8]) {
+  require @is_right(records)
+
+  claim every at in 0..@field_count() {
+    if records[at].is_named(name) { not @has_long_probe(records, name) }
+  }
+
+  slot_has_last(@slots, @seed, records, @links.size, name)
+}
+
 // It also stays right if its store removes all the fields of a name.
 pub proof fn Index.ignores_removal(self, records: [Record], new_records: [Record], name: [u8]) {
   require @is_right(records), @field_count() <= new_records.size
