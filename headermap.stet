@@ -4,12 +4,14 @@
 
 pub module
 
+import cost
 import ./internal/index { Index, is_sized_for, max_positions }
 import ./internal/lines
 import ./internal/model {
   Record, are_removed_between, is_first, is_writable_name, live, values_of, with_only_value,
   without_name, written,
 }
+import ./internal/names
 import ./internal/store { Store, max_scanned }
 
 // The most fields that a map can hold. It's half of what a sixteen-bit slot can refer to, which
@@ -231,8 +233,12 @@ pub fn HeaderMap.clear(edit self) {
   @index.clear()
 }
 
+// The most work that finding a name takes: that of comparing it 50 times, whatever the map holds.
+pub spec fn lookup_steps(name: [u8]) -> Int { 50 * names.comparison_steps(name) }
+
 pub simd fn HeaderMap.has(self, name: [u8]) -> Bool {
   claim result == (values_of(@contents(), name).size > 0)
+  claim cost.steps() <= lookup_steps(name)
 
   @find_first(name) is not none
 }
@@ -242,6 +248,7 @@ pub simd fn HeaderMap.get(self, name: [u8]) -> [u8]? {
   from self
 
   claim result == values_of(@contents(), name).first()
+  claim cost.steps() <= lookup_steps(name)
 
   @store.value(try @find_first(name))
 }
@@ -251,6 +258,7 @@ pub simd fn HeaderMap.get_all(self, name: [u8]) -> Values {
   from self
 
   claim result.remaining() == values_of(@contents(), name)
+  claim cost.steps() <= lookup_steps(name)
 
   Values { map: self, position: @find_first(name), name: proof_only(name) }
 }
@@ -274,6 +282,7 @@ spec fn values_from(records: [Record], name: [u8], position: Size?) -> List<List
 
 pub Values is Iterator {
   fn next(edit self) -> [u8]? {
+    claim cost.steps() <= lookup_steps(@name)
     claim if result is some(value) {
       (old self).remaining() == [value] + @remaining()
     } else {
@@ -387,6 +396,7 @@ fn HeaderMap.first_unwritable(self) -> Unwritable? {
 
 inline fn HeaderMap.find_first(self, name: [u8]) -> Size? {
   claim is_first(result, @store.records, name, 0)
+  claim cost.steps() <= lookup_steps(name)
   claim values_from(@store.records, name, result) == values_of(@contents(), name)
 
   first = if is_indexed(@store) { @index.find_first(@store, name) } else { @store.scan(name) }

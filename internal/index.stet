@@ -5,6 +5,7 @@
 
 part index_rules, proofs/index
 
+import cost
 import ./model { Line, Record, is_first }
 import ./names { Seed }
 import ./store { Store }
@@ -38,6 +39,7 @@ pub fn Index.slot_count(self) -> Size { @slots.size }
 pub fn Index.is_seeded(self) -> Bool { @seed is not none }
 
 pub simd fn Index.find_first(self, store: Store, name: [u8]) -> Size? {
+  claim cost.steps() <= 18 * names.comparison_steps(name)
   claim if @is_right(store.records) and @field_count() == store.entries.size {
     is_first(result, store.records, name, 0)
   }
