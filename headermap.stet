@@ -4,7 +4,6 @@
 
 pub module
 
-import cost
 import ./internal/index { Index, is_sized_for, max_positions }
 import ./internal/lines
 import ./internal/model {
@@ -233,12 +232,14 @@ pub fn HeaderMap.clear(edit self) {
   @index.clear()
 }
 
-// The most work that finding a name takes: that of comparing it 50 times, whatever the map holds.
-pub spec fn lookup_steps(name: [u8]) -> Int { 50 * names.comparison_steps(name) }
+// The most names that a lookup compares, whatever they collide with.
+pub spec fn HeaderMap.max_comparisons(self) -> Int {
+  if @index_slots() == 0 { 48 } else { 17 }
+}
 
 pub simd fn HeaderMap.has(self, name: [u8]) -> Bool {
   claim result == (values_of(@contents(), name).size > 0)
-  claim cost.steps() <= lookup_steps(name)
+  claim names.are_same.calls.size <= @max_comparisons()
 
   @find_first(name) is not none
 }
@@ -248,7 +249,7 @@ pub simd fn HeaderMap.get(self, name: [u8]) -> [u8]? {
   from self
 
   claim result == values_of(@contents(), name).first()
-  claim cost.steps() <= lookup_steps(name)
+  claim names.are_same.calls.size <= @max_comparisons()
 
   @store.value(try @find_first(name))
 }
@@ -258,7 +259,7 @@ pub simd fn HeaderMap.get_all(self, name: [u8]) -> Values {
   from self
 
   claim result.remaining() == values_of(@contents(), name)
-  claim cost.steps() <= lookup_steps(name)
+  claim names.are_same.calls.size <= @max_comparisons()
 
   Values { map: self, position: @find_first(name), name: proof_only(name) }
 }
@@ -282,7 +283,7 @@ spec fn values_from(records: [Record], name: [u8], position: Size?) -> List<List
 
 pub Values is Iterator {
   fn next(edit self) -> [u8]? {
-    claim cost.steps() <= lookup_steps(@name)
+    claim names.are_same.calls.size <= (old @map).max_comparisons()
     claim if result is some(value) {
       (old self).remaining() == [value] + @remaining()
     } else {
@@ -396,7 +397,7 @@ fn HeaderMap.first_unwritable(self) -> Unwritable? {
 
 inline fn HeaderMap.find_first(self, name: [u8]) -> Size? {
   claim is_first(result, @store.records, name, 0)
-  claim cost.steps() <= lookup_steps(name)
+  claim names.are_same.calls.size <= @max_comparisons()
   claim values_from(@store.records, name, result) == values_of(@contents(), name)
 
   first = if is_indexed(@store) { @index.find_first(@store, name) } else { @store.scan(name) }

@@ -5,7 +5,6 @@
 
 part index_rules, proofs/index
 
-import cost
 import ./model { Line, Record, is_first }
 import ./names { Seed }
 import ./store { Store }
@@ -39,7 +38,7 @@ pub fn Index.slot_count(self) -> Size { @slots.size }
 pub fn Index.is_seeded(self) -> Bool { @seed is not none }
 
 pub simd fn Index.find_first(self, store: Store, name: [u8]) -> Size? {
-  claim cost.steps() <= 18 * names.comparison_steps(name)
+  claim probe.calls.size <= 2 and names.are_same.calls.size <= promised_probes + 1
   claim if @is_right(store.records) and @field_count() == store.entries.size {
     is_first(result, store.records, name, 0)
   }

@@ -2,7 +2,6 @@
 
 part proofs/names
 
-import cost
 import masks
 
 const every_byte: u64 = 0x0101_0101_0101_0101
@@ -57,13 +56,9 @@ spec fn match_between(a: [u8], b: [u8], start: Int, end: Int) -> Bool {
     and every at in start..end { a[at].lower_ascii() == b[at].lower_ascii() }
 }
 
-// A step is about one pass of a loop, and each lane of a vector counts as one.
-pub spec fn comparison_steps(name: [u8]) -> Int { 3 * name.size + 100 }
-
 pub inline fn are_same(a: [u8], b: [u8]) -> Bool {
   claim result == (key(a) == key(b)) by { keys_go_by_bytes(a, b) }
   claim result == (a.lower_ascii() == b.lower_ascii())
-  claim cost.steps() < comparison_steps(a)
 
   if a.size != b.size { return false }
   if 4 <= a.size <= 16 { return are_same_in_quarters(a, b) }

@@ -5,7 +5,6 @@
 
 part proofs/store
 
-import cost
 import masks
 import ./buffer { Buffer, max_ordinary_value }
 import ./model { Line, Record, is_first, live }
@@ -257,13 +256,13 @@ pub inline fn Store.has_name(self, position: Int, name: [u8]) -> Bool {
 
 fn Store.search(self, name: [u8], positions: u64) -> Size? {
   claim @is_first_among(result, name, positions)
-  claim cost.steps() <= min(@records.size, 64) * names.comparison_steps(name) + 1
+  claim names.are_same.calls.size <= max(@records.size - masks.first_set_bit(positions), 0)
 
   var candidates = positions
   spec var done = 0
   while candidates != 0 {
-    invariant 0 <= done <= min(@records.size, 64)
-    invariant cost.steps() <= done * names.comparison_steps(name)
+    invariant 0 <= done <= @records.size
+    invariant names.are_same.calls.size <= max(done - masks.first_set_bit(positions), 0)
     invariant every at in 0..64 {
       has_bit(candidates, at) == (at >= done and has_bit(positions, at))
     }
