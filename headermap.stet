@@ -240,6 +240,7 @@ pub spec fn HeaderMap.max_comparisons(self) -> Int {
 pub simd fn HeaderMap.has(self, name: [u8]) -> Bool {
   claim result == (values_of(@contents(), name).size > 0)
   claim names.are_same.calls.size <= @max_comparisons()
+  claim never panics
 
   @find_first(name) is not none
 }
@@ -250,6 +251,7 @@ pub simd fn HeaderMap.get(self, name: [u8]) -> [u8]? {
 
   claim result == values_of(@contents(), name).first()
   claim names.are_same.calls.size <= @max_comparisons()
+  claim never panics
 
   @store.value(try @find_first(name))
 }
@@ -260,6 +262,7 @@ pub simd fn HeaderMap.get_all(self, name: [u8]) -> Values {
 
   claim result.remaining() == values_of(@contents(), name)
   claim names.are_same.calls.size <= @max_comparisons()
+  claim never panics
 
   Values { map: self, position: @find_first(name), name: proof_only(name) }
 }
@@ -284,6 +287,7 @@ spec fn values_from(records: [Record], name: [u8], position: Size?) -> List<List
 pub Values is Iterator {
   fn next(edit self) -> [u8]? {
     claim names.are_same.calls.size <= (old @map).max_comparisons()
+    claim never panics
     claim if result is some(value) {
       (old self).remaining() == [value] + @remaining()
     } else {
@@ -313,6 +317,7 @@ pub spec fn Fields.remaining(self) -> List<Line> { live(@store.records[@position
 
 pub Fields is Iterator {
   fn next(edit self) -> Field? {
+    claim never panics
     claim if result is some(field) {
       (old self).remaining() == [Line { name: field.name, value: field.value }] + @remaining()
     } else {
@@ -355,6 +360,7 @@ pub fn HeaderMap.write_to(self, edit out: List<u8>) fails Unwritable {
   claim succeeds == every line in @contents() { line.is_writable() }
   claim if succeeds { out == old out + written(@contents()) }
   claim if fails fault { is_first_fault(fault, @contents()) }
+  claim never panics
 
   start = out.size
   is_surely_safe = lines.write(edit out, @store)
@@ -398,6 +404,7 @@ fn HeaderMap.first_unwritable(self) -> Unwritable? {
 inline fn HeaderMap.find_first(self, name: [u8]) -> Size? {
   claim is_first(result, @store.records, name, 0)
   claim names.are_same.calls.size <= @max_comparisons()
+  claim never panics
   claim values_from(@store.records, name, result) == values_of(@contents(), name)
 
   first = if is_indexed(@store) { @index.find_first(@store, name) } else { @store.scan(name) }

@@ -43,6 +43,7 @@ pub inline fn Buffer.add_ordinary(edit self, name: [u8], value: [u8]) {
   require @has_room(), is_ordinary(name.size, value.size)
 
   claim @used() == (old self).used() + name + value
+  claim old @size + window <= @bytes.size
 
   @bytes.prefetch(@size + prefetch_distance)
   edit to = @bytes[@size..@size + window]
@@ -53,6 +54,7 @@ pub inline fn Buffer.add_ordinary(edit self, name: [u8], value: [u8]) {
 
 pub inline fn Buffer.add(edit self, name: [u8], value: [u8]) {
   claim @used() == (old self).used() + name + value
+  claim old @size + window <= @bytes.size
 
   if is_ordinary(name.size, value.size) {
     if not @has_room() { @bytes.grow_by(growth, blank) }
@@ -67,6 +69,7 @@ pub inline fn Buffer.add(edit self, name: [u8], value: [u8]) {
 pub inline fn Buffer.add_again(edit self, name_start: Size, name_size: Size, value: [u8]) {
   spec before = (old self).used()
 
+  claim old @size + window <= @bytes.size
   claim if name_start + name_size <= before.size {
     @used() == before + before[name_start..name_start + name_size] + value
   }
@@ -97,6 +100,7 @@ pub fn Buffer.overwrite(edit self, start: Size, bytes: [u8]) {
 // first.
 fn Buffer.add_bytes(edit self, more: [u8]) {
   claim @used() == (old self).used() + more
+  claim @has_room()
 
   end = @size + more.size
   if end + window <= @bytes.size {

@@ -33,6 +33,7 @@ pub fn is_safe_value(value: [u8]) -> Bool {
 // Adds a line for each field, safe or not. Returns true if they're all sure to be safe. It's false
 // for some that are too, as when a value has a tab, so the caller then has to check each one.
 pub simd fn write(edit out: List<u8>, store: Store) -> Bool {
+  claim never panics
   claim out == old out + written(live(store.records))
   claim if result {
     every line in live(store.records) { line.is_writable() }
@@ -41,6 +42,10 @@ pub simd fn write(edit out: List<u8>, store: Store) -> Bool {
   if store.entries.is_empty() { return true }
   var at = out.size
   end = at + store.byte_count() + punctuation * store.field_count() + line_window
+  prove end == at + written(live(store.records)).size + line_window by {
+    model.written_size(store.records)
+  }
+
   out.reserve(end - at)
   out.grow_to(min(end, at + growth), 0)
   bytes = store.buffer.bytes[..]
@@ -55,6 +60,7 @@ pub simd fn write(edit out: List<u8>, store: Store) -> Bool {
     spec given = store.records[position].line
     spec done = out[..at]
     proof model.live_step(store.records, position)
+    proof model.written_so_far_fits(store.records, position)
     prove written(live(store.records[..position + 1]))
       == written(live(store.records[..position]))
         + if entry.is_removed { [] } else { given.written() }

@@ -14,6 +14,10 @@ pub spec fn Record.lines(self) -> List<Line> {
   if @is_removed { [] } else { [@line] }
 }
 
+pub spec fn Record.byte_count(self) -> Int {
+  if @is_removed { 0 } else { @line.name.size + @line.value.size }
+}
+
 // The fields that haven't been removed, in order.
 pub spec fn live(records: [Record]) -> List<Line> {
   claim result.size == records.size - records.count(record => record.is_removed)

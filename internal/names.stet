@@ -59,6 +59,7 @@ spec fn match_between(a: [u8], b: [u8], start: Int, end: Int) -> Bool {
 pub inline fn are_same(a: [u8], b: [u8]) -> Bool {
   claim result == (key(a) == key(b)) by { keys_go_by_bytes(a, b) }
   claim result == (a.lower_ascii() == b.lower_ascii())
+  claim never panics
 
   if a.size != b.size { return false }
   if 4 <= a.size <= 16 { return are_same_in_quarters(a, b) }

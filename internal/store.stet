@@ -55,6 +55,11 @@ pub type Store {
   claim every at in 0..min(@entries.size, max_scanned) {
     @tags[at] == names.tag(@records[at].line.name)
   }
+  claim @buffer.size - @wasted_bytes == @records.sum(record => record.byte_count())
+  // A whole window can be read from the start of any field.
+  claim every at in 0..@entries.size {
+    span_at(@entries, @oversized_spans, at).start + buffer.window <= @buffer.bytes.size
+  }
   // No two fields share a byte, so writing over one value leaves the others alone.
   claim every at in 0..@entries.size {
     every earlier in 0..at {
@@ -90,6 +95,7 @@ pub proof fn Store.entry_is_exact(self, at: Int) {
   spec entry = @entries[at]
   spec line = @records[at].line
 
+  claim entry.start + buffer.window <= @buffer.bytes.size
   claim line.name.size == entry.name_size and appears_at(@buffer.bytes, line.name, entry.start)
   claim line.value.size == entry.value_size
     and appears_at(@buffer.bytes, line.value, entry.start + entry.name_size)
@@ -107,7 +113,12 @@ pub fn Store.field_count(self) -> Size {
 }
 
 // Returns the size of their names and values.
-pub fn Store.byte_count(self) -> Size { @buffer.size - @wasted_bytes }
+pub fn Store.byte_count(self) -> Size {
+  claim result == @records.sum(record => record.byte_count())
+  claim never panics
+
+  @buffer.size - @wasted_bytes
+}
 
 pub inline fn Store.is_removed(self, position: Int) -> Bool { @entries[position].is_removed }
 
@@ -230,6 +241,7 @@ spec fn Store.is_first_among(self, found: Size?, name: [u8], positions: u64) -> 
 
 // The first of these positions is nearly always the one, so the loop is kept out of the way.
 inline fn Store.first_named(self, name: [u8], positions: u64) -> Size? {
+  proved require every at in @records.size..64 { not has_bit(positions, at) }
   claim @is_first_among(result, name, positions)
 
   if positions == 0 { return none }
@@ -255,8 +267,10 @@ pub inline fn Store.has_name(self, position: Int, name: [u8]) -> Bool {
 }
 
 fn Store.search(self, name: [u8], positions: u64) -> Size? {
+  proved require every at in @records.size..64 { not has_bit(positions, at) }
   claim @is_first_among(result, name, positions)
   claim names.are_same.calls.size <= max(@records.size - masks.first_set_bit(positions), 0)
+  claim never panics
 
   var candidates = positions
   spec var done = 0

@@ -107,3 +107,18 @@ pub proof fn name_is_set(
   name_is_removed(before[first + 1..], after[first + 1..], name)
   first_is_set(live(before[..first]), before[first].line, live(before[first + 1..]), name, value)
 }
+
+pub proof fn written_size(records: [Record]) {
+  claim written(live(records)).size
+    == records.sum(record => record.byte_count()) + 4 * live(records).size
+
+  if records.size > 0 { written_size(records[..records.size - 1]) }
+}
+
+pub proof fn written_so_far_fits(records: [Record], at: Int) {
+  require 0 <= at <= records.size
+
+  claim written(live(records[..at])).size <= written(live(records)).size
+
+  live_join(records[..at], records[at..])
+}
