@@ -96,6 +96,7 @@ pub fn HeaderMap.index_slots(self) -> Size { @index.slot_count() }
 
 // Adds a field at the end, and keeps any others of that name.
 pub simd fn HeaderMap.append(edit self, name: [u8], value: [u8]) fails Full uses Random {
+  claim never panics
   claim fails == ((old self).size() >= max_fields)
   claim if fails { identical(self, old self) }
   claim if succeeds {
@@ -119,6 +120,8 @@ pub simd fn HeaderMap.append(edit self, name: [u8], value: [u8]) fails Full uses
 
 // Handles a long list, an unusual field or a buffer that has to grow.
 simd fn HeaderMap.append_slowly(edit self, name: [u8], value: [u8]) fails Full uses Random {
+  claim never panics
+
   if @size() >= max_fields { fail Full {} }
   if @store.entries.size == max_positions { sweep(edit @store, edit @index) }
   spec before = @store.records
@@ -175,6 +178,7 @@ pub simd fn HeaderMap.set(edit self, name: [u8], value: [u8]) fails Full uses Ra
 
 // Removes every field with this name, and returns how many there were.
 pub simd fn HeaderMap.remove(edit self, name: [u8]) -> ignorable Size uses Random {
+  claim never panics
   claim @contents() == without_name((old self).contents(), name)
   claim result == values_of((old self).contents(), name).size
   claim @index_slots() <= (old self).index_slots()
@@ -189,6 +193,7 @@ pub simd fn HeaderMap.remove(edit self, name: [u8]) -> ignorable Size uses Rando
 
 // Removes each field for which `keep` returns false.
 pub fn HeaderMap.retain(edit self, keep: fn(Field) -> Bool) uses Random {
+  claim never panics
   claim @contents()
     == (old self).contents().filter(line => keep(Field { name: line.name, value: line.value }))
   claim @index_slots() <= (old self).index_slots()
@@ -221,6 +226,7 @@ pub fn HeaderMap.retain(edit self, keep: fn(Field) -> Bool) uses Random {
 // Removes every field and forgets any seed, but keeps the memory for the next message. What a huge
 // message took is given back once a much smaller one has been cleared.
 pub fn HeaderMap.clear(edit self) {
+  claim never panics
   claim @contents().size == 0 and not @is_seeded()
 
   if @store.is_bloated() {
@@ -417,6 +423,9 @@ fn is_indexed(store: Store) -> Bool { store.entries.size > max_scanned }
 
 // Returns the position of the next field that has the same name as this one.
 inline fn find_next(store: Store, index: Index, position: Size) -> Size? {
+  proved require position < store.entries.size,
+    not is_indexed(store) or position < index.field_count()
+
   if is_indexed(store) { return index.find_next(position) }
   store.scan_after(position)
 }
@@ -426,6 +435,7 @@ simd fn remove_from(edit store: Store, index: Index, first: Size) -> Size {
   spec before = old store.records
 
   proved require are_in_step(store, index), first < before.size, not before[first].is_removed
+  claim never panics
   claim are_removed_between(before, store.records, before[first].line.name, first, before.size)
   claim result == (old store).field_count() - store.field_count()
 
@@ -451,6 +461,7 @@ fn sweep(edit store: Store, edit index: Index) {
   claim live(store.records) == live(old store.records)
   claim store.entries.size == (old store).field_count()
   claim are_in_step(store, index)
+  claim never panics
   claim if (old index).is_seeded() { index.is_seeded() }
 
   store.sweep()

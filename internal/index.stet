@@ -52,6 +52,9 @@ pub simd fn Index.find_first(self, store: Store, name: [u8]) -> Size? {
 }
 
 pub fn Index.find_next(self, position: Size) -> Size? {
+  proved require position < @field_count()
+  claim never panics
+
   next = Size(@links[position].next)
   if next > position { next } else { none }
 }
@@ -62,6 +65,7 @@ pub inline fn Index.add_last(edit self, store: Store, name: [u8]) {
   proved require store.records.last() is some(last)
     and last == Record { line: Line { ..last.line, name } }
   proved require @is_right(store.records), store.entries.size <= max_positions
+  claim never panics
   claim @is_right(store.records) and @field_count() == store.entries.size
   claim if old @links.size + 1 == store.entries.size and 4 * store.entries.size <= old @slots.size {
     if (old self).has_long_probe(store.records, name) {
@@ -87,6 +91,7 @@ pub simd fn Index.catch_up(edit self, store: Store) {
   spec count = store.entries.size
 
   proved require @is_right(store.records), store.entries.size <= max_positions
+  claim never panics
   claim @is_right(store.records) and @field_count() == store.entries.size
   claim if (old self).is_seeded() { @is_seeded() }
   claim if 4 * count <= old @slots.size {
@@ -165,6 +170,8 @@ fn slots_for(field_count: Size) -> Size {
 // is independent of it.
 fn Index.reseed(edit self, store: Store) {
   proved require @links.size <= min(store.records.size, max_positions)
+  proved require @slots.size > 0
+  claim never panics
   claim @is_seeded() and @slots.size == old @slots.size
   claim last Random.bytes returned drawn
     and drawn.size == 16
@@ -244,6 +251,8 @@ inline fn probe(slots: [u16], hash: u32, is_wanted: fn(u16) -> Bool) -> Size? {
 // returns false if one would take too many probes.
 fn Index.grow(edit self, store: Store) -> Bool {
   proved require @is_right(store.records)
+  proved require 0 < store.entries.size <= max_positions
+  claim never panics
   claim is_sized_for(@slots.size, store.entries.size)
   claim if result { @is_right(store.records) }
 
@@ -275,6 +284,8 @@ inline fn Index.place(edit self, store: Store, position: Size, name: [u8], hash:
   proved require @has_hashes(store.records), @has_placed(store.records, position)
   proved require position < min(@links.size, max_positions), not store.records[position].is_removed
   proved require name == store.records[position].line.name, hash == hash_of(@seed, name)
+  proved require @slots.size > 0
+  claim never panics
   claim result == (slot_of(old @slots, @seed, store.records, name) is not none)
   claim @has_hashes(store.records) and @links.size == old @links.size
   claim if result { @has_placed(store.records, position + 1) }
@@ -304,6 +315,8 @@ fn Index.place_all(edit self, store: Store) -> Bool {
   proved require @has_hashes(store.records),
     @has_placed(store.records, 0),
     @links.size <= max_positions
+  proved require @slots.size > 0
+  claim never panics
   claim @links.size == old @links.size
   claim if result { @is_right(store.records) }
 

@@ -163,6 +163,7 @@ pub proof fn case_is_ignored(a: [u8], b: [u8]) {
 // name, since so many begin alike.
 pub inline fn tag(name: [u8]) -> u8 {
   claim never panics
+  claim terminates
 
   if name.is_empty() { return 0 }
 
@@ -174,6 +175,7 @@ pub inline fn tag(name: [u8]) -> u8 {
 // A hash that's quick but has no secret, so anyone can work out names that collide.
 pub inline fn quick_hash(name: [u8]) -> u64 {
   claim never panics
+  claim terminates
 
   var hash = u64(name.size) *% golden_ratio
   if name.size < 8 { return finish(mix(hash, short_word(name), 0)) }
@@ -203,6 +205,7 @@ pub data Seed { low: u64, high: u64 }
 // std's version would need a lower-case copy of the name.
 pub fn seeded_hash(seed: Seed, name: [u8]) -> u64 {
   claim never panics
+  claim terminates
 
   var state = SipState {
     a: seed.low ^ 0x736f_6d65_7073_6575,
