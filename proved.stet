@@ -1,0 +1,52 @@
+// Says what must never happen to someone who uses the map, without the words that its own claims
+// are written in. This file is only here for its proofs, and the package's users can't import it.
+
+import ./headermap { HeaderMap, Line }
+import ./internal/model
+
+// Nobody can slip in a header. The output has one CR and one LF for each field, and no NUL.
+pub fn write_alone(map: HeaderMap) -> List<u8> {
+  claim if succeeds { has_lines(result, map.size()) }
+
+  var out = List<u8>()
+  map.write_to(edit out)
+  proof each_field_is_one_line(map.contents())
+  out
+}
+
+spec fn has_lines(bytes: [u8], count: Int) -> Bool {
+  bytes.count(byte => byte == '\r') == count
+    and bytes.count(byte => byte == '\n') == count
+    and bytes.count(byte => byte == 0) == 0
+}
+
+proof fn each_field_is_one_line(lines: [Line]) {
+  require every line in lines { line.is_writable() }
+
+  claim has_lines(model.written(lines), lines.size)
+
+  if lines.last() is some(last) {
+    each_field_is_one_line(lines[..lines.size - 1])
+    prove has_lines(last.name, 0) and has_lines(last.value, 0)
+    prove has_lines(last.written(), 1)
+    prove model.written(lines) == model.written(lines[..lines.size - 1]) + last.written()
+  }
+}
+
+// Nothing of an earlier message gets into the next one, though its bytes are still in the buffer.
+pub fn write_next_message(edit map: HeaderMap, name: [u8], value: [u8]) -> List<u8> {
+  claim if succeeds { result == name + ": ".bytes + value + "\r\n".bytes }
+
+  var out = List<u8>()
+  map.clear()
+  map.append(name, value)
+  map.write_to(edit out)
+  out
+}
+
+// A header that a proxy strips can't get through in another case.
+pub fn strip(edit map: HeaderMap, name: [u8]) {
+  claim every line in map.contents() { not line.name.equals_no_case_ascii(name) }
+
+  map.remove(name)
+}
