@@ -84,3 +84,20 @@ test "a full map has room again after each removal" {
   for n in 0..max_fields - 1 { expect values_of(map, "padding-{n}") == ["new"] }
   expect map.size() == max_fields and map.get("large")?.size == 1 << 20
 }
+
+// The proof of `retain` only covers a function that changes nothing.
+test "retain asks about each field once and in order, and never about a removed one" {
+  padding = each(0, 50)
+  var map = padded_map_of(padding, [("Via", "a"), ("Gone", "x"), ("VIA", "b"), ("Date", "d")])
+  map.remove("gone")
+  var seen = List<Text>()
+  map.retain(field => {
+    name = field.name.lower_ascii().utf8_lossy()
+    is_first = not seen.has(name)
+    seen.push(name)
+    is_first
+  })
+
+  expect seen[padding..] == ["via", "via", "date"]
+  expect listing(map)[padding..] == ["Via=a", "Date=d"] and values_of(map, "via") == ["a"]
+}

@@ -100,3 +100,35 @@ test "honest names never need a seed, however alike or repeated they are" {
 
   expect not map.is_seeded()
 }
+
+test "set reseeds on a long probe too, and drops the repeats of a name at the limit" {
+  var map = HeaderMap.new()
+  for n in 0..64 { map.append(zero_hash_name(n % 16), "{n}") }
+  map.append(zero_hash_name(0), "to grow the index")
+  map.set(zero_hash_name(15), "only")
+  expect values_of(map, zero_hash_name(15)) == ["only"]
+  expect map.index_slots() == 512 and not map.is_seeded()
+
+  map.set(zero_hash_name(16), "new")
+  expect map.index_slots() == 512 and map.is_seeded()
+  map.set(zero_hash_name(14), "also")
+  expect [14, 15, 16].map(n => values_of(map, zero_hash_name(n)).join(","))
+    == ["also", "only", "new"]
+}
+
+test "a sweep that packs names into a long probe reseeds, and still shrinks the index" {
+  // These are spread over sixteen slots of the large index, and share one in the small one.
+  hostile = names_for_slot(5, 256, 50)
+  var map = HeaderMap.new()
+  for _ in 0..600 { map.append("Cookie", "x".repeat(20)) }
+  append_each(edit map, hostile)
+  expect map.index_slots() == 4096 and not map.is_seeded()
+
+  match each("remove", "set", "retain") {
+    "remove" => _ = map.remove("cookie")
+    "set" => map.set("cookie", "")
+    else => map.retain(field => field.name != "Cookie".bytes)
+  }
+
+  expect map.index_slots() == 256 and map.is_seeded() and has_each(map, hostile)
+}
