@@ -145,10 +145,7 @@ pub simd fn HeaderMap.set(edit self, name: [u8], value: [u8]) fails Full uses Ra
     @index_slots() <= (old self).index_slots()
   }
 
-  first = @find_first(name) else {
-    proof model.none_is_named(@store.records, name)
-    return @append(name, value)
-  }
+  first = @find_first(name) else return @append(name, value)
 
   next = find_next(@store, @index, first)
   prove is_first(next, @store.records, name, first + 1)
@@ -396,9 +393,6 @@ fn HeaderMap.first_unwritable(self) -> Unwritable? {
 
   var before: Size = 0
   for Field { name, value } in @fields() {
-    invariant before <= @contents().size and _rest.remaining() == @contents()[before..]
-    invariant every at in 0..before { @contents()[at].is_writable() }
-
     if not lines.is_safe_name(name) { return :bad_name(before) }
     if not lines.is_safe_value(value) { return :bad_value(before) }
     before += 1

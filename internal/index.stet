@@ -116,7 +116,7 @@ pub simd fn Index.catch_up(edit self, store: Store) {
 
 // Makes this field, which is the first of its name, the only one in its ring.
 pub fn Index.forget_repeats(edit self, store: Store, first: Size) {
-  // The index knows nothing of which fields are removed, so it's also right if this one is.
+  // The ring's other fields are removed already, so the index would be right if this one were too.
   proved require first < @field_count() == store.entries.size, not store.records[first].is_removed
   proved require @is_right(store.records.with_item_at(first, Record {
     ..store.records[first],
@@ -259,6 +259,7 @@ fn Index.grow(edit self, store: Store) -> Bool {
   @slots.clear()
   @slots.grow_to(slots_for(store.entries.size), vacant)
   for position, link in @links {
+    // Each ring that has ended is in the new table, so none there has this field's name.
     invariant has_moved(@slots, @seed, @links, store.records, position)
 
     is_last = link.next <= position
@@ -321,7 +322,7 @@ fn Index.place_all(edit self, store: Store) -> Bool {
   claim if result { @is_right(store.records) }
 
   for position in 0..@links.size {
-    invariant @links.size == old @links.size
+    // The table and the rings are right for the fields so far. Later links are stale until then.
     invariant @has_hashes(store.records) and @has_placed(store.records, position)
 
     if store.is_removed(position) { continue }

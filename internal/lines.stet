@@ -109,9 +109,6 @@ inline fn name_faults(field: [u8], name_size: Int) -> u64 {
 
   not_for_names = masks.bitmask_x32(k => field[k] -% '!' > '~' - '!' or field[k] == ':')
   faults = u64(not_for_names) & ((u64(1) << name_size) - 1)
-  prove every k in 0..32 {
-    faults != 0 or k >= name_size or not has_bit(not_for_names, k)
-  } by bits
 
   faults
 }
@@ -136,9 +133,7 @@ inline fn write_window(
   line[..max_ordinary_name].copy_from(field[..max_ordinary_name])
   line[name_size..name_size + 2].copy_from(": ")
   for piece in 0..max_ordinary_value / 32 {
-    invariant every k in 0..name_size { line[k] == field[k] }
     invariant line[name_size] == ':' and line[name_size + 1] == ' '
-    invariant every k in name_size..name_size + 32 * piece { line[k + 2] == field[k] }
     invariant if are_above_cr(lowest) {
       are_above_cr(old lowest) and every k in name_size..name_size + 32 * piece { field[k] > '\r' }
     }
@@ -165,7 +160,6 @@ inline fn copy_row(edit line: [u8], field: [u8], start: Int, edit lowest: [u8; 3
   var row = [u8(0); 32]
   for k in 0..32 { row[k] = field[start + k] }
   for k in 0..32 { lowest[k] = min(lowest[k], row[k]) }
-  prove every k in start..start + 32 { lowest[k - start] <= field[k] }
   for k in 0..32 { line[start + 2 + k] = row[k] }
 }
 

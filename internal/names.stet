@@ -143,18 +143,11 @@ inline fn difference(a: u32, b: u32) -> u32 {
 pub proof fn case_is_ignored(a: [u8], b: [u8]) {
   require key(a) == key(b)
 
-  claim tag(a) == tag(b) by {
-    keys_go_by_bytes(a, b)
-    tags_match(a, b)
-  }
+  claim tag(a) == tag(b) by { tags_match(a, b) }
 
-  claim quick_hash(a) == quick_hash(b) by {
-    keys_go_by_bytes(a, b)
-    quick_hashes_match(a, b)
-  }
+  claim quick_hash(a) == quick_hash(b) by { quick_hashes_match(a, b) }
 
   claim every seed: Seed { seeded_hash(seed, a) == seeded_hash(seed, b) } by {
-    keys_go_by_bytes(a, b)
     seeded_hashes_match(seed, a, b)
   }
 }

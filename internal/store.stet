@@ -99,8 +99,6 @@ pub proof fn Store.entry_is_exact(self, at: Int) {
   claim line.name.size == entry.name_size and appears_at(@buffer.bytes, line.name, entry.start)
   claim line.value.size == entry.value_size
     and appears_at(@buffer.bytes, line.value, entry.start + entry.name_size)
-
-  prove holds(@buffer.used(), span_at(@entries, @oversized_spans, at), line)
 }
 
 pub fn Store.new() -> Store { Store {} }
@@ -304,7 +302,6 @@ inline fn Store.tagged(self, tag: u8) -> u64 {
 
   early = masks.bitmask_x32(k => @tags[k] == tag)
   late = masks.bitmask_x16(k => @tags[32 + k] == tag)
-  proof joined_bits(early, late, @entries.size)
   (u64(early) | (u64(late) << 32)) & ((u64(1) << @entries.size) - 1)
 }
 

@@ -44,11 +44,7 @@ proof fn same_search(
   claim slot_of(new_slots, seed, new_records, new_name) == slot_of(slots, seed, records, name)
 
   same_hash(seed, name, new_name)
-  hash = hash_of(seed, name)
   unfold slot_of(slots, seed, records, name)
-  unfold slot_of(new_slots, seed, new_records, new_name)
-  prove probe_length(slots, records, name, hash, 0)
-    == probe_length(new_slots, new_records, new_name, hash, 0)
 }
 
 proof fn matching_names_share_a_slot(slots: [u16], seed: Seed?, records: [Record], name: [u8]) {
@@ -89,7 +85,6 @@ proof fn slot_is_taken(slots: [u16], seed: Seed?, records: [Record], position: I
       is_reachable(slots.with_item_at(slot, u16(position)), seed, records, at)
     }
   } by {
-    matching_names_share_a_slot(slots, seed, records, records[position].line.name)
     name = records[at].line.name
     same_search(slots, records, name, slots.with_item_at(slot, u16(position)), records, name, seed)
   }
@@ -113,14 +108,6 @@ proof fn ring_gains(links: [Link], new_links: [Link], records: [Record], positio
   require new_links[last].next == position, new_links[position].next == links[last].next
 
   claim has_rings(new_links, records, position + 1)
-
-  prove is_next_in_ring(records, position + 1, last, position)
-  prove is_next_in_ring(records, position + 1, position, links[last].next)
-  prove every at in 0..position {
-    at == last
-      or records[at].is_removed
-      or is_next_in_ring(records, position + 1, at, links[at].next)
-  }
 }
 
 spec fn ends_ring(links: [Link], records: [Record], at: Int) -> Bool {
@@ -173,16 +160,6 @@ proof fn same_searches(index: Index, records: [Record], new_records: [Record]) {
   claim every at in 0..index.links.size {
     slot_of(index.slots, index.seed, new_records, new_records[at].line.name)
       == slot_of(index.slots, index.seed, records, records[at].line.name)
-  } by {
-    same_search(
-      index.slots,
-      records,
-      records[at].line.name,
-      index.slots,
-      new_records,
-      new_records[at].line.name,
-      index.seed,
-    )
   }
 }
 
@@ -203,8 +180,6 @@ pub proof fn Index.ignores_next_field(self, records: [Record], next: Record, nam
   require @is_right(records)
 
   claim @has_long_probe(records + [next], name) == @has_long_probe(records, name)
-
-  same_search(@slots, records, name, @slots, records + [next], name, @seed)
 }
 
 pub proof fn Index.has_short_probes(self, records: [Record], name: [u8]) {
@@ -256,9 +231,6 @@ proof fn ring_is_restored(
   claim new_index.is_right(new_records)
 
   same_searches(index, records, new_records)
-  prove every at in 0..index.links.size {
-    records[at].is_removed or is_reachable(index.slots, index.seed, new_records, at)
-  }
 
   slot_is_taken(index.slots, index.seed, new_records, first, slot)
   prove has_rings(new_index.links, new_records, index.links.size)

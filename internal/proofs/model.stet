@@ -7,8 +7,6 @@ pub proof fn live_step(records: [Record], at: Int) {
 
   claim live(records[..at + 1]) == live(records[..at]) + records[at].lines()
   claim live(records[at..]) == records[at].lines() + live(records[at + 1..])
-
-  live_join([records[at]], records[at + 1..])
 }
 
 pub proof fn live_join(a: [Record], b: [Record]) {
@@ -66,9 +64,6 @@ proof fn live_around(records: [Record], at: Int) {
   require 0 <= at < records.size, not records[at].is_removed
 
   claim live(records) == live(records[..at]) + [records[at].line] + live(records[at + 1..])
-
-  live_join(records[..at + 1], records[at + 1..])
-  live_step(records, at)
 }
 
 proof fn first_is_set(earlier: [Line], first: Line, later: [Line], name: [u8], value: [u8]) {
@@ -76,11 +71,6 @@ proof fn first_is_set(earlier: [Line], first: Line, later: [Line], name: [u8], v
 
   claim with_only_value(earlier + [first] + later, name, value)
     == earlier + [Line { name: first.name, value }] + without_name(later, name)
-
-  lines = earlier + [first] + later
-  prove lines[earlier.size] == first
-  prove lines.find_where(line => line.is_named(name)) == earlier.size
-  prove lines[..earlier.size] == earlier and lines[earlier.size + 1..] == later
 }
 
 pub proof fn name_is_set(
@@ -102,7 +92,6 @@ pub proof fn name_is_set(
   live_around(before, first)
   live_around(after, first)
   prove every at in 0..first { after[at] == before[at] }
-  prove after[..first] == before[..first]
   none_is_named(before[..first], name)
   name_is_removed(before[first + 1..], after[first + 1..], name)
   first_is_set(live(before[..first]), before[first].line, live(before[first + 1..]), name, value)
@@ -119,6 +108,4 @@ pub proof fn written_so_far_fits(records: [Record], at: Int) {
   require 0 <= at <= records.size
 
   claim written(live(records[..at])).size <= written(live(records)).size
-
-  live_join(records[..at], records[at..])
 }

@@ -4,9 +4,6 @@ part of names
 
 proof fn keys_go_by_bytes(a: [u8], b: [u8]) {
   claim (key(a) == key(b)) == (a.size == b.size and match_between(a, b, 0, a.size))
-
-  prove every at in 0..a.size { key(a)[at] == a[at].lower_ascii() }
-  prove every at in 0..b.size { key(b)[at] == b[at].lower_ascii() }
 }
 
 proof fn folding_goes_by_bytes(a: u64, b: u64) {
@@ -101,8 +98,6 @@ proof fn quick_passes_match(a: [u8], b: [u8], n: Int) {
     prove fold_case(a.load_le64(at + 8)) == fold_case(b.load_le64(at + 8))
     prove quick_hash.given(a).after(n).hash
       == mix(quick_hash.given(a).after(n - 1).hash, a.load_le64(at), a.load_le64(at + 8))
-    prove quick_hash.given(b).after(n).hash
-      == mix(quick_hash.given(b).after(n - 1).hash, b.load_le64(at), b.load_le64(at + 8))
   }
 }
 
@@ -112,7 +107,6 @@ proof fn seeded_hashes_match(seed: Seed, a: [u8], b: [u8]) {
   claim seeded_hash(seed, a) == seeded_hash(seed, b)
 
   tail = a.size - a.size % 8
-  words_match(a, b)
   padded_words_match(a[tail..], b[tail..])
   seeded_passes_match(seed, a, b, a.size / 8)
 }

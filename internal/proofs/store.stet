@@ -19,12 +19,3 @@ proof fn later_bits(mask: u64, position: Int) {
     has_bit(mask & (~u64(1) <<% position), at) == (at > position and has_bit(mask, at))
   } by bits
 }
-
-proof fn joined_bits(early: u32, late: u16, count: Int) {
-  require 0 <= count <= max_scanned
-
-  claim every at in 0..64 {
-    has_bit((u64(early) | (u64(late) << 32)) & ((u64(1) << count) - 1), at)
-      == (at < count and (has_bit(early, at) or has_bit(late, at - 32)))
-  } by bits
-}
