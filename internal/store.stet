@@ -147,8 +147,12 @@ pub inline fn Store.value(self, position: Int) -> [u8] {
 }
 
 inline fn Store.span(self, position: Int) -> Span {
-  entry = @entries[position]
-  if entry.name_size == oversized { return @oversized_spans[position] }
+  span_for(@oversized_spans, position, @entries[position])
+}
+
+// Undoes `entry_for`.
+inline fn span_for(oversized_spans: List<Span>, position: Int, entry: Entry) -> Span {
+  if entry.name_size == oversized { return oversized_spans[position] }
 
   Span { start: entry.start, name_size: entry.name_size, value_size: entry.value_size }
 }

@@ -35,10 +35,12 @@ test "a span comes back whole, whether or not it fits in an entry" {
     value_size: each(0, 0xffff, 1 << 16, 1 << 33),
   }
 
-  var store = Store.new()
-  for name in ["a", "b"] { store.push(name, "") }
-  store.entries[1] = entry_for(edit store.oversized_spans, 1, span)
-  expect store.span(1) == span and store.name(0) == "a".bytes
+  neighbor = Span { start: 0, name_size: each(1, 300), value_size: 0 }
+  var oversized_spans = List<Span>()
+  first = entry_for(edit oversized_spans, 0, neighbor)
+  second = entry_for(edit oversized_spans, 1, span)
+  expect span_for(oversized_spans, 1, second) == span
+  expect span_for(oversized_spans, 0, first) == neighbor
 }
 
 test "a large value is written over one that's no smaller" {
