@@ -1,8 +1,8 @@
 // Says what must never happen to someone who uses the map, without the words that its own claims
-// are written in. This file is only here for its proofs, and the package's users can't import it.
+// are written in. This file is only here for its proofs.
 
-import ./headermap { HeaderMap, Line }
-import ./internal/model
+import ../headermap { HeaderMap, Line }
+import ./model
 
 // Nobody can slip in a header. The output has one CR and one LF for each field, and no NUL.
 pub fn write_alone(map: HeaderMap) -> List<u8> {
