@@ -42,7 +42,7 @@ The map doesn't limit the size of a name or a value, so limit a message's bytes 
 ## How it works
 All names and values are in one byte buffer, with eight bytes for each field to say where it is. Up to 48 fields are scanned, by comparing a one-byte tag for each. A longer list gets an index of sixteen-bit slots, which is never more than a quarter full. Case is folded eight or more bytes at a time, with no copy of the name.
 
-A scan compares at most 48 names, and no search of the index looks at more than 16 slots. If a new name would need more, the map switches from its quick hash to SipHash-1-3 with a random seed, and rebuilds the index at the same size. Removed fields are swept out in batches.
+A scan compares at most 48 names, and no search of the index looks at more than 16 different slots. If a new name would need more, the map switches from its quick hash to SipHash-1-3 with a random seed, and rebuilds the index at the same size. Removed fields are swept out in batches.
 
 A name of up to 32 bytes with a value of up to 128 is stored and written in pieces of fixed sizes, so the processor has few branches to guess. `write_to` checks the bytes as it copies them, and only goes back over each field if it saw something odd, such as a tab. A map takes about 2 KB once it has a field.
 
@@ -58,17 +58,25 @@ These are rough times for each field, on one core of a Xeon server. To take your
 bench/proxy.stet times a busy proxy, with a thousand maps alive and the odd huge or hostile message. Filling a message, looking up ten names, making six changes and writing it out takes about 790 ns.
 
 ## What's proved
-- An `append` never grows an index that has four slots for each field, counting the new one and any that wait to be swept, whatever the name collides with. Reseeding leaves the index's size as it was.
-- `append` is refused exactly when `size()` has reached `max_fields`, and `set` only then. A refusal leaves the map as it was.
-- If `write_to` fails, `out` is as it was. Its exact checks of one name and one value follow the rules in the table. That its quick check lets no bad field skip them is only tested, and so is what it writes.
-- Folding eight bytes at once lowers A to Z and changes nothing else. Comparing and hashing whole names are only tested.
+The claims in headermap.stet compare the map with a plain list of fields, which internal/model.stet defines. They hold for any bytes, after any calls, and whatever seeds are drawn.
+
+- **Lookups.** `get`, `has` and `get_all` give exactly the values of the fields with that name, in order, with or without an index. Two names match exactly when they differ only in the case of A to Z, and they then have the same tag and hashes.
+- **Changes.** `append`, `set`, `remove`, `retain` and `clear` do to the fields just what the table says. `fields()` gives them back byte for byte and in order, and `size()` counts them.
+- **Refusals.** `append` is refused exactly when the map is full, and `set` when it's full and the name is new. The map is then as it was.
+- **What's written.** `write_to` adds exactly one `Name: value` line for each field, so no byte of a removed field or an earlier message is in `out`.
+- **Safe output.** `write_to` fails exactly when a field breaks the table's rules. It then names the first such field, and `out` is as it was. What it does write has one CR and one LF for each field, and no NUL.
+- **The index's size.** It depends only on the number of fields, counting any that wait to be swept. No call grows an index that has four slots for each of those and one more. `remove`, `retain` and a `set` of a name that's there never grow it.
+- **Probes.** Every name in the index is within 16 probes of where its search starts. A lookup goes along those 16 at most twice and compares at most 17 names, or 48 if there's no index.
+- **Reseeding.** Unless the index is due to grow or be swept, `append` reseeds exactly when other names have all 16 of its name's slots. A seed is 16 newly drawn bytes, and the map stays seeded until `clear`.
+- **No panics** in lookups, `append`, `remove`, `retain`, `clear`, `write_to` or going through the fields, unless memory runs out or your own function or provider panics.
+
+`retain` is proved for a `keep` that changes nothing. One that keeps state is only tested.
 
 ## What's only tested
-- Lookups, repeats, order, spelling, `size()` and what `write_to` writes or refuses are compared with a plain list, over random calls, fields of many sizes and a proxy's messages. Lookups and `size()` are also tried on a full map.
-- `write_to` refuses a forbidden byte at any place in a name or a value.
-- Colliding names cause a reseed and can all still be found, even if the attacker has learned a seed. Honest names don't cause one.
-- The seeded hash agrees with std's SipHash-1-3 on names of eight bytes or more.
+- The seeded hash is SipHash-1-3. It agrees with std's on names of eight bytes or more, and with Rust's on a name of each size up to nine. That nobody can make it collide without the seed is taken on trust.
+- Reseeding ends. It draws seeds until one fits, so no proof could limit how many it takes. Tests cover a first seed that doesn't help, and one that the attacker has learned.
+- Honest names don't cause a reseed. `set` or a sweep reseeds when it meets a long probe.
 - Endless changes don't use up memory, and removing thousands of fields takes only a few sweeps.
 - A cleared map takes no new memory for a message like the last, and gives back a huge one's after a small one.
 
-Indexes and sums that the compiler couldn't prove safe are checked at run time.
+That `set` can't panic isn't proved, so the indexes and sums that it needs are checked at run time. Tests also compare every call with a second plain list, which shares no code with the map or its claims.
