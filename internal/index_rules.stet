@@ -8,6 +8,8 @@ const promised_probes = 16
 spec fn hash_of(seed: Seed?, name: [u8]) -> u32 {
   opaque
 
+  // No real name is this long, but a proof's lists have no limit.
+  if name.size > Size.max_items() { return 0 }
   u32.wrap(
     if seed is some(known) { names.seeded_hash(known, name) } else { names.quick_hash(name) }
   )

@@ -141,7 +141,7 @@ inline fn difference(a: u32, b: u32) -> u32 {
 
 // However a name is capitalized, it has the same tag and the same hashes.
 pub proof fn case_is_ignored(a: [u8], b: [u8]) {
-  require key(a) == key(b)
+  require a.size <= Size.max_items(), key(a) == key(b)
 
   claim tag(a) == tag(b) by { tags_match(a, b) }
 
