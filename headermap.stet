@@ -4,7 +4,7 @@
 
 pub module
 
-import ./internal/index { Index, is_sized_for, max_positions }
+import ./index { Index, is_sized_for, max_positions }
 import ./internal/lines
 import ./internal/model {
   Record, are_removed_between, is_first, is_writable_name, live, values_of, with_only_value,

@@ -2,12 +2,15 @@
 //
 // The table's size depends only on the number of fields, and it's always mostly vacant. So a long
 // probe can only mean that the hash is failing, and the remedy is a new hash and never more slots.
+//
+// Users can't import this. It's beside headermap.stet so that a function with a `proved require`
+// can be `internal`. If one were `pub`, every user would have to prove the whole index again.
 
-part index_rules, proofs/index
+part internal/index_rules, internal/proofs/index
 
-import ./model { Line, Record, is_first }
-import ./names { Seed }
-import ./store { Store }
+import ./internal/model { Line, Record, is_first }
+import ./internal/names { Seed }
+import ./internal/store { Store }
 
 // A slot holds this, or else the position of the last field that has some name.
 const vacant: u16 = 0xffff
@@ -51,7 +54,7 @@ pub simd fn Index.find_first(self, store: Store, name: [u8]) -> Size? {
   if last == vacant or store.is_removed(last) { none } else { Size(@links[last].next) }
 }
 
-pub fn Index.find_next(self, position: Size) -> Size? {
+internal fn Index.find_next(self, position: Size) -> Size? {
   proved require position < @field_count()
   claim never panics
 
@@ -61,7 +64,7 @@ pub fn Index.find_next(self, position: Size) -> Size? {
 
 // Adds the store's newest field. Its name is hashed from the caller's copy, since bytes that have
 // just been stored in pieces are slow to read.
-pub inline fn Index.add_last(edit self, store: Store, name: [u8]) {
+internal inline fn Index.add_last(edit self, store: Store, name: [u8]) {
   proved require store.records.last() is some(last)
     and last == Record { line: Line { ..last.line, name } }
   proved require @is_right(store.records), store.entries.size <= max_positions
@@ -86,7 +89,7 @@ pub inline fn Index.add_last(edit self, store: Store, name: [u8]) {
 }
 
 // Adds the fields that the store has gained since the last call.
-pub simd fn Index.catch_up(edit self, store: Store) {
+internal simd fn Index.catch_up(edit self, store: Store) {
   // Only the number of fields decides the size, and the result is between 1/8 and 1/4 full.
   spec count = store.entries.size
 
@@ -115,7 +118,7 @@ pub simd fn Index.catch_up(edit self, store: Store) {
 }
 
 // Makes this field, which is the first of its name, the only one in its ring.
-pub fn Index.forget_repeats(edit self, store: Store, first: Size) {
+internal fn Index.forget_repeats(edit self, store: Store, first: Size) {
   // The ring's other fields are removed already, so the index would be right if this one were too.
   proved require first < @field_count() == store.entries.size, not store.records[first].is_removed
   proved require @is_right(store.records.with_item_at(first, Record {

@@ -1,0 +1,25 @@
+#!/bin/sh
+# Adds the package to a new program, and runs the README's example there. That program has no
+# claims, so it shouldn't have to prove any of the package's.
+set -eu
+
+package=$PWD
+work=$(mktemp -d)
+trap 'rm -rf "$work"' EXIT
+
+cd "$work"
+stet new user tool empty
+cd user
+stet add "$package" me/headermap
+echo "  may use Random" >> package.stet
+sed -n '/^    import me/,/^    }$/s/^    //p' "$package/README.md" > src/main.stet
+stet check --fix
+
+stet prove > ../report 2>&1 || { cat ../report; exit 1; }
+if grep '^Proved' ../report; then
+  echo "an importer had to prove the package's claims"
+  exit 1
+fi
+
+stet run src/main.stet > ../output
+printf 'a=1\nb=2\nHost: example.com\r\nSet-Cookie: a=1\r\nSET-COOKIE: b=2\r\n\n' | cmp - ../output
