@@ -67,10 +67,12 @@ The claims in headermap.stet compare the map with a plain list of fields, which 
 - **Safe output.** `write_to` fails exactly when a field breaks the table's rules. It then names the first such field, and `out` is as it was. What it does write has one CR and one LF for each field, and no NUL.
 - **The index's size.** It depends only on the number of fields, counting any that wait to be swept. No call grows an index that has four slots for each of those and one more. `remove`, `retain` and a `set` of a name that's there never grow it.
 - **Probes.** Every name in the index is within 16 probes of where its search starts. A lookup goes along those 16 at most twice and compares at most 17 names, or 48 if there's no index.
-- **Reseeding.** Unless the index is due to grow or be swept, `append` reseeds exactly when other names have all 16 of its name's slots. A seed is 16 newly drawn bytes, and the map stays seeded until `clear`.
+- **Reseeding.** Unless the index is due to grow or be swept, an `append` that isn't refused reseeds exactly when other names have all 16 of its name's slots. A seed is 16 newly drawn bytes, and the map stays seeded until `clear`.
 - **No panics** in lookups, `append`, `remove`, `retain`, `clear`, `write_to` or going through the fields, unless memory runs out or your own function or provider panics.
 
 `retain` is proved for a `keep` that changes nothing. One that keeps state is only tested.
+
+Your program only proves these again if its own claims rely on them, and that takes a few minutes the first time.
 
 ## What's only tested
 - The seeded hash is SipHash-1-3. It agrees with std's on names of eight bytes or more, and with Rust's on a name of each size up to nine. That nobody can make it collide without the seed is taken on trust.

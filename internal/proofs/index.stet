@@ -17,7 +17,7 @@ proof fn same_hash(seed: Seed?, a: [u8], b: [u8]) {
 
   claim hash_of(seed, a) == hash_of(seed, b)
 
-  names.case_is_ignored(a, b)
+  if a.size <= Size.max_items() { names.case_is_ignored(a, b) }
 }
 
 // A search goes the same way as long as it passes the same slots, and stops at the same one.
