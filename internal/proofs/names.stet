@@ -1,4 +1,6 @@
 // Lemmas that tie the words which are loaded from a name to its bytes.
+//
+// The limits on sizes are inferred when this package is proved, but not when an importer proves it.
 
 part of names
 
@@ -12,6 +14,7 @@ proof fn folding_goes_by_bytes(a: u64, b: u64) {
 }
 
 proof fn halves_match(a: [u8], b: [u8], at: Int) {
+  require max(a.size, b.size) <= Size.max_items()
   require 0 <= at, at + 4 <= a.size, at + 4 <= b.size
 
   claim (fold_case(a.load_le32(at)) == fold_case(b.load_le32(at)))
@@ -21,6 +24,7 @@ proof fn halves_match(a: [u8], b: [u8], at: Int) {
 }
 
 proof fn words_match(a: [u8], b: [u8]) {
+  require max(a.size, b.size) <= Size.max_items()
   require a.size == b.size, match_between(a, b, 0, a.size)
 
   claim every at in 0..a.size - 7 { fold_case(a.load_le64(at)) == fold_case(b.load_le64(at)) } by {
@@ -38,6 +42,7 @@ proof fn joined_halves_match(a_low: u32, a_high: u32, b_low: u32, b_high: u32) {
 }
 
 proof fn short_words_match(a: [u8], b: [u8]) {
+  require max(a.size, b.size) <= Size.max_items()
   require a.size == b.size, a.size < 8, match_between(a, b, 0, a.size)
 
   claim fold_case(short_word(a)) == fold_case(short_word(b))
@@ -57,6 +62,7 @@ proof fn short_words_match(a: [u8], b: [u8]) {
 }
 
 proof fn padded_words_match(a: [u8], b: [u8]) {
+  require max(a.size, b.size) <= Size.max_items()
   require a.size == b.size, match_between(a, b, 0, a.size)
 
   claim fold_case(a.load_le64_padded()) == fold_case(b.load_le64_padded())
@@ -65,6 +71,7 @@ proof fn padded_words_match(a: [u8], b: [u8]) {
 }
 
 proof fn tags_match(a: [u8], b: [u8]) {
+  require max(a.size, b.size) <= Size.max_items()
   require a.size == b.size, match_between(a, b, 0, a.size)
 
   claim tag(a) == tag(b)
@@ -73,6 +80,7 @@ proof fn tags_match(a: [u8], b: [u8]) {
 }
 
 proof fn quick_hashes_match(a: [u8], b: [u8]) {
+  require max(a.size, b.size) <= Size.max_items()
   require a.size == b.size, match_between(a, b, 0, a.size)
 
   claim quick_hash(a) == quick_hash(b)
@@ -86,6 +94,7 @@ proof fn quick_hashes_match(a: [u8], b: [u8]) {
 }
 
 proof fn quick_passes_match(a: [u8], b: [u8], n: Int) {
+  require max(a.size, b.size) <= Size.max_items()
   require 8 <= a.size == b.size, match_between(a, b, 0, a.size), 0 <= 16 * n < a.size
 
   claim quick_hash.given(a).after(n).hash == quick_hash.given(b).after(n).hash
@@ -102,6 +111,7 @@ proof fn quick_passes_match(a: [u8], b: [u8], n: Int) {
 }
 
 proof fn seeded_hashes_match(seed: Seed, a: [u8], b: [u8]) {
+  require max(a.size, b.size) <= Size.max_items()
   require a.size == b.size, match_between(a, b, 0, a.size)
 
   claim seeded_hash(seed, a) == seeded_hash(seed, b)
@@ -112,6 +122,7 @@ proof fn seeded_hashes_match(seed: Seed, a: [u8], b: [u8]) {
 }
 
 proof fn seeded_passes_match(seed: Seed, a: [u8], b: [u8], n: Int) {
+  require max(a.size, b.size) <= Size.max_items()
   require a.size == b.size, match_between(a, b, 0, a.size), 0 <= 8 * n <= a.size
 
   claim seeded_hash.given(seed, a).loop(1).after(n).state
