@@ -1,0 +1,26 @@
+#!/bin/sh
+# Checks that an importer's claim can rest on the map's, which proves those again under stricter
+# rules. That takes minutes, so run it from the project's top after you change a lemma.
+set -eu
+
+package=$PWD
+work=$(mktemp -d)
+trap 'rm -rf "$work"' EXIT
+
+cd "$work"
+stet new user tool empty
+cd user
+stet add "$package" me/headermap
+echo "  may use Random" >> package.stet
+sed -n '/^    import me/,/^    }$/s/^    //p' "$package/README.md" > src/main.stet
+cat >> src/main.stet <<'END'
+
+pub fn strip_cookies(edit map: HeaderMap) {
+  claim map.size() <= (old map).size()
+
+  map.remove("cookie")
+}
+END
+
+stet check --fix
+stet prove --thorough
