@@ -1,6 +1,7 @@
 // Measures the map's memory at the heap, so that nothing here trusts the map's own counts.
 
 import headermap { HeaderMap }
+import random
 import sim
 
 // A copy has no room to grow, so this leaves that out.
@@ -26,4 +27,44 @@ test "the memory of many tiny fields is given back after a small message" {
   map.clear()
   map.append("Host", "h")
   expect is_freed_by_clear(edit map)
+}
+
+// Fields that are all alike, and then one whose name may be very long.
+data Message { count: Size, value_size: Size, last_name_size: Size }
+
+fn any_message(edit rng: random.Rng) -> Message {
+  Message {
+    count: rng.below([10, 100, 1000, 2000][rng.below(4)]),
+    value_size: rng.below([1, 10, 200][rng.below(3)]),
+    last_name_size: [1, 300][rng.below(2)],
+  }
+}
+
+fn fill(edit map: HeaderMap, message: Message) {
+  map.clear()
+  value = "x".repeat(message.value_size)
+  for _ in 0..message.count { map.append("a", value) }
+  map.append("x".repeat(message.last_name_size), "")
+}
+
+// The most that a buffer has beyond its fields' bytes, which `clear` doesn't count.
+const max_spare = 1700
+
+fn memory_for(message: Message) -> Int {
+  var map = HeaderMap.new()
+  fill(edit map, message)
+  memory_of(map)
+}
+
+test "clear frees just what's over 8 KB and four times the last message's memory" (seed: u64) {
+  var rng = random.new(seed), map = HeaderMap.new()
+  earlier = any_message(edit rng)
+  later = any_message(edit rng)
+  fill(edit map, earlier)
+  fill(edit map, later)
+  if is_freed_by_clear(edit map) {
+    expect memory_for(earlier) > max(8192, 4 * (memory_for(later) - max_spare))
+  } else {
+    expect memory_for(earlier) - max_spare <= max(8192, 4 * memory_for(later))
+  }
 }
