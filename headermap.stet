@@ -17,7 +17,10 @@ import ./internal/store { Store, max_scanned }
 // leaves room for removed fields to be swept out in batches.
 pub const max_fields = 1 << 15
 
-pub type HeaderMap { store: Store, index: Index }
+// A map may always keep this many bytes for its next message.
+const always_kept = 8192
+
+pub type HeaderMap { store: Store, index: Index, largest_footprint: Int = 0 }
   claim are_in_step(@store, @index)
   claim every pub method except [clear] {
     if (old self).is_seeded() { @is_seeded() }
@@ -226,14 +229,20 @@ pub fn HeaderMap.clear(edit self) {
   claim never panics
   claim @contents().size == 0 and not @is_seeded()
 
-  if @store.is_bloated() {
+  if @is_bloated() {
     self = HeaderMap.new()
     return
   }
 
+  @largest_footprint = max(@largest_footprint, @footprint())
   @store.clear()
   @index.clear()
 }
+
+// Says whether an earlier message has left it with far more memory than this one needs.
+fn HeaderMap.is_bloated(self) -> Bool { @largest_footprint > max(always_kept, 4 * @footprint()) }
+
+fn HeaderMap.footprint(self) -> Int { @store.footprint() + @index.footprint() }
 
 // The most names that a lookup compares, whatever they collide with.
 pub spec fn HeaderMap.max_comparisons(self) -> Int {

@@ -47,8 +47,8 @@ test "a huge message's memory is given back after a small one" {
   var map = HeaderMap.new()
   fill(edit map, List.filled_by(count, n => "{n}"), "x".repeat(value_size))
   fill(edit map, ["Host"], "h")
-  expect map.store.is_bloated()
+  expect map.is_bloated()
 
   map.clear()
-  expect map.store.buffer.bytes.is_empty() and not map.store.is_bloated()
+  expect map.store.buffer.bytes.is_empty() and not map.is_bloated()
 }

@@ -30,6 +30,10 @@ const max_probes = 16
 // ring keeps its slot for the name to use again, since other names may have probed past it.
 data Link { hash: u32, next: u16 }
 
+// What a slot and a Link take in memory.
+const slot_bytes = 2
+const link_bytes = 8
+
 // There's a link for each of the store's entries, at the same position. There's no seed until
 // the quick hash has failed.
 pub type Index { slots: List<u16> = [], links: List<Link> = [], seed: Seed? = none }
@@ -37,6 +41,9 @@ pub type Index { slots: List<u16> = [], links: List<Link> = [], seed: Seed? = no
 pub fn Index.new() -> Index { Index {} }
 
 pub fn Index.slot_count(self) -> Size { @slots.size }
+
+// Returns how many bytes of memory are in use.
+pub fn Index.footprint(self) -> Int { @slots.size * slot_bytes + @links.size * link_bytes }
 
 pub fn Index.is_seeded(self) -> Bool { @seed is not none }
 

@@ -19,17 +19,15 @@ data Span { start: Size, name_size: Size, value_size: Size }
 // A Span in a third of the memory. The name of a removed field can still be read.
 pub data Entry { start: u32, value_size: u16, name_size: u8, is_removed: Bool = false }
 
-// What an Entry takes in memory.
+// What an Entry and a Span take in memory.
 const entry_bytes = 8
+const span_bytes = 24
 
 // An Entry has this for its name's size if its Span doesn't fit in it.
 const oversized: u8 = 0xff
 
 // Leftovers of up to this many bytes aren't worth a sweep.
 const ignored_waste = 4096
-
-// A store may always keep this many bytes for its next message.
-const always_kept = 8192
 
 // A field's position is its place in `entries`, and in `oversized_spans` if it needs that.
 pub type Store {
@@ -39,7 +37,6 @@ pub type Store {
   removed_count: Size = 0,
   wasted_bytes: Size = 0,
   oversized_spans: List<Span> = [],
-  largest_footprint: Size = 0,
   pub readonly records: ProofOnly<List<Record>> = proof_only([]),
 } where removed_count <= entries.size
   // `records` is what the store was given, and the real fields agree with it.
@@ -363,7 +360,7 @@ pub fn Store.remove(edit self, position: Size) {
 // more than the changes that led to it. A little waste is let be, unless it's most of the entries.
 pub fn Store.is_wasteful(self) -> Bool {
   if @wasted_bytes <= ignored_waste and 2 * @removed_count <= @entries.size { return false }
-  2 * (@wasted_bytes + @removed_count * entry_bytes) > @footprint()
+  2 * (@wasted_bytes + @removed_count * entry_bytes) > @buffer.size + @entries.size * entry_bytes
 }
 
 // Drops all that's left of old fields, which gives the others new positions.
@@ -384,15 +381,14 @@ pub fn Store.sweep(edit self) {
   self = swept
 }
 
-// Says whether an earlier message has left it with far more memory than this one needs.
-pub fn Store.is_bloated(self) -> Bool { @largest_footprint > max(always_kept, 4 * @footprint()) }
-
-fn Store.footprint(self) -> Int { @buffer.size + @entries.size * entry_bytes }
+// Returns how many bytes of memory are in use.
+pub fn Store.footprint(self) -> Int {
+  @buffer.size + @entries.size * entry_bytes + @oversized_spans.size * span_bytes
+}
 
 pub fn Store.clear(edit self) {
   claim @records.size == 0
 
-  @largest_footprint = max(@largest_footprint, @footprint())
   @removed_count = 0
   @buffer.clear()
   @entries.prefetch(0)
