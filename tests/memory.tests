@@ -68,3 +68,16 @@ test "clear frees just what's over 8 KB and four times the last message's memory
     expect memory_for(earlier) - max_spare <= max(8192, 4 * memory_for(later))
   }
 }
+
+// Takes one field out of a long list, which `retain` does by sweeping.
+fn expect_lean_sweep(message: Message) {
+  var map = HeaderMap.new()
+  fill(edit map, message)
+  map.append("Gone", "")
+  allocated = sim.bytes_allocated(() => map.retain(field => field.name != "Gone".bytes))
+  expect allocated <= memory_of(map) + max_spare
+}
+
+test "a sweep doesn't double the buffer for its last field" {
+  expect_lean_sweep(Message { count: 1013, value_size: 99, last_name_size: 1 })
+}
