@@ -30,8 +30,9 @@ pub spec fn Buffer.used(self) -> [u8] { @bytes[..@size] }
 
 pub fn Buffer.new() -> Buffer { Buffer {} }
 
-// Lets this many bytes be added without moving the buffer.
-pub fn Buffer.reserve(edit self, more: Size) { @bytes.reserve(more + growth) }
+// Lets this many bytes be added without moving the buffer. The last field may make it grow while it
+// still has nearly a window to spare.
+pub fn Buffer.reserve(edit self, more: Size) { @bytes.reserve(more + window + growth) }
 
 pub inline fn is_ordinary(name_size: Int, value_size: Int) -> Bool {
   0 < name_size <= max_ordinary_name and 0 <= value_size <= max_ordinary_value
