@@ -68,7 +68,7 @@ The claims in headermap.stet compare the map with a plain list of fields, which 
 - **The index's size.** It depends only on the number of fields, counting any that wait to be swept. No call grows an index that has four slots for each of those and one more. `remove`, `retain` and a `set` of a name that's there never grow it.
 - **Probes.** Every name in the index is within 16 probes of where its search starts. A lookup goes along those 16 at most twice and compares at most 17 names, or 48 if there's no index.
 - **Reseeding.** Unless the index is due to grow or be swept, an `append` that isn't refused reseeds exactly when other names have all 16 of its name's slots. A seed is 16 newly drawn bytes, and the map stays seeded until `clear`.
-- **No panics** in lookups, `append`, `remove`, `retain`, `clear`, `write_to` or going through the fields, unless memory runs out or your own function or provider panics.
+- **No panics** in lookups, `append`, `set`, `remove`, `retain`, `clear`, `write_to` or going through the fields, unless memory runs out or your own function or provider panics.
 
 `retain` is proved for a `keep` that changes nothing. One that keeps state is only tested.
 
@@ -81,4 +81,4 @@ Your program only proves these again if its own claims rely on them, and that ta
 - Endless changes don't use up memory, and removing thousands of fields takes only a few sweeps.
 - A cleared map takes no new memory for a message like the last, and gives back a huge one's after a small one.
 
-That `set` can't panic isn't proved, so the indexes and sums that it needs are checked at run time. Tests also compare every call with a second plain list, which shares no code with the map or its claims.
+Tests also compare every call with a second plain list, which shares no code with the map or its claims.

@@ -137,6 +137,7 @@ simd fn HeaderMap.append_slowly(edit self, name: [u8], value: [u8]) fails Full u
 // Makes this the name's only value. The first field of that name keeps its place and its spelling,
 // and the others are removed. If there's none, one is added at the end.
 pub simd fn HeaderMap.set(edit self, name: [u8], value: [u8]) fails Full uses Random {
+  claim never panics
   claim if fails { identical(self, old self) }
   claim fails
     == ((old self).size() >= max_fields and values_of((old self).contents(), name).size == 0)
@@ -159,7 +160,10 @@ pub simd fn HeaderMap.set(edit self, name: [u8], value: [u8]) fails Full uses Ra
       @store.records.with_item_at(first, Record { ..@store.records[first], is_removed: true }),
       name,
     )
-    if is_indexed(@store) { @index.forget_repeats(@store, first) }
+    if is_indexed(@store) {
+      proof @index.keeps_short_probe(old @store.records, @store.records, first)
+      @index.forget_repeats(@store, first)
+    }
   }
 
   spec without_repeats = @store.records

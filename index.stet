@@ -137,9 +137,14 @@ internal fn Index.forget_repeats(edit self, store: Store, first: Size) {
     at == first or not store.records[at].is_named(store.records[first].line.name)
   }
 
+  proved require not @has_long_probe(store.records, store.records[first].line.name)
+  proved require @slot_count() > 0
+  claim never panics
   claim @is_right(store.records) and @field_count() == store.entries.size
 
-  slot = @slot_for(store, store.name(first), @links[first].hash) else panic("every ring has a slot")
+  found = @slot_for(store, store.name(first), @links[first].hash)
+  prove found is not none
+  slot = found else panic("every ring has a slot")
   @slots[slot] = u16(first)
   @links[first].next = u16(first)
   proof ring_is_restored(

@@ -192,7 +192,20 @@ pub proof fn Index.has_short_probes(self, records: [Record], name: [u8]) {
   slot_has_last(@slots, @seed, records, @links.size, name)
 }
 
-// It also stays right if its store removes all the fields of a name.
+// A field's name is still within its probes once other fields have been removed.
+pub proof fn Index.keeps_short_probe(self, records: [Record], new_records: [Record], at: Int) {
+  require @is_right(records), 0 <= at < @field_count() <= new_records.size
+  require not records[at].is_removed
+  require every other in 0..@field_count() {
+    new_records[other].line.name == records[other].line.name
+  }
+
+  claim not @has_long_probe(new_records, new_records[at].line.name)
+
+  same_searches(self, records, new_records)
+}
+
+// An index also stays right if its store removes all the fields of a name.
 pub proof fn Index.ignores_removal(self, records: [Record], new_records: [Record], name: [u8]) {
   require @is_right(records), @field_count() <= new_records.size
   require every at in 0..@field_count() {
