@@ -61,13 +61,13 @@ bench/proxy.stet times a busy proxy, with a thousand maps alive and the odd huge
 The claims in headermap.stet compare the map with a plain list of fields, which internal/model.stet defines. They hold for any bytes, after any calls, and whatever seeds are drawn.
 
 - **Lookups.** `get`, `has` and `get_all` give exactly the values of the fields with that name, in order, with or without an index. Two names match exactly when they differ only in the case of A to Z, and they then have the same tag and hashes.
-- **Changes.** `append`, `set`, `remove`, `retain` and `clear` do to the fields just what the table says. `fields()` gives them back byte for byte and in order, and `size()` counts them.
+- **Changes.** `append`, `set`, `remove`, `retain` and `clear` do to the fields just what the table says. `fields()` gives them back byte for byte and in order, and `size()` and `is_empty()` count them.
 - **Refusals.** `append` is refused exactly when the map is full, and `set` when it's full and the name is new. The map is then as it was.
 - **What's written.** `write_to` adds exactly one `Name: value` line for each field, so no byte of a removed field or an earlier message is in `out`.
 - **Safe output.** `write_to` fails exactly when a field breaks the table's rules. It then names the first such field, and `out` is as it was. What it does write has one CR and one LF for each field, and no NUL.
 - **The index's size.** It depends only on the number of fields, counting any that wait to be swept. No call grows an index that has four slots for each of those and one more. `remove`, `retain` and a `set` of a name that's there never grow it.
 - **Probes.** Every name in the index is within 16 probes of where its search starts. A lookup goes along those 16 at most twice and compares at most 17 names, or 48 if there's no index.
-- **Reseeding.** Unless the index is due to grow or be swept, an `append` that isn't refused reseeds exactly when other names have all 16 of its name's slots. A seed is 16 newly drawn bytes, and the map stays seeded until `clear`.
+- **Reseeding.** Unless the index is due to grow or be swept, an `append` that isn't refused reseeds exactly when other names have all 16 of its name's slots. A new map has no seed. A seed is 16 newly drawn bytes, and the map keeps it until another is drawn or until `clear`.
 - **No panics** in lookups, `append`, `set`, `remove`, `retain`, `clear`, `write_to` or going through the fields, unless memory runs out or your own function or provider panics.
 
 `retain` is proved for a `keep` that changes nothing. One that keeps state is only tested.

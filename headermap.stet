@@ -25,6 +25,11 @@ pub type HeaderMap { store: Store, index: Index, largest_footprint: Int = 0 }
   claim every pub method except [clear] {
     if (old self).is_seeded() { @is_seeded() }
   }
+  // Nothing but a new draw replaces a seed, so a sweep can't leave one that an attacker knows.
+  claim every pub method except [clear] {
+    @index.has_seed_of(old @index)
+      or (last Random.bytes returned drawn and @index.is_seeded_by(drawn))
+  }
   // Whatever a name collides with, no call grows an index that has four slots for each field.
   claim every pub method {
     if (old self).has_spare_slots() { @index_slots() <= (old self).index_slots() }
@@ -76,7 +81,7 @@ Full is Shown {
 
 // Returns an empty map, which has allocated nothing yet.
 pub fn HeaderMap.new() -> HeaderMap {
-  claim result.contents().size == 0
+  claim result.contents().size == 0 and not result.is_seeded()
 
   HeaderMap { store: Store.new(), index: Index.new() }
 }
@@ -88,7 +93,11 @@ pub fn HeaderMap.size(self) -> Size {
   @store.field_count()
 }
 
-pub fn HeaderMap.is_empty(self) -> Bool { @size() == 0 }
+pub fn HeaderMap.is_empty(self) -> Bool {
+  claim result == (@contents().size == 0)
+
+  @size() == 0
+}
 
 // Says whether names have collided so often that the map changed its hash. That's almost certainly
 // an attack, which has failed, but which you may want to log.

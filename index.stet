@@ -188,9 +188,7 @@ fn Index.reseed(edit self, store: Store) {
   proved require @slots.size > 0
   claim never panics
   claim @is_seeded() and @slots.size == old @slots.size
-  claim last Random.bytes returned drawn
-    and drawn.size == 16
-    and @seed == Seed { low: drawn.load_le64(0), high: drawn.load_le64(8) }
+  claim last Random.bytes returned drawn and @is_seeded_by(drawn)
   claim @is_right(store.records) and @links.size == old @links.size
 
   loop {

@@ -15,6 +15,12 @@ spec fn hash_of(seed: Seed?, name: [u8]) -> u32 {
   )
 }
 
+pub spec fn Index.is_seeded_by(self, drawn: [u8]) -> Bool {
+  drawn.size == 16 and @seed == Seed { low: drawn.load_le64(0), high: drawn.load_le64(8) }
+}
+
+pub spec fn Index.has_seed_of(self, other: Index) -> Bool { @seed == other.seed }
+
 // The slot that a search looks at once it has passed this many.
 spec fn slot_at(hash: u32, slot_count: Int, passed: Int) -> Int {
   (if passed <= 0 { Int(hash) } else { slot_at(hash, slot_count, passed - 1) + passed })
