@@ -69,6 +69,7 @@ The claims in headermap.stet compare the map with a plain list of fields, which 
 - **Probes.** Every name in the index is within 16 probes of where its search starts. A lookup goes along those 16 at most twice and compares at most 17 names, or 48 if there's no index.
 - **Reseeding.** Unless the index is due to grow or be swept, an `append` that isn't refused reseeds exactly when other names have all 16 of its name's slots. A new map has no seed. A seed is 16 newly drawn bytes, and the map keeps it until another is drawn or until `clear`.
 - **No panics** in lookups, `append`, `set`, `remove`, `retain`, `clear`, `write_to` or going through the fields, unless memory runs out or your own function or provider panics.
+- **No endless loops** in lookups, `write_to` or going through the fields.
 
 `retain` is proved for a `keep` that changes nothing. One that keeps state is only tested.
 

@@ -266,6 +266,7 @@ pub simd fn HeaderMap.has(self, name: [u8]) -> Bool {
   claim result == (values_of(@contents(), name).size > 0)
   claim names.are_same.calls.size <= @max_comparisons()
   claim never panics
+  claim terminates
 
   @find_first(name) is not none
 }
@@ -277,6 +278,7 @@ pub simd fn HeaderMap.get(self, name: [u8]) -> [u8]? {
   claim result == values_of(@contents(), name).first()
   claim names.are_same.calls.size <= @max_comparisons()
   claim never panics
+  claim terminates
 
   @store.value(try @find_first(name))
 }
@@ -288,6 +290,7 @@ pub simd fn HeaderMap.get_all(self, name: [u8]) -> Values {
   claim result.remaining() == values_of(@contents(), name)
   claim names.are_same.calls.size <= @max_comparisons()
   claim never panics
+  claim terminates
 
   Values { map: self, position: @find_first(name), name: proof_only(name) }
 }
@@ -313,6 +316,7 @@ pub Values is Iterator {
   fn next(edit self) -> [u8]? {
     claim names.are_same.calls.size <= (old @map).max_comparisons()
     claim never panics
+    claim terminates
     claim if result is some(value) {
       (old self).remaining() == [value] + @remaining()
     } else {
@@ -343,6 +347,7 @@ pub spec fn Fields.remaining(self) -> List<Line> { live(@store.records[@position
 pub Fields is Iterator {
   fn next(edit self) -> Field? {
     claim never panics
+    claim terminates
     claim if result is some(field) {
       (old self).remaining() == [Line { name: field.name, value: field.value }] + @remaining()
     } else {
@@ -386,6 +391,7 @@ pub fn HeaderMap.write_to(self, edit out: List<u8>) fails Unwritable {
   claim if succeeds { out == old out + written(@contents()) }
   claim if fails fault { is_first_fault(fault, @contents()) }
   claim never panics
+  claim terminates
 
   start = out.size
   is_surely_safe = lines.write(edit out, @store)
@@ -452,6 +458,7 @@ simd fn remove_from(edit store: Store, index: Index, first: Size) -> Size {
 
   proved require are_in_step(store, index), first < before.size, not before[first].is_removed
   claim never panics
+  claim terminates
   claim are_removed_between(before, store.records, before[first].line.name, first, before.size)
   claim result == (old store).field_count() - store.field_count()
 
@@ -462,6 +469,7 @@ simd fn remove_from(edit store: Store, index: Index, first: Size) -> Size {
     invariant if next is some(at) { first <= at < before.size and before[at].is_named(name) }
     invariant are_removed_between(before, store.records, name, first, next else before.size)
     invariant removed == (old store).field_count() - store.field_count()
+    decreases before.size - (next else before.size)
 
     next = find_next(store, index, position)
     prove is_first(next, before, name, position + 1)
