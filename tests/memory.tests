@@ -81,3 +81,45 @@ fn expect_lean_sweep(message: Message) {
 test "a sweep doesn't double the buffer for its last field" {
   expect_lean_sweep(Message { count: 1013, value_size: 99, last_name_size: 1 })
 }
+
+type Change = set | remove | retain
+
+fn replace_field(edit map: HeaderMap, change: Change, name: [u8], value: [u8]) {
+  match change {
+    :set => {}
+    :remove => _ = map.remove(name)
+    :retain => map.retain(field => field.name != name)
+  }
+
+  map.set(name, value)
+}
+
+test "however often fields are replaced, the map takes at most three times their memory and 8 KB" {
+  change = each(Change.all)
+  names = List.filled_by(each(1, 12, 40, 100), n => "Field-{n}")
+  value = "x".repeat(each(0, 100, 2000))
+  var map = HeaderMap.new()
+  for name in names { map.append(name, value) }
+  needed = memory_of(map)
+  for n in 0..500 {
+    replace_field(edit map, change, names[n % names.size], value)
+    expect memory_of(map) <= 3 * needed + 8192
+  }
+}
+
+// Each sweep makes a new buffer, so what's allocated shows how much was copied.
+test "replacing each of thousands of fields copies the map only a few times" {
+  change = each(Change.set, Change.remove)
+  names = List.filled_by(4000, n => "Field-{n}")
+  value = "x".repeat(each(0, 100))
+  var map = HeaderMap.new()
+  for name in names { map.append(name, value) }
+  needed = memory_of(map)
+  for _ in 0..3 {
+    allocated = sim.bytes_allocated(() => {
+      for name in names { replace_field(edit map, change, name, value) }
+    })
+
+    expect allocated <= 4 * needed
+  }
+}
