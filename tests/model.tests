@@ -46,7 +46,18 @@ fn Model.written(self) -> List<u8> {
   @lines.flat_map(line => concat([line.name, ": ", line.value, "\r\n"]))
 }
 
-type Call = append(Line) | set(Line) | remove(List<u8>) | drop_values_of_size(Size) | clear
+type Call =
+  | append(Line)
+  | set(Line)
+  | remove(List<u8>)
+  | drop_values_of_size(Size)
+  | drop_every(Size)
+  | clear
+
+fn is_next_kept(edit asked: Int, period: Size) -> Bool {
+  asked += 1
+  asked % period != 0
+}
 
 fn call_both(edit map: HeaderMap, edit model: Model, call: Call) {
   match call {
@@ -65,6 +76,13 @@ fn call_both(edit map: HeaderMap, edit model: Model, call: Call) {
     :drop_values_of_size(size) => {
       map.retain(field => field.value.size != size)
       model.lines.retain(line => line.value.size != size)
+    }
+    // The proof of `retain` leaves out a function that keeps state, as this one does.
+    :drop_every(period) => {
+      var asked_by_map = 0, asked_by_model = 0
+      map.retain(_ => is_next_kept(edit asked_by_map, period))
+      model.lines.retain(_ => is_next_kept(edit asked_by_model, period))
+      expect asked_by_map == asked_by_model
     }
     :clear => {
       map.clear()
@@ -118,7 +136,8 @@ fn call_with(edit rng: random.Rng, names: [List<u8>], value: [u8], percent_appen
   match rng.below(100) {
     0 => :clear
     1..=5 => :drop_values_of_size(line.value.size)
-    6..=55 => :set(line)
+    6..=10 => :drop_every(rng.between(2, 20))
+    11..=55 => :set(line)
     else => :remove(line.name)
   }
 }
