@@ -142,7 +142,11 @@ internal fn Index.forget_repeats(edit self, store: Store, first: Size) {
   claim never panics
   claim @is_right(store.records) and @field_count() == store.entries.size
 
-  found = @slot_for(store, store.name(first), @links[first].hash)
+  // The search for a proof is much longer without these steps.
+  name = store.name(first)
+  prove @has_hashes(store.records) and @links[first].hash == hash_of(@seed, name)
+  prove slot_of(@slots, @seed, store.records, name) is not none
+  found = @slot_for(store, name, @links[first].hash)
   prove found is not none
   slot = found else panic("every ring has a slot")
   @slots[slot] = u16(first)
