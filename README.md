@@ -73,13 +73,13 @@ The claims in headermap.stet compare the map with a plain list of fields, which 
 
 `retain` is proved for a `keep` that changes nothing. One that keeps state is only tested.
 
-Your program only proves these again if its own claims rely on them, and that takes a few minutes the first time.
+Your program only proves these again if its own claims rely on them, and that takes a few minutes the first time. A `claim never panics` of yours is proved afresh through the map's code, which works for `append` but not for `set`. A `must not panic` line rejects calls of the map, so use `must only panic explicitly`.
 
 ## What's only tested
 - The seeded hash is SipHash-1-3. It agrees with std's on names of eight bytes or more, and with Rust's on a name of each size up to nine. That nobody can make it collide without the seed is taken on trust.
-- Reseeding ends. It draws seeds until one fits, so no proof could limit how many it takes. Tests cover a first seed that doesn't help, and one that the attacker has learned.
+- Reseeding ends. It draws seeds until one fits, so no proof could limit how many it takes, and a fake Random that always gives the same bytes can keep it going forever. Tests cover a first seed that doesn't help, and one that the attacker has learned.
 - Honest names don't cause a reseed. `set` or a sweep reseeds when it meets a long probe.
-- Endless changes don't use up memory, and removing thousands of fields takes only a few sweeps.
-- A cleared map takes no new memory for a message like the last, and gives back a huge one's after a small one.
+- Endless changes don't use up memory, and removing or setting thousands of fields takes only a few sweeps.
+- A cleared map takes no new memory to append a message like the last, and gives back a huge one's after a small one. Drawing a seed does allocate, and so does a sweep, which moves the fields to a new buffer.
 
 Tests also compare every call with a second plain list, which shares no code with the map or its claims.

@@ -12,13 +12,20 @@ stet new user tool empty
 cd user
 stet add "$package" me/headermap
 echo "  may use Random" >> package.stet
-sed -n '/^    import me/,/^    }$/s/^    //p' "$package/README.md" > src/main.stet
+echo "must only panic explicitly" > src/main.stet
+sed -n '/^    import me/,/^    }$/s/^    //p' "$package/README.md" >> src/main.stet
 cat >> src/main.stet <<'END'
 
 pub fn strip_cookies(edit map: HeaderMap) {
   claim map.size() <= (old map).size()
 
   map.remove("cookie")
+}
+
+pub fn add_host(edit map: HeaderMap, host: [u8]) {
+  claim never panics
+
+  map.append("Host", host)
 }
 END
 
