@@ -487,6 +487,8 @@ fn sweep(edit store: Store, edit index: Index) {
   claim are_in_step(store, index)
   claim never panics
   claim if (old index).is_seeded() { index.is_seeded() }
+  claim index.has_seed_of(old index)
+    or (last Random.bytes returned drawn and index.is_seeded_by(drawn))
 
   store.sweep()
   index.forget_fields()
