@@ -1,14 +1,7 @@
 # Notes
 
 ## Open questions
-- **How many fields should fit?** The spec says "thousands" and "sixteen-bit slots". A map holds 32,768 and refuses more. The other half of what a slot can number is for removed fields that haven't been swept out yet.
-- **Which case?** Only A to Z are folded, as in HTTP, mail and SIP. Every other byte has to match exactly.
-- **Written back as what?** The spec names no format, so it's `Name: value` and CR LF for each field.
-- **What about long probes in a crowded index?** The spec only says what happens in a sparse one. This index is never over a quarter full, so every long probe reseeds.
-- **Who supplies the seed?** The package draws it, so that nobody can hard-code one. The price is that its users have to grant it Random.
-- **How many collisions are suspicious?** Sixteen names can share a hash, or 48 a scan's tag, with no reseed. A lookup among them takes about eight times as long as an honest one. A lower limit would cut that, but honest names would reseed more often.
-- **Should `write_to` refuse more values?** It lets out every byte but CR, LF and NUL. HTTP's grammar also rules out the other control bytes except a tab, and a reader drops the spaces at a value's ends. Refusing those would turn away some old mail.
-- **May a sweep allocate?** It makes a new buffer and index, so a reused map allocates for each message that loses over half its fields, or that's long and loses any to `retain`. Sweeping in place would avoid that, but would give no memory back.
+- **Should a restart ever give memory back?** The ticket says that it reuses its memory, so a reader keeps what its largest block took until it's dropped. The byte limit bounds that. A map's `clear` does give back what a huge message took.
 
 ## What must always hold
 1. I find a field however I capitalize its name, and I never get another name's value.
@@ -17,13 +10,35 @@
 4. Nobody can slip an extra header into my output through a name or a value.
 5. Nobody can make my lookups slow by choosing names that collide.
 6. Names that collide never make the index grow. They make it reseed.
-7. A call that's refused changes nothing.
+7. A call that's refused changes nothing in my map or my output.
+8. However the bytes are cut into pieces, I get the same fields and the same end of the block, or the same refusal.
+9. Until a block is accepted, my map is exactly as it was.
+10. The fields that I read can always be written, and that output, with an empty line and high enough limits, reads back as the same fields.
 
 ## Other rules
+- A map holds 32,768 fields and refuses more. The other half of what a slot can number is for removed fields that haven't been swept out yet.
+- Only A to Z are folded, as in HTTP, mail and SIP. Every other byte has to match exactly.
+- Each field is written as `Name: value` and CR LF.
+- Every long probe reseeds, since the index is never over a quarter full.
+- The package draws the seed, so that nobody can hard-code one. Its users have to grant it Random.
+- Sixteen names may share a hash, or 48 a scan's tag, with no reseed. A lookup among them takes about eight times as long as an honest one.
+- `write_to` lets out every byte of a value but CR, LF and NUL, including other control bytes and spaces at its ends.
+- A sweep may allocate. It makes a new buffer and index, so a reused map allocates for each message that loses over half its fields, or that's long and loses any to `retain`.
 - Any bytes can be stored and looked up. Only `write_to` refuses a field, so HTTP/2's `:path` or a folded mail header has to be written through `fields()`.
-- Nothing is trimmed, and values are never joined or split at commas.
+- Only a read trims a value or joins its folds. Values are never joined or split at commas.
 - A name that's removed and added again goes at the end, with its new spelling.
 - A map that has reseeded stays seeded until `clear`.
 - Removed fields count toward the index's size, and toward the 48 that are scanned, until they're swept out.
 - `clear` frees the map's memory if an earlier message took over 8 KB, and over four times what this one did. That counts the index, but not spare room.
 - `write_to` may make `out` reserve up to 164 bytes more than the lines need, even when it fails.
+
+## Reading a block
+- The caller chooses a byte limit and a field limit, either of which may be 0, and whether folds are allowed.
+- Each piece, of any size, is answered with more, with done and how many of its bytes are the block's, or with a refusal that has a reason and a line, counted from 1. Bytes after the block are never judged or counted.
+- A read that has ended gives the same refusal, or done with 0 bytes, until it's restarted. A restart keeps the limits, and drops a block that's half read.
+- A name is what comes before a line's first colon. The value is the rest, less the spaces and tabs at both ends.
+- A line that starts with a space or a tab is a fold, and continues this block's previous field. Its parts are trimmed, and those that aren't empty are joined by one space.
+- On done, the fields are appended to the map that came with the last piece.
+- A line is judged when its LF arrives, and the first reason that fits is given: bad line end, bad fold, bad name, bad value, too many fields, full.
+- Otherwise a block is too long, at its first unfinished line, as soon as the byte limit is used up. One of exactly the limit is accepted.
+- Time grows in proportion to the bytes and pieces, and memory follows the bytes taken, however high the limits.
