@@ -4,6 +4,8 @@
 
 pub module
 
+part reader
+
 import ./index { Index, is_sized_for, max_positions }
 import ./internal/lines
 import ./internal/model {

@@ -15,6 +15,12 @@ pub fn listing(map: HeaderMap) -> List<Text> {
   map.fields().map(field => "{field.name.utf8_lossy()}={field.value.utf8_lossy()}")
 }
 
+pub fn written(map: HeaderMap) -> Text {
+  var out = List<u8>()
+  map.write_to(edit out)
+  out.utf8_lossy()
+}
+
 // Returns a map that begins with other fields. With enough of those, it has an index.
 pub fn padded_map_of(padding: Size, fields: [(Str, Str)]) -> HeaderMap {
   var map = HeaderMap.new()

@@ -1,11 +1,5 @@
 import headermap { HeaderMap, Unwritable }
-import ./helpers { map_of }
-
-fn written(map: HeaderMap) -> Text {
-  var out = List<u8>()
-  map.write_to(edit out)
-  out.utf8_lossy()
-}
+import ./helpers { map_of, written }
 
 test "fields are written with their spelling and order, after what's already there" {
   var out = copy "GET / HTTP/1.1\r\n".bytes

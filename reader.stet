@@ -1,0 +1,119 @@
+// Reads a block of header lines from pieces of any size. The fields wait here until the whole block
+// is accepted, and are then appended to the map.
+
+part of headermap
+
+import ./internal/pending { Pending }
+
+const blanks = ascii_set(" \t")
+
+// `done` holds how many of the piece's bytes belong to the block, including its empty line.
+pub type Progress = more | done(Size)
+
+pub type Reason = bad_line_end | bad_fold | bad_name | bad_value | full
+
+Reason is Shown {
+  fn text(self) -> Text {
+    match self {
+      :bad_line_end => "a line has to end in CR LF, and have no other CR"
+      :bad_fold => "this line can't start with a space or a tab"
+      :bad_name => "a header needs a name of visible ASCII, and then a colon"
+      :bad_value => "a value can't have a NUL"
+      :full => "a message can't have more than {max_fields} headers"
+    }
+  }
+}
+
+// Lines are counted from 1.
+pub data Refusal { reason: Reason, line: Int }
+
+Refusal is Shown {
+  fn text(self) -> Text { "header line {@line}: {@reason}" }
+}
+
+type Status = open | accepted | refused(Reason)
+
+pub type Reader {
+  fields: Pending = Pending.new(),
+  // The start of a line whose LF hasn't come yet.
+  unfinished: List<u8> = [],
+  line_number: Int = 1,
+  status: Status = :open,
+}
+
+// Returns a reader that expects a block's first line, and has allocated nothing yet.
+pub fn Reader.new() -> Reader { Reader {} }
+
+// Gets ready for the next block, and keeps the memory.
+pub fn Reader.restart(edit self) {
+  @fields.clear()
+  @unfinished.clear()
+  @line_number = 1
+  @status = :open
+}
+
+// Takes the next piece of input. The map only changes when the block ends and is accepted, and its
+// fields are then appended. After that, each piece gets `done(0)`, and after a refusal, each gets
+// the same one.
+pub fn Reader.read(edit self, piece: [u8], edit map: HeaderMap) -> Progress fails Refusal
+    uses Random {
+  if @status is :accepted { return :done(0) }
+  taken = @take_lines(piece, max_fields - map.size())
+  match @status {
+    :open => :more
+    :refused(reason) => fail Refusal { reason, line: @line_number }
+    :accepted => {
+      append_all(edit map, @fields)
+      :done(taken)
+    }
+  }
+}
+
+// Takes bytes until they run out or the block ends, and returns how many. `room` is how many more
+// fields the map can hold.
+fn Reader.take_lines(edit self, bytes: [u8], room: Int) -> Size {
+  var taken: Size = 0
+  while @status is :open {
+    rest = bytes[taken..]
+    end = rest.find('\n') else {
+      @unfinished.extend(rest)
+      return bytes.size
+    }
+
+    // Most lines come whole, and are judged where they are.
+    if not @unfinished.is_empty() { @unfinished.extend(rest[..end]) }
+    line = if @unfinished.is_empty() { rest[..end] } else { @unfinished[..] }
+    @status = add_line(edit @fields, line, room)
+    @unfinished.clear()
+    if @status is :open { @line_number += 1 }
+    taken += end + 1
+  }
+
+  taken
+}
+
+// Judges a line, which comes without its LF, and keeps what it says. The order of the tests decides
+// which reason a line with several faults gets.
+fn add_line(edit fields: Pending, line: [u8], room: Int) -> Status {
+  if line.find('\r') != line.size - 1 { return :refused(:bad_line_end) }
+  text = line[..line.size - 1]
+  if text.is_empty() {
+    return if fields.size() > room { :refused(:full) } else { :accepted }
+  }
+
+  if blanks.has(text[0]) { return :refused(:bad_fold) }
+
+  (name, some(value)) = text.cut(':') else return :refused(:bad_name)
+  if not lines.is_safe_name(name) { return :refused(:bad_name) }
+  if value.has(0) { return :refused(:bad_value) }
+  fields.push(name, value.trim_chars(blanks))
+  :open
+}
+
+fn append_all(edit map: HeaderMap, fields: Pending) {
+  for position in 0..fields.size() {
+    map.append(fields.name(position), fields.value(position)) catch _ {
+      panic("a block is only accepted if the map has room for it")
+    }
+  }
+}

@@ -1,0 +1,95 @@
+import headermap { HeaderMap, Reader, Reason, Refusal, max_fields }
+import ./helpers { listing, map_of, padded_map_of, values_of, written }
+
+// Reads one piece into an empty map, which a refusal has to leave empty.
+fn refusal_of(piece: Str) -> Refusal? {
+  var reader = Reader.new(), map = HeaderMap.new()
+  _ = reader.read(piece, edit map) catch refusal {
+    expect map.is_empty()
+    return refusal
+  }
+
+  none
+}
+
+const request =
+  "Host: example.org\r\nSet-Cookie:a=1\r\nSET-COOKIE: \t b=2 \r\nX-Empty:\r\n\r\nbody\0\n"
+
+const request_written = "Host: example.org\r\nSet-Cookie: a=1\r\nSET-COOKIE: b=2\r\nX-Empty: \r\n"
+
+test "a block ends at its empty line, and its values are trimmed" {
+  var reader = Reader.new(), map = HeaderMap.new()
+  expect reader.read(request, edit map) == :done(67)
+  expect written(map) == request_written
+}
+
+test "a block can come a byte at a time, and the map only changes at its last" {
+  var reader = Reader.new(), map = HeaderMap.new()
+  for byte in request.bytes[..66] {
+    expect reader.read([byte], edit map) == :more and map.is_empty()
+  }
+
+  expect reader.read([request[66]], edit map) == :done(1) and written(map) == request_written
+  expect reader.read([request[67]], edit map) == :done(0) and written(map) == request_written
+}
+
+test "a block's fields go after the map's, and a restart reads another block" {
+  var reader = Reader.new(), map = map_of([("Via", "1")])
+  for piece in ["via: a:80\r", "", "\nX: \u{b}y\r\n\r"] {
+    expect reader.read(piece, edit map) == :more and map.size() == 1
+  }
+
+  expect reader.read("\nGET", edit map) == :done(1)
+  expect values_of(map, "Via") == ["1", "a:80"] and values_of(map, "X") == ["\u{b}y"]
+
+  reader.restart()
+  expect reader.read("\r\nA: 1\r\n", edit map) == :done(2) and map.size() == 3
+}
+
+test "a restart drops a block that's half read" {
+  var reader = Reader.new(), map = HeaderMap.new()
+  expect reader.read("A: 1\r\nB", edit map) == :more
+  reader.restart()
+  expect reader.read("C: 3\r\n\r\n", edit map) == :done(8) and listing(map) == ["C=3"]
+}
+
+test refusal_of {
+  "X: a\nTransfer-Encoding: chunked\r\n\r\n" => Refusal { reason: :bad_line_end, line: 1 }
+  "A: 1\r\nB C: 2\r3\r\n"                    => Refusal { reason: :bad_line_end, line: 2 }
+  "A: 1\r\n\n"                               => Refusal { reason: :bad_line_end, line: 2 }
+  "A: 1\r\n\r\r\n"                           => Refusal { reason: :bad_line_end, line: 2 }
+  "A: 1\r\n B: 2\r\n"                        => Refusal { reason: :bad_fold, line: 2 }
+  "A: 1\r\nTransfer-Encoding : chunked\r\n"  => Refusal { reason: :bad_name, line: 2 }
+  ":path: /\r\n"                             => Refusal { reason: :bad_name, line: 1 }
+  "Host\r\n"                                 => Refusal { reason: :bad_name, line: 1 }
+  "A\0: \0\r\n"                              => Refusal { reason: :bad_name, line: 1 }
+  "A: 1\r\nB: \0\r\n"                        => Refusal { reason: :bad_value, line: 2 }
+  "A\0\r\r: no LF yet"                       => none
+}
+
+test "a read that was refused stays refused" {
+  var reader = Reader.new(), map = HeaderMap.new()
+  for piece in ["A: 1\r\nB: \0\r\n", "\r\n", ""] {
+    expect reader.read(piece, edit map) fails Refusal { reason: :bad_value, line: 2 }
+    expect map.is_empty()
+  }
+}
+
+test "a block is refused whole if the map has no room for all of it" {
+  var reader = Reader.new(), map = padded_map_of(max_fields - 1, [])
+  before = (listing(map), map.index_slots(), map.is_seeded())
+  expect reader.read("A: 1\r\nB: 2\r\n\r\n", edit map) fails Refusal { reason: :full, line: 3 }
+  expect (listing(map), map.index_slots(), map.is_seeded()) == before
+
+  // Room that comes later doesn't undo the refusal.
+  var empty = HeaderMap.new()
+  expect reader.read("\r\n", edit empty) fails Refusal { reason: :full, line: 3 }
+
+  reader.restart()
+  expect reader.read("A: 1\r\n\r\n", edit map) == :done(8) and map.size() == 32_768
+}
+
+test "a refusal says where and why, and each reason has its own words" {
+  expect "{Refusal { reason: :bad_value, line: 2 }}" == "header line 2: a value can't have a NUL"
+  expect Set.of(Reason.all.map(reason => "{reason}")).size == Reason.all.size
+}
