@@ -7,10 +7,15 @@ import ./internal/pending { Pending }
 
 const blanks = ascii_set(" \t")
 
+pub type Limit = Int where it >= 0
+
+// The limits are for one block, and `max_bytes` counts its empty line too.
+pub data ReadOptions { max_bytes: Limit, max_fields: Limit }
+
 // `done` holds how many of the piece's bytes belong to the block, including its empty line.
 pub type Progress = more | done(Size)
 
-pub type Reason = bad_line_end | bad_fold | bad_name | bad_value | full
+pub type Reason = bad_line_end | bad_fold | bad_name | bad_value | too_many_fields | full | too_long
 
 Reason is Shown {
   fn text(self) -> Text {
@@ -19,7 +24,9 @@ Reason is Shown {
       :bad_fold => "this line can't start with a space or a tab"
       :bad_name => "a header needs a name of visible ASCII, and then a colon"
       :bad_value => "a value can't have a NUL"
-      :full => "a message can't have more than {max_fields} headers"
+      :too_many_fields => "there are more headers than the field limit allows"
+      :full => "{Full {}}"
+      :too_long => "the headers don't end within the byte limit"
     }
   }
 }
@@ -34,6 +41,8 @@ Refusal is Shown {
 type Status = open | accepted | refused(Reason)
 
 pub type Reader {
+  options: ReadOptions,
+  bytes_left: Limit,
   fields: Pending = Pending.new(),
   // The start of a line whose LF hasn't come yet.
   unfinished: List<u8> = [],
@@ -42,10 +51,13 @@ pub type Reader {
 }
 
 // Returns a reader that expects a block's first line, and has allocated nothing yet.
-pub fn Reader.new() -> Reader { Reader {} }
+pub fn Reader.new(options: ReadOptions) -> Reader {
+  Reader { options, bytes_left: options.max_bytes }
+}
 
-// Gets ready for the next block, and keeps the memory.
+// Gets ready for the next block, and keeps the options and the memory.
 pub fn Reader.restart(edit self) {
+  @bytes_left = @options.max_bytes
   @fields.clear()
   @unfinished.clear()
   @line_number = 1
@@ -58,8 +70,10 @@ pub fn Reader.restart(edit self) {
 pub fn Reader.read(edit self, piece: [u8], edit map: HeaderMap) -> Progress fails Refusal
     uses Random {
   if @status is :accepted { return :done(0) }
-  taken = @take_lines(piece, max_fields - map.size())
+  taken = @take_lines(piece.first_items(@bytes_left), max_fields - map.size())
+  @bytes_left -= taken
   match @status {
+    :open if @bytes_left == 0 => fail Refusal { reason: :too_long, line: @line_number }
     :open => :more
     :refused(reason) => fail Refusal { reason, line: @line_number }
     :accepted => {
@@ -83,7 +97,7 @@ fn Reader.take_lines(edit self, bytes: [u8], room: Int) -> Size {
     // Most lines come whole, and are judged where they are.
     if not @unfinished.is_empty() { @unfinished.extend(rest[..end]) }
     line = if @unfinished.is_empty() { rest[..end] } else { @unfinished[..] }
-    @status = add_line(edit @fields, line, room)
+    @status = add_line(edit @fields, line, @options, room)
     @unfinished.clear()
     if @status is :open { @line_number += 1 }
     taken += end + 1
@@ -94,7 +108,7 @@ fn Reader.take_lines(edit self, bytes: [u8], room: Int) -> Size {
 
 // Judges a line, which comes without its LF, and keeps what it says. The order of the tests decides
 // which reason a line with several faults gets.
-fn add_line(edit fields: Pending, line: [u8], room: Int) -> Status {
+fn add_line(edit fields: Pending, line: [u8], options: ReadOptions, room: Int) -> Status {
   if line.find('\r') != line.size - 1 { return :refused(:bad_line_end) }
   text = line[..line.size - 1]
   if text.is_empty() {
@@ -106,6 +120,7 @@ fn add_line(edit fields: Pending, line: [u8], room: Int) -> Status {
   (name, some(value)) = text.cut(':') else return :refused(:bad_name)
   if not lines.is_safe_name(name) { return :refused(:bad_name) }
   if value.has(0) { return :refused(:bad_value) }
+  if fields.size() >= options.max_fields { return :refused(:too_many_fields) }
   fields.push(name, value.trim_chars(blanks))
   :open
 }

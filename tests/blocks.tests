@@ -1,9 +1,11 @@
-import headermap { HeaderMap, Reader, Reason, Refusal, max_fields }
+import headermap { HeaderMap, ReadOptions, Reader, Reason, Refusal, max_fields }
 import ./helpers { listing, map_of, padded_map_of, values_of, written }
 
+const usual = ReadOptions { max_bytes: 8192, max_fields: 100 }
+
 // Reads one piece into an empty map, which a refusal has to leave empty.
-fn refusal_of(piece: Str) -> Refusal? {
-  var reader = Reader.new(), map = HeaderMap.new()
+fn refusal_with(options: ReadOptions, piece: Str) -> Refusal? {
+  var reader = Reader.new(options), map = HeaderMap.new()
   _ = reader.read(piece, edit map) catch refusal {
     expect map.is_empty()
     return refusal
@@ -12,19 +14,21 @@ fn refusal_of(piece: Str) -> Refusal? {
   none
 }
 
+fn refusal_of(piece: Str) -> Refusal? { refusal_with(usual, piece) }
+
 const request =
   "Host: example.org\r\nSet-Cookie:a=1\r\nSET-COOKIE: \t b=2 \r\nX-Empty:\r\n\r\nbody\0\n"
 
 const request_written = "Host: example.org\r\nSet-Cookie: a=1\r\nSET-COOKIE: b=2\r\nX-Empty: \r\n"
 
 test "a block ends at its empty line, and its values are trimmed" {
-  var reader = Reader.new(), map = HeaderMap.new()
+  var reader = Reader.new(usual), map = HeaderMap.new()
   expect reader.read(request, edit map) == :done(67)
   expect written(map) == request_written
 }
 
 test "a block can come a byte at a time, and the map only changes at its last" {
-  var reader = Reader.new(), map = HeaderMap.new()
+  var reader = Reader.new(usual), map = HeaderMap.new()
   for byte in request.bytes[..66] {
     expect reader.read([byte], edit map) == :more and map.is_empty()
   }
@@ -34,7 +38,7 @@ test "a block can come a byte at a time, and the map only changes at its last" {
 }
 
 test "a block's fields go after the map's, and a restart reads another block" {
-  var reader = Reader.new(), map = map_of([("Via", "1")])
+  var reader = Reader.new(usual), map = map_of([("Via", "1")])
   for piece in ["via: a:80\r", "", "\nX: \u{b}y\r\n\r"] {
     expect reader.read(piece, edit map) == :more and map.size() == 1
   }
@@ -47,7 +51,7 @@ test "a block's fields go after the map's, and a restart reads another block" {
 }
 
 test "a restart drops a block that's half read" {
-  var reader = Reader.new(), map = HeaderMap.new()
+  var reader = Reader.new(usual), map = HeaderMap.new()
   expect reader.read("A: 1\r\nB", edit map) == :more
   reader.restart()
   expect reader.read("C: 3\r\n\r\n", edit map) == :done(8) and listing(map) == ["C=3"]
@@ -68,7 +72,7 @@ test refusal_of {
 }
 
 test "a read that was refused stays refused" {
-  var reader = Reader.new(), map = HeaderMap.new()
+  var reader = Reader.new(usual), map = HeaderMap.new()
   for piece in ["A: 1\r\nB: \0\r\n", "\r\n", ""] {
     expect reader.read(piece, edit map) fails Refusal { reason: :bad_value, line: 2 }
     expect map.is_empty()
@@ -76,7 +80,7 @@ test "a read that was refused stays refused" {
 }
 
 test "a block is refused whole if the map has no room for all of it" {
-  var reader = Reader.new(), map = padded_map_of(max_fields - 1, [])
+  var reader = Reader.new(usual), map = padded_map_of(max_fields - 1, [])
   before = (listing(map), map.index_slots(), map.is_seeded())
   expect reader.read("A: 1\r\nB: 2\r\n\r\n", edit map) fails Refusal { reason: :full, line: 3 }
   expect (listing(map), map.index_slots(), map.is_seeded()) == before
@@ -87,6 +91,65 @@ test "a block is refused whole if the map has no room for all of it" {
 
   reader.restart()
   expect reader.read("A: 1\r\n\r\n", edit map) == :done(8) and map.size() == 32_768
+}
+
+const two_fields = "A: 1\r\nB: 2\r\n\r\nbody"
+
+test "a block of exactly the byte limit is accepted, and a restart has the whole limit again" {
+  var reader = Reader.new(ReadOptions { ..usual, max_bytes: 14 }), map = HeaderMap.new()
+  for _ in 0..2 {
+    expect reader.read(two_fields, edit map) == :done(14)
+    expect reader.read("more", edit map) == :done(0)
+    reader.restart()
+  }
+
+  expect listing(map) == ["A=1", "B=2", "A=1", "B=2"]
+}
+
+fn refusal_within(max_bytes: Size, piece: Str) -> Refusal? {
+  refusal_with(ReadOptions { ..usual, max_bytes }, piece)
+}
+
+test refusal_within {
+  13, two_fields       => Refusal { reason: :too_long, line: 3 }
+  12, two_fields       => Refusal { reason: :too_long, line: 3 }
+  11, two_fields       => Refusal { reason: :too_long, line: 2 }
+  12, two_fields[..12] => Refusal { reason: :too_long, line: 3 }
+  12, two_fields[..11] => none
+  0, ""                => Refusal { reason: :too_long, line: 1 }
+  6, "Host\r\n"        => Refusal { reason: :bad_name, line: 1 }
+  5, "Host\r\n"        => Refusal { reason: :too_long, line: 1 }
+}
+
+test "a block that's too long stays so, though its end comes next" {
+  var reader = Reader.new(ReadOptions { ..usual, max_bytes: 7 }), map = HeaderMap.new()
+  for piece in ["A: 1\r\n\r", "\n", ""] {
+    expect reader.read(piece, edit map) fails Refusal { reason: :too_long, line: 2 }
+  }
+}
+
+test "the field limit counts this block's fields, and not the map's" {
+  var reader = Reader.new(ReadOptions { ..usual, max_fields: 2 }), map = padded_map_of(5, [])
+  expect reader.read(two_fields, edit map) == :done(14)
+  reader.restart()
+  expect reader.read("A: 1\r\nA: 2\r\nA: 3\r\n", edit map) fails Refusal {
+    reason: :too_many_fields,
+    line: 3,
+  }
+}
+
+test "with a field limit of 0, only an empty block is accepted" {
+  no_fields = ReadOptions { ..usual, max_fields: 0 }
+  var reader = Reader.new(no_fields), map = HeaderMap.new()
+  expect reader.read("\r\n", edit map) == :done(2)
+  expect refusal_with(no_fields, "A: \0\r\n") == Refusal { reason: :bad_value, line: 1 }
+  expect refusal_with(no_fields, "A: 1\r\n") == Refusal { reason: :too_many_fields, line: 1 }
+}
+
+test "a field limit that's higher than a map's lets a block go on to its empty line" {
+  endless = ReadOptions { max_bytes: Int.max_value(), max_fields: Int.max_value() }
+  expect refusal_with(endless, "A:\r\n".repeat(40_000) + "\r\n")
+    == Refusal { reason: :full, line: 40_001 }
 }
 
 test "a refusal says where and why, and each reason has its own words" {

@@ -1,4 +1,4 @@
-import headermap { HeaderMap }
+import headermap { HeaderMap, Progress, ReadOptions, Reader, Refusal }
 import ../internal/names { Seed, quick_hash }
 import ./attacks { names_for_slot, zero_hash_name }
 import ./helpers { listing, values_of }
@@ -131,4 +131,30 @@ test "a sweep that packs names into a long probe reseeds, and still shrinks the 
   }
 
   expect map.index_slots() == 256 and map.is_seeded() and has_each(map, hostile)
+}
+
+// These all start at one slot of the first index, and at 64 of the last one's.
+const attack_names = names_for_slot(0, 256, 4000)
+
+// Reads 4,000 colliding names and then this line, a byte at a time.
+fn read_attack(edit map: HeaderMap, last_line: Str) -> Progress {
+  block = attack_names.map(name => "{name}: of {name}\r\n").join("") + last_line
+  var reader = Reader.new(ReadOptions { max_bytes: 1_000_000, max_fields: 32_768 })
+  for byte in block.bytes[..block.size - 1] { expect reader.read([byte], edit map) == :more }
+  reader.read("\n", edit map)
+}
+
+test "a block of colliding names reseeds the map, and its index is an honest one's size" {
+  var map = HeaderMap.new(), honest = HeaderMap.new()
+  expect read_attack(edit map, "\r\n") == :done(1)
+  append_each(edit honest, numbered(4000))
+  expect map.size() == 4000 and has_each(map, attack_names)
+  expect map.is_seeded() and map.index_slots() == honest.index_slots()
+}
+
+test "a block of colliding names that's refused leaves no index and no seed" {
+  var map = HeaderMap.new()
+  expect read_attack(edit map, "Host\r\n") fails Refusal { reason: :bad_name, line: 4001 }
+  expect map.is_empty() and map.index_slots() == 0 and not map.is_seeded()
+  expect Random.bytes never called
 }
