@@ -9,8 +9,9 @@ const blanks = ascii_set(" \t")
 
 pub type Limit = Int where it >= 0
 
-// The limits are for one block, and `max_bytes` counts its empty line too.
-pub data ReadOptions { max_bytes: Limit, max_fields: Limit }
+// The limits are for one block, and `max_bytes` counts its empty line too. A fold is a line that
+// starts with a space or a tab, and continues the field above it, as in mail.
+pub data ReadOptions { max_bytes: Limit, max_fields: Limit, allows_folds: Bool = false }
 
 // `done` holds how many of the piece's bytes belong to the block, including its empty line.
 pub type Progress = more | done(Size)
@@ -115,7 +116,12 @@ fn add_line(edit fields: Pending, line: [u8], options: ReadOptions, room: Int) -
     return if fields.size() > room { :refused(:full) } else { :accepted }
   }
 
-  if blanks.has(text[0]) { return :refused(:bad_fold) }
+  if blanks.has(text[0]) {
+    if not options.allows_folds or fields.size() == 0 { return :refused(:bad_fold) }
+    if text.has(0) { return :refused(:bad_value) }
+    fields.continue_last(text.trim_chars(blanks))
+    return :open
+  }
 
   (name, some(value)) = text.cut(':') else return :refused(:bad_name)
   if not lines.is_safe_name(name) { return :refused(:bad_name) }

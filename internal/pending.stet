@@ -26,6 +26,17 @@ pub fn Pending.push(edit self, name: [u8], value: [u8]) {
   @spans.push(Span { start, value_start: start + name.size, end: @bytes.size })
 }
 
+// Joins another part to the last field's value, with one space unless either is empty. That value
+// is at the end of the bytes, so none of it has to move.
+pub fn Pending.continue_last(edit self, more: [u8]) {
+  require @size() > 0
+
+  edit span = @spans[@spans.size - 1]
+  if span.value_start < span.end and not more.is_empty() { @bytes.push(' ') }
+  @bytes.extend(more)
+  span.end = @bytes.size
+}
+
 pub fn Pending.clear(edit self) {
   @bytes.clear()
   @spans.clear()

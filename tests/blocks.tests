@@ -152,6 +152,40 @@ test "a field limit that's higher than a map's lets a block go on to its empty l
     == Refusal { reason: :full, line: 40_001 }
 }
 
+const mail = ReadOptions { ..usual, allows_folds: true }
+
+test "a folded value's parts are trimmed and joined, and count as one field" {
+  folded = "Subject:\r\n one  two \r\n \t\r\n\tTo: x\r\n\r\n"
+  var reader = Reader.new(ReadOptions { ..mail, max_fields: 1 }), map = HeaderMap.new()
+  expect reader.read(folded, edit map) == :done(36)
+  expect listing(map) == ["Subject=one  two To: x"]
+  expect refusal_of(folded) == Refusal { reason: :bad_fold, line: 2 }
+}
+
+test "a fold can't continue a field of the map, or of an earlier block" {
+  var reader = Reader.new(mail), map = map_of([("A", "1")])
+  expect reader.read(" more\r\n\r\n", edit map) fails Refusal { reason: :bad_fold, line: 1 }
+  expect listing(map) == ["A=1"]
+
+  reader.restart()
+  expect reader.read("B: 2\r\n\r\n", edit map) == :done(8)
+  reader.restart()
+  expect reader.read(" more\r\n\r\n", edit map) fails Refusal { reason: :bad_fold, line: 1 }
+  expect listing(map) == ["A=1", "B=2"]
+}
+
+fn refusal_of_mail(piece: Str) -> Refusal? {
+  refusal_with(ReadOptions { ..mail, max_fields: 2 }, piece)
+}
+
+test refusal_of_mail {
+  "A: 1\r\n x\r\nA: 2\r\nA: 3\r\n" => Refusal { reason: :too_many_fields, line: 4 }
+  "A: 1\r\n x\0\r\n"               => Refusal { reason: :bad_value, line: 2 }
+  "A: 1\r\n x\n"                   => Refusal { reason: :bad_line_end, line: 2 }
+  " \0\r\n"                        => Refusal { reason: :bad_fold, line: 1 }
+  " \r\n"                          => Refusal { reason: :bad_fold, line: 1 }
+}
+
 test "a refusal says where and why, and each reason has its own words" {
   expect "{Refusal { reason: :bad_value, line: 2 }}" == "header line 2: a value can't have a NUL"
   expect Set.of(Reason.all.map(reason => "{reason}")).size == Reason.all.size
