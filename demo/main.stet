@@ -1,27 +1,26 @@
 // Does what a proxy does to a request's headers before passing it on.
 
-import headermap { HeaderMap }
+import headermap { HeaderMap, ReadOptions, Reader }
 
-const request_headers = """
-  Host: example.org
-  accept: text/html
-  Connection: keep-alive, X-Debug
-  Cookie: theme=dark
-  x-debug: 1
-  ACCEPT: image/png
-  Max-Forwards: 10
-  """
+// What follows the request line, in the pieces that a connection might give.
+const arriving: List<Text> = [
+  "Host: example.org\r\naccept: text/html\r\nConnection: keep-",
+  "alive, X-Debug\r\nCookie: theme=dark\r\nx-debug: 1\r",
+  "\nACCEPT: image/png\r\nMax-Forwards: 10\r\n\r\n",
+]
 
-data NotAHeader { line: Text }
+const limits = ReadOptions { max_bytes: 8192, max_fields: 100 }
 
-fn parse(text: Str) -> HeaderMap {
-  var headers = HeaderMap.new()
-  for line in text.lines() {
-    (name, some(value)) = line.cut(':') else fail NotAHeader { line }
-    headers.append(name, value.trim())
+// The connection ended before the headers did.
+data CutShort {}
+
+fn read_headers(pieces: [Text]) -> HeaderMap {
+  var reader = Reader.new(limits), headers = HeaderMap.new()
+  for piece in pieces {
+    if reader.read(piece, edit headers) is :done(_) { return headers }
   }
 
-  headers
+  fail CutShort {}
 }
 
 // Connection lists the headers that are only meant for this hop.
@@ -36,7 +35,7 @@ fn remove_hop_headers(edit headers: HeaderMap) {
 }
 
 fn main() {
-  var headers = parse(request_headers)
+  var headers = read_headers(arriving)
   if headers.get("HOST") is some(host) { Console.print("A request for {host.utf8_lossy()}") }
   for value in headers.get_all("Accept") { Console.print("It accepts {value.utf8_lossy()}") }
 

@@ -1,3 +1,4 @@
+import headermap { Refusal }
 import system { FakeLog, FakeStdout }
 
 test "the proxy passes on all but this hop's headers, as they were spelled" {
@@ -17,4 +18,23 @@ test "the proxy passes on all but this hop's headers, as they were spelled" {
       Via: 1.1 demo
 
     """
+}
+
+test "a bare LF can't smuggle in a header" {
+  expect read_headers(["X: a\nTransfer-Encoding: chunked\r\n\r\n"]) fails Refusal {
+    reason: :bad_line_end,
+    line: 1,
+  }
+}
+
+test "the proxy limits a request's bytes and fields" {
+  expect read_headers(["X: ", "a".repeat(8189)]) fails Refusal { reason: :too_long, line: 1 }
+  expect read_headers(["X: a\r\n".repeat(101)]) fails Refusal {
+    reason: :too_many_fields,
+    line: 101,
+  }
+}
+
+test "headers that never end aren't passed on" {
+  expect read_headers(["Host: example.org\r\n"]) fails CutShort {}
 }
