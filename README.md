@@ -1,5 +1,5 @@
 # headermap
-A map for message headers, as in HTTP, mail or SIP. Names match whatever their case, but are written back with their original spelling and order. A repeated field keeps all its values. It's quick for a dozen fields, and stays quick for thousands that were chosen to collide.
+A map for message headers, as in HTTP, mail or SIP. Names match whatever their case, but are written back with their original spelling and order. A repeated field keeps all its values. It can read a block of headers as it arrives. It's quick for a dozen fields, and stays quick for thousands that were chosen to collide.
 
 Add it with `stet add DIR me/headermap`, where DIR is this folder. Then put an indented `may use Random` below its entry in your package.stet. It only draws random bytes when names collide.
 
@@ -21,7 +21,7 @@ Add it with `stet add DIR me/headermap`, where DIR is this folder. Then put an i
       Console.print(out.utf8_lossy())
     }
 
-Names and values are bytes, and you can pass text for either. What you read back borrows from the map. demo/main.stet parses a request's headers and forwards them, as a proxy would.
+Names and values are bytes, and you can pass text for either. What you read back borrows from the map. demo/main.stet reads a request's headers and forwards them, as a proxy would.
 
 | Call | What it does |
 |-|-|
@@ -37,7 +37,57 @@ Names and values are bytes, and you can pass text for either. What you read back
 | `size()`, `is_empty()` | Counts the fields, including repeats. |
 | `is_seeded()`, `index_slots()` | Says whether collisions have forced a new hash, and how large the index is. |
 
-The map doesn't limit the size of a name or a value, so limit a message's bytes where you read it.
+The map doesn't limit the size of a name or a value, but a `Reader` limits a block's bytes.
+
+## Reading a block
+Give a `Reader` each piece of input once, starting at the first header line. A piece can have any size. Your map doesn't change until the block is accepted, and its fields are then appended, so trailers can follow headers.
+
+    import me/headermap { HeaderMap, ReadOptions, Reader }
+
+    fn main() {
+      var reader = Reader.new(ReadOptions { max_bytes: 8192, max_fields: 100 })
+      var headers = HeaderMap.new()
+      for piece in ["Host: exam", "ple.org\r\nAccept: */*\r", "\n\r\nhello"] {
+        progress = reader.read(piece, edit headers) catch refusal {
+          Log.line("{refusal}")  // Such as "header line 2: a value can't have a NUL".
+          return
+        }
+
+        // Prints "2 headers, and then hello".
+        if progress is :done(taken) {
+          Console.print("{headers.size()} headers, and then {piece.bytes[taken..].utf8_lossy()}")
+          break
+        }
+      }
+    }
+
+`read` returns `:more`, or `:done(taken)` with how many of this piece's bytes belong to the block, including its empty line. The rest are yours, and it never looks at them. If your input ends while it still wants more, the block was cut short. A read that has ended answers each further piece with `:done(0)` or the same refusal. `restart()` gets it ready for the next block, with the same options and memory.
+
+A name is what comes before a line's first colon, and its value is the rest, less the spaces and tabs at both ends. A line that starts with a space or a tab is a fold. With `allows_folds: true`, as for mail, it continues the block's previous field. The parts are trimmed, and those that aren't empty are joined by one space.
+
+`read` fails with a `Refusal`, which has a `reason` and a `line`, counted from 1. A line is judged when its LF arrives, and gets the first reason that fits.
+
+| Reason | When |
+|-|-|
+| `:bad_line_end` | The line doesn't end in CR LF, or has another CR. |
+| `:bad_fold` | It's a fold, and folds aren't allowed or it's the block's first line. |
+| `:bad_name` | It's neither empty nor a fold, and has no colon or a name that `write_to` would refuse. |
+| `:bad_value` | It has a NUL. |
+| `:too_many_fields` | It starts a field past the options' `max_fields`. Only this block's fields count. |
+| `:full` | It's the empty line, and the map has no room for all of the block's fields. |
+| `:too_long` | None of those fits, but `max_bytes` is used up and the block hasn't ended. The line is the first unfinished one. |
+
+Time grows in proportion to the bytes and pieces. A reader holds the block's names and values, 24 bytes for each field, and any line that came in several pieces. High limits cost no memory.
+
+These are rough times to read a block into a cleared map, with lines of about 45 bytes, on one core of a Xeon server. To take your own, run `stet build bench/reading.stet -o tmp/reading && tmp/reading`.
+
+| Block | Whole | A byte at a time |
+|-|-|-|
+| 12 fields | 70 ns a field, or 650 MB/s | 8 ns a byte |
+| 4,000 fields | 85 ns a field | 8 ns a byte |
+| 4,000 that collide | 90 ns a field | 8 ns a byte |
+| 32,768 fields | 95 ns a field | 8 ns a byte |
+| 400,000 folds of 11 bytes | 15 ns a fold | 8 ns a byte |
 
 ## How it works
 All names and values are in one byte buffer, with eight bytes for each field to say where it is. Up to 48 fields are scanned, by comparing a one-byte tag for each. A longer list gets an index of sixteen-bit slots, which is never more than a quarter full. Case is folded eight or more bytes at a time, with no copy of the name.
@@ -81,5 +131,6 @@ Your program only proves these again if its own claims rely on them, and that ta
 - Honest names don't cause a reseed. `set` or a sweep reseeds when it meets a long probe.
 - Endless changes don't use up memory, and removing or setting thousands of fields takes only a few sweeps.
 - A cleared map takes no new memory to append a message like the last, and gives back a huge one's after a small one. Drawing a seed does allocate, and so does a sweep, which moves the fields to a new buffer.
+- A read's time and memory, on megabytes of long lines, folds and tiny fields. A restarted reader takes no new memory for a block like the last.
 
-Tests also compare every call with a second plain list, which shares no code with the map or its claims.
+Tests also compare every call with a second plain list, and the reader with a second plain reader. Those share no code with the package or its claims.

@@ -13,7 +13,7 @@ cd user
 stet add "$package" me/headermap
 echo "  may use Random" >> package.stet
 echo "must only panic explicitly" > src/main.stet
-sed -n '/^    import me/,/^    }$/s/^    //p' "$package/README.md" >> src/main.stet
+sed -n '/^# headermap$/,/^    }$/s/^    //p' "$package/README.md" >> src/main.stet
 cat >> src/main.stet <<'END'
 
 pub fn strip_cookies(edit map: HeaderMap) {
