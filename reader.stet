@@ -70,6 +70,9 @@ pub fn Reader.restart(edit self) {
 // the same one.
 pub fn Reader.read(edit self, piece: [u8], edit map: HeaderMap) -> Progress fails Refusal
     uses Random {
+  // Until a block is accepted, and once it has been, the map is left exactly as it was.
+  claim if fails or result is :more or old @status is :accepted { identical(map, old map) }
+
   if @status is :accepted { return :done(0) }
   taken = @take_lines(piece.first_items(@bytes_left), max_fields - map.size())
   @bytes_left -= taken
@@ -132,7 +135,14 @@ fn add_line(edit fields: Pending, line: [u8], options: ReadOptions, room: Int) -
 }
 
 fn append_all(edit map: HeaderMap, fields: Pending) {
+  require map.size() + fields.size() <= max_fields
+
+  claim map.contents() == (old map).contents() + fields.lines
+  claim never panics
+
   for position in 0..fields.size() {
+    invariant map.contents() == (old map).contents() + fields.lines[..position]
+
     map.append(fields.name(position), fields.value(position)) catch _ {
       panic("a block is only accepted if the map has room for it")
     }

@@ -82,3 +82,13 @@ pub spec fn Line.is_writable(self) -> Bool { is_writable_name(@name) and is_writ
 pub spec fn Line.written(self) -> List<u8> { @name + ": ".bytes + @value + "\r\n".bytes }
 
 pub spec fn written(lines: [Line]) -> List<u8> { lines.flat_map(line => line.written()) }
+
+// A folded value's parts are joined by one space, and those that are empty are left out.
+pub spec fn joined(value: [u8], more: [u8]) -> List<u8> {
+  if value.size == 0 or more.size == 0 { value + more } else { value + [' '] + more }
+}
+
+pub spec fn with_last_continued(lines: [Line], more: [u8]) -> List<Line> {
+  last = lines.last() else return []
+  lines[..lines.size - 1] + [Line { name: last.name, value: joined(last.value, more) }]
+}
