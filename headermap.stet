@@ -4,7 +4,7 @@
 
 pub module
 
-part reader
+part reader, internal/reader_rules, internal/proofs/reader
 
 import ./index { Index, is_sized_for, max_positions }
 import ./internal/lines

@@ -50,14 +50,36 @@ pub type Reader {
   line_number: Int = 1,
   status: Status = :open,
 }
+  // A line that isn't the last has at least two bytes, so the count of lines can't overflow.
+  claim 1 <= @line_number
+    and 2 * (@line_number - 1) + @unfinished.size <= @options.max_bytes - @bytes_left
+  claim (@line_number == 1) == (@fields.lines.size == 0)
+
+// The plain reader that's in the same state. The claims below say what each call does in terms of
+// this.
+pub spec fn Reader.reading(self) -> Reading {
+  Reading {
+    options: @options,
+    taken: @options.max_bytes - @bytes_left,
+    fields: @fields.lines,
+    unfinished: @unfinished,
+    line_number: @line_number,
+    status: @status,
+  }
+}
 
 // Returns a reader that expects a block's first line, and has allocated nothing yet.
 pub fn Reader.new(options: ReadOptions) -> Reader {
+  claim result.reading() == Reading { options }
+
   Reader { options, bytes_left: options.max_bytes }
 }
 
 // Gets ready for the next block, and keeps the options and the memory.
 pub fn Reader.restart(edit self) {
+  claim @reading() == Reading { options: (old self).reading().options }
+  claim never panics
+
   @bytes_left = @options.max_bytes
   @fields.clear()
   @unfinished.clear()
@@ -70,49 +92,114 @@ pub fn Reader.restart(edit self) {
 // the same one.
 pub fn Reader.read(edit self, piece: [u8], edit map: HeaderMap) -> Progress fails Refusal
     uses Random {
-  // Until a block is accepted, and once it has been, the map is left exactly as it was.
-  claim if fails or result is :more or old @status is :accepted { identical(map, old map) }
+  spec before = (old self).reading()
+  spec now = before.after(piece, max_fields - (old map).size())
 
-  if @status is :accepted { return :done(0) }
-  taken = @take_lines(piece.first_items(@bytes_left), max_fields - map.size())
-  @bytes_left -= taken
+  claim never panics
+  claim @reading() == now
+  claim fails == (now.reason() is not none)
+  claim if fails refusal {
+    refusal.reason == now.reason() and refusal.line == now.line_number
+  }
+
+  claim if succeeds {
+    if result is :done(count) {
+      now.is_accepted() and count == now.taken - before.taken
+    } else {
+      not now.is_accepted()
+    }
+  }
+
+  claim if now.is_accepted() and not before.is_accepted() {
+    map.contents() == (old map).contents() + now.fields
+  }
+
+  // Until a block is accepted, and once it has been, the map is left exactly as it was.
+  claim if fails or result is :more or before.is_accepted() { identical(map, old map) }
+
+  was_open = @status is :open
+  taken = @take_lines(piece, max_fields - map.size())
   match @status {
     :open if @bytes_left == 0 => fail Refusal { reason: :too_long, line: @line_number }
     :open => :more
     :refused(reason) => fail Refusal { reason, line: @line_number }
     :accepted => {
-      append_all(edit map, @fields)
+      if was_open { append_all(edit map, @fields) }
       :done(taken)
     }
   }
 }
 
-// Takes bytes until they run out or the block ends, and returns how many. `room` is how many more
-// fields the map can hold.
-fn Reader.take_lines(edit self, bytes: [u8], room: Int) -> Size {
-  var taken: Size = 0
-  while @status is :open {
-    rest = bytes[taken..]
-    end = rest.find('\n') else {
-      @unfinished.extend(rest)
-      return bytes.size
-    }
+// Takes bytes until they or the limit run out, or the block ends, and returns how many. `room` is
+// how many more fields the map can hold.
+fn Reader.take_lines(edit self, piece: [u8], room: Int) -> Size {
+  spec before = (old self).reading()
 
-    // Most lines come whole, and are judged where they are.
-    if not @unfinished.is_empty() { @unfinished.extend(rest[..end]) }
-    line = if @unfinished.is_empty() { rest[..end] } else { @unfinished[..] }
-    @status = add_line(edit @fields, line, @options, room)
-    @unfinished.clear()
-    if @status is :open { @line_number += 1 }
-    taken += end + 1
+  claim @reading() == before.after(piece, room) and result == @reading().taken - before.taken
+  claim if @status is :accepted and before.status is :open { @fields.lines.size <= room }
+  claim never panics
+  claim terminates
+
+  var taken: Size = 0
+  while @status is :open and @bytes_left > 0 and taken < piece.size {
+    invariant taken <= piece.size and taken == @reading().taken - before.taken
+    invariant @reading() == before.after(piece[..taken], room)
+    invariant if @status is :accepted and before.status is :open { @fields.lines.size <= room }
+    decreases piece.size - taken
+
+    rest = piece[taken..].first_items(@bytes_left)
+    count = @take_line(rest, room)
+    proof before.ignores_cut(piece[..taken], rest[..count], room)
+    prove piece[..taken] + rest[..count] == piece[..taken + count]
+    taken += count
   }
 
+  proof before.ignores_cut(piece[..taken], piece[taken..], room)
+  proof if taken < piece.size { @reading().stays_ended(piece[taken..], room) }
   taken
+}
+
+// Takes bytes up to and including the first LF, or all of them if there's none, and returns how
+// many.
+inline fn Reader.take_line(edit self, bytes: [u8], room: Int) -> Size {
+  spec before = (old self).reading()
+
+  require @status is :open, 0 < bytes.size <= @bytes_left
+
+  claim 0 < result <= bytes.size and result == @reading().taken - before.taken
+  claim @reading() == before.after(bytes[..result], room)
+  claim if @status is :accepted { @fields.lines.size <= room }
+  claim never panics
+
+  end = bytes.find('\n') else {
+    proof before.waits_for_lf(bytes, room)
+    @unfinished.extend(bytes)
+    @bytes_left -= bytes.size
+    return bytes.size
+  }
+
+  proof before.waits_for_lf(bytes[..end], room)
+
+  // Most lines come whole, and are judged where they are.
+  if not @unfinished.is_empty() { @unfinished.extend(bytes[..end]) }
+  line = if @unfinished.is_empty() { bytes[..end] } else { @unfinished[..] }
+  prove line == before.unfinished + bytes[..end]
+  @status = add_line(edit @fields, line, @options, room)
+  @unfinished.clear()
+  if @status is :open { @line_number += 1 }
+  @bytes_left -= end + 1
+  end + 1
 }
 
 // Judges a line, which comes without its LF, and keeps what it says. The order of the tests decides
 // which reason a line with several faults gets.
 fn add_line(edit fields: Pending, line: [u8], options: ReadOptions, room: Int) -> Status {
+  claim result == status_after(line, options, old fields.lines.size, room)
+  claim fields.lines
+    == if result is :open { with_line(old fields.lines, line) } else { old fields.lines }
+  claim if result is :open { fields.lines.size > 0 }
+  claim never panics
+
   if line.find('\r') != line.size - 1 { return :refused(:bad_line_end) }
   text = line[..line.size - 1]
   if text.is_empty() {

@@ -90,5 +90,9 @@ pub spec fn joined(value: [u8], more: [u8]) -> List<u8> {
 
 pub spec fn with_last_continued(lines: [Line], more: [u8]) -> List<Line> {
   last = lines.last() else return []
-  lines[..lines.size - 1] + [Line { name: last.name, value: joined(last.value, more) }]
+  value = joined(last.value, more)
+
+  // No real value is this long, but a proof's lists have no limit.
+  if value.size > Size.max_items() { return lines }
+  lines[..lines.size - 1] + [Line { name: last.name, value }]
 }
