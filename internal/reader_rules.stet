@@ -73,6 +73,7 @@ spec fn Reading.after_byte(self, byte: u8, room: Int) -> Reading {
 
 pub spec fn Reading.after(self, bytes: [u8], room: Int) -> Reading {
   claim result.options == @options
+  claim if result.wants_more() { result.taken == @taken + bytes.size }
 
   last = bytes.last() else return self
   @after(bytes[..bytes.size - 1], room).after_byte(last, room)

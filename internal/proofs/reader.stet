@@ -9,8 +9,8 @@ pub proof fn Reading.ignores_cut(self, first: [u8], second: [u8], room: Int) {
   if second.size > 0 { @ignores_cut(first, second[..second.size - 1], room) }
 }
 
-proof fn Reading.stays_ended(self, bytes: [u8], room: Int) {
-  require not @wants_more()
+pub proof fn Reading.stays_ended(self, bytes: [u8], room: Int) {
+  require @is_accepted() or @reason() is not none
 
   claim @after(bytes, room) == self
 
