@@ -67,3 +67,27 @@ spec fn shows(outcome: Outcome, reading: Reading) -> Bool {
     :refused(refusal) => refusal.reason == reading.reason() and refusal.line == reading.line_number
   }
 }
+
+// Whatever was read can be written, and the next hop reads the same fields from that, whether or
+// not it allows folds.
+pub fn fields_read_back(
+  options: ReadOptions,
+  input: [u8],
+  next_hop: ReadOptions,
+) -> ProofOnly<Bool> {
+  claim result
+
+  var reader = Reader.new(options), map = HeaderMap.new()
+  proof Reading { options }.reads_clean_fields(input, max_fields)
+  _ = reader.read(input, edit map) catch _ { return proof_only(true) }
+
+  var out = List<u8>()
+  map.write_to(edit out) catch _ { return proof_only(false) }
+  out.extend("\r\n")
+  if out.size > next_hop.max_bytes or map.size() > next_hop.max_fields { return proof_only(true) }
+
+  var next_reader = Reader.new(next_hop), next_map = HeaderMap.new()
+  proof Reading { options: next_hop }.reads_block(map.contents(), max_fields)
+  progress = next_reader.read(out, edit next_map) catch _ { return proof_only(false) }
+  proof_only(progress == :done(out.size) and next_map.contents() == map.contents())
+}
