@@ -142,15 +142,12 @@ fn Reader.take_lines(edit self, piece: [u8], room: Int) -> Size {
 
   var taken: Size = 0
   while @status is :open and @bytes_left > 0 and taken < piece.size {
-    invariant taken <= piece.size and taken == @reading().taken - before.taken
     invariant @reading() == before.after(piece[..taken], room)
-    invariant if @status is :accepted and before.status is :open { @fields.lines.size <= room }
     decreases piece.size - taken
 
     rest = piece[taken..].first_items(@bytes_left)
     count = @take_line(rest, room)
     proof before.ignores_cut(piece[..taken], rest[..count], room)
-    prove piece[..taken] + rest[..count] == piece[..taken + count]
     taken += count
   }
 
@@ -178,12 +175,12 @@ inline fn Reader.take_line(edit self, bytes: [u8], room: Int) -> Size {
     return bytes.size
   }
 
+  // The plain reader only collects the bytes before the LF, and so has the same line to judge.
   proof before.waits_for_lf(bytes[..end], room)
 
   // Most lines come whole, and are judged where they are.
   if not @unfinished.is_empty() { @unfinished.extend(bytes[..end]) }
   line = if @unfinished.is_empty() { bytes[..end] } else { @unfinished[..] }
-  prove line == before.unfinished + bytes[..end]
   @status = add_line(edit @fields, line, @options, room)
   @unfinished.clear()
   if @status is :open { @line_number += 1 }

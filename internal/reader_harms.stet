@@ -43,10 +43,7 @@ fn read_all(options: ReadOptions, pieces: [List<u8>], edit map: HeaderMap) -> Ou
     invariant if at > 0 { shows(outcome, now) }
 
     proof start.ignores_cut(pieces[..at].flat_map(each => each), piece, room)
-    proof if now.is_accepted() or now.reason() is not none {
-      now.stays_ended(piece, room)
-      now.stays_ended(piece, max_fields - map.size())
-    }
+    proof if now.is_accepted() or now.reason() is not none { now.stays_ended(piece, room) }
 
     progress = reader.read(piece, edit map) catch refusal {
       outcome = :refused(refusal)

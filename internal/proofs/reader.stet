@@ -35,25 +35,11 @@ spec fn has_no_outer_blanks(value: [u8]) -> Bool {
 // A field that can be written, and that trimming wouldn't change.
 spec fn is_clean(line: Line) -> Bool { line.is_writable() and has_no_outer_blanks(line.value) }
 
-proof fn trimming_cleans(value: [u8]) {
-  require model.is_writable_value(value)
-
-  claim model.is_writable_value(trimmed(value)) and has_no_outer_blanks(trimmed(value))
-}
-
 proof fn line_adds_clean_field(fields: [Line], line: [u8], options: ReadOptions, room: Int) {
   require every field in fields { is_clean(field) }
   require status_after(line, options, fields.size, room) is :open, not line.has('\n')
 
   claim every field in with_line(fields, line) { is_clean(field) }
-
-  text = line[..line.size - 1]
-  prove model.is_writable_value(text)
-  if is_fold(text) {
-    trimming_cleans(text)
-  } else if text.find(':') is some(colon) {
-    trimming_cleans(text[colon + 1..])
-  }
 }
 
 pub proof fn Reading.reads_clean_fields(self, bytes: [u8], room: Int) {
@@ -88,14 +74,7 @@ proof fn Reading.reads_field(self, field: Line, room: Int) {
 
   text = field.name + ": ".bytes + field.value
   line = text + ['\r']
-  prove field.written() == line + ['\n']
-  prove model.is_writable_value(text)
   @waits_for_lf(line, room)
-  prove line[..line.size - 1] == text
-  prove text[field.name.size] == ':'
-  prove text.find(':') == field.name.size
-  prove text[..field.name.size] == field.name
-  prove text[field.name.size + 1..] == [' '] + field.value
   prove trimmed([' '] + field.value) == field.value
   prove status_after(line, @options, @fields.size, room) is :open
   prove with_line(@fields, line) == @fields + [field]
@@ -111,7 +90,6 @@ proof fn Reading.reads_fields(self, fields: [Line], room: Int) {
 
   if fields.last() is some(last) {
     earlier = fields[..fields.size - 1]
-    prove written(fields) == written(earlier) + last.written()
     @reads_fields(earlier, room)
     @after(written(earlier), room).reads_field(last, room)
     @ignores_cut(written(earlier), last.written(), room)
@@ -129,7 +107,5 @@ pub proof fn Reading.reads_block(self, fields: [Line], room: Int) {
   claim end.is_accepted() and end.fields == fields and end.taken == block.size
 
   @reads_fields(fields, room)
-  @after(written(fields), room).waits_for_lf(['\r'], room)
-  @ignores_cut(written(fields), ['\r'], room)
   prove block[..block.size - 1] == written(fields) + ['\r']
 }
