@@ -79,15 +79,15 @@ A name is what comes before a line's first colon, and its value is the rest, les
 
 Time grows in proportion to the bytes and pieces. A reader holds the block's names and values, 24 bytes for each field, and any line that came in several pieces. High limits cost no memory.
 
-These are rough times to read a block into a cleared map, with lines of about 45 bytes, on one core of a Xeon server. To take your own, run `stet build bench/reading.stet -o tmp/reading && tmp/reading`.
+These are rough times to read a block into a cleared map, with lines of about 45 bytes, on one core of a Xeon server. Each is the best of 20 rounds, and a busy machine took up to twice as long. To take your own, run `stet build bench/reading.stet -o tmp/reading && tmp/reading`.
 
 | Block | Whole | A byte at a time |
 |-|-|-|
-| 12 fields | 70 ns a field, or 650 MB/s | 8 ns a byte |
-| 4,000 fields | 85 ns a field | 8 ns a byte |
-| 4,000 that collide | 90 ns a field | 8 ns a byte |
-| 32,768 fields | 95 ns a field | 8 ns a byte |
-| 400,000 folds of 11 bytes | 15 ns a fold | 8 ns a byte |
+| 12 fields | 70 ns a field, or 650 MB/s | 9 ns a byte |
+| 4,000 fields | 90 ns a field | 9 ns a byte |
+| 4,000 that collide | 90 ns a field | 9 ns a byte |
+| 32,768 fields | 110 ns a field | 10 ns a byte |
+| 400,000 folds of 11 bytes | 16 ns a fold | 12 ns a byte |
 
 ## How it works
 All names and values are in one byte buffer, with eight bytes for each field to say where it is. Up to 48 fields are scanned, by comparing a one-byte tag for each. A longer list gets an index of sixteen-bit slots, which is never more than a quarter full. Case is folded eight or more bytes at a time, with no copy of the name.
@@ -123,6 +123,14 @@ The claims in headermap.stet compare the map with a plain list of fields, which 
 
 `retain` is proved for a `keep` that changes nothing. One that keeps state is only tested.
 
+The claims in reader.stet compare a `Reader` with a plain one that takes a byte at a time, which internal/reader_rules.stet defines. They hold for any bytes and any limits.
+
+- **Answers.** Each piece gets just the answer that "Reading a block" gives, with the right count of bytes, or the right reason and line. A restart leaves nothing of the last block.
+- **Cuts.** However the bytes are cut into pieces, a read into the same map gives the same fields and the same end of the block, or the same refusal.
+- **Your map.** It's exactly as it was after each piece but the one that completes an accepted block. That one adds just the block's fields, in order, after the map's own.
+- **Reading back.** The fields of a block can always be written. That output, with an empty line and high enough limits, reads back as the same fields, whether or not folds are allowed.
+- **No panics** in `read` or `restart`, unless memory runs out or your Random provider panics.
+
 Your program only proves these again if its own claims rely on them, and that takes a few minutes the first time. A `claim never panics` of yours is proved afresh through the map's code, which works for `append` but not for `set`. A `must not panic` line rejects calls of the map, so use `must only panic explicitly`.
 
 ## What's only tested
@@ -131,6 +139,7 @@ Your program only proves these again if its own claims rely on them, and that ta
 - Honest names don't cause a reseed. `set` or a sweep reseeds when it meets a long probe.
 - Endless changes don't use up memory, and removing or setting thousands of fields takes only a few sweeps.
 - A cleared map takes no new memory to append a message like the last, and gives back a huge one's after a small one. Drawing a seed does allocate, and so does a sweep, which moves the fields to a new buffer.
+- A block of colliding names reseeds the map, and gets an honest block's index. `read` does that through `append`, but its own claims only cover the fields.
 - A read's time and memory, on megabytes of long lines, folds and tiny fields. A restarted reader takes no new memory for a block like the last.
 
 Tests also compare every call with a second plain list, and the reader with a second plain reader. Those share no code with the package or its claims.

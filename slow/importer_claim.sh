@@ -27,6 +27,13 @@ pub fn add_host(edit map: HeaderMap, host: [u8]) {
 
   map.append("Host", host)
 }
+
+pub fn read_trailers(edit map: HeaderMap, bytes: [u8]) {
+  claim if fails { map.size() == (old map).size() }
+
+  var reader = headermap.Reader.new(headermap.ReadOptions { max_bytes: 8192, max_fields: 100 })
+  _ = reader.read(bytes, edit map)
+}
 END
 
 stet check --fix
