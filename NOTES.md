@@ -10,7 +10,7 @@
 4. Nobody can slip an extra header into my output through a name or a value.
 5. Nobody can make my lookups slow by choosing names that collide.
 6. Names that collide never make the index grow. They make it reseed.
-7. A call that's refused changes nothing in my map or my output.
+7. A call that's refused changes nothing, except that a read remembers its refusal.
 8. However the bytes are cut into pieces, I get the same fields and the same end of the block, or the same refusal.
 9. Until a block is accepted, my map is exactly as it was.
 10. The fields that I read can always be written, and that output, with an empty line and high enough limits, reads back as the same fields.
@@ -31,14 +31,7 @@
 - Removed fields count toward the index's size, and toward the 48 that are scanned, until they're swept out.
 - `clear` frees the map's memory if an earlier message took over 8 KB, and over four times what this one did. That counts the index, but not spare room.
 - `write_to` may make `out` reserve up to 164 bytes more than the lines need, even when it fails.
-
-## Reading a block
-- The caller chooses a byte limit and a field limit, either of which may be 0, and whether folds are allowed.
-- Each piece, of any size, is answered with more, with done and how many of its bytes are the block's, or with a refusal that has a reason and a line, counted from 1. Bytes after the block are never judged or counted.
-- A read that has ended gives the same refusal, or done with 0 bytes, until it's restarted. A restart keeps the limits, and drops a block that's half read.
-- A name is what comes before a line's first colon. The value is the rest, less the spaces and tabs at both ends.
-- A line that starts with a space or a tab is a fold, and continues this block's previous field. Its parts are trimmed, and those that aren't empty are joined by one space.
-- On done, the fields are appended to the map that came with the last piece.
-- A line is judged when its LF arrives, and the first reason that fits is given: bad line end, bad fold, bad name, bad value, too many fields, full.
-- Otherwise a block is too long, at its first unfinished line, as soon as the byte limit is used up. One of exactly the limit is accepted.
-- Time grows in proportion to the bytes and pieces, and memory follows the bytes taken, however high the limits.
+- Either of a read's limits may be 0, and a block of exactly the byte limit is accepted. With a byte limit of 0, even an empty piece is too long.
+- A field limit over 32,768 is allowed. A block with more fields than that is refused as full at its empty line.
+- A block's fields go to the map that comes with its last piece, and only that map's room counts.
+- A restart drops a block that's half read.
