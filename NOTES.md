@@ -1,7 +1,8 @@
 # Notes
 
 ## Open questions
-- **Should a restart ever give memory back?** The ticket says that it reuses its memory, so a reader keeps what its largest block took until it's dropped. The byte limit bounds that. A map's `clear` does give back what a huge message took.
+- **May a fold change the blanks that are read back?** The ticket folds at any space, but a read turns a fold and all the blanks around it into one space, so `a  b` would come back as `a b`. Rule 10 outranks the ticket, so a space that's next to a space or a tab is never a place to fold. A line with no other spaces runs over, even past mail's 998 bytes.
+- **May a value be folded at a space that ends it?** For now it isn't. That would make a line of only a blank, which mail forbids, and which some readers take for the end of the headers.
 
 ## What must always hold
 1. I find a field however I capitalize its name, and I never get another name's value.
@@ -13,12 +14,17 @@
 7. A call that's refused changes nothing, except that a read remembers its refusal.
 8. However the bytes are cut into pieces, I get the same fields and the same end of the block, or the same refusal.
 9. Until a block is accepted, my map is exactly as it was.
-10. The fields that I read can always be written, and that output, with an empty line and high enough limits, reads back as the same fields.
+10. The fields that I read can always be written, and that output, with an empty line and high enough limits, reads back as the same fields. If I wrote it with a width, the reader has to allow folds.
+11. Apart from the CR LFs that folding puts in, a write with a width gives exactly the bytes that one with no width does.
+12. A write with a width is refused exactly when one with no width is, and in the same way.
 
 ## Other rules
 - A map holds 32,768 fields and refuses more. The other half of what a slot can number is for removed fields that haven't been swept out yet.
 - Only A to Z are folded, as in HTTP, mail and SIP. Every other byte has to match exactly.
 - Each field is written as `Name: value` and CR LF.
+- A width is any number of bytes from 0 up. It counts all of a line but its CR LF, and nothing that the output already holds.
+- A field that's longer than the width is folded, by a CR LF before a space that's alone between two words. Each line takes as much as it can, and one that can't be folded within the width runs over to the next such space, or to the value's end.
+- A write's time grows in proportion to the bytes written, whatever the width.
 - Every long probe reseeds, since the index is never over a quarter full.
 - The package draws the seed, so that nobody can hard-code one. Its users have to grant it Random.
 - Sixteen names may share a hash, or 48 a scan's tag, with no reseed. A lookup among them takes about eight times as long as an honest one.
@@ -35,3 +41,4 @@
 - A field limit over 32,768 is allowed. A block with more fields than that is refused as full at its empty line.
 - A block's fields go to the map that comes with its last piece, and only that map's room counts.
 - A restart drops a block that's half read.
+- A restart keeps all of the reader's memory, so a reader holds what its largest block took until it's dropped.
