@@ -7,6 +7,7 @@ pub module
 part reader, internal/reader_rules, internal/proofs/reader
 
 import ./index { Index, is_sized_for, max_positions }
+import ./internal/folds
 import ./internal/lines
 import ./internal/model {
   Record, are_removed_between, is_first, is_writable_name, live, values_of, with_only_value,
@@ -401,6 +402,14 @@ pub fn HeaderMap.write_to(self, edit out: List<u8>) fails Unwritable {
     out.truncate(start)
     fail fault
   }
+}
+
+// Does what `write_to` does, but folds a field that's longer than `width` bytes, as mail wants. A
+// CR LF goes in before a space that's alone between two words, and each line takes as much as it
+// can. One that can't be folded within the width runs over.
+pub fn HeaderMap.write_folded_to(self, edit out: List<u8>, width: Limit) fails Unwritable {
+  if @first_unwritable() is some(fault) { fail fault }
+  for Field { name, value } in @fields() { folds.write(edit out, name, value, width) }
 }
 
 spec fn is_first_fault(fault: Unwritable, contents: [Line]) -> Bool {

@@ -21,6 +21,12 @@ pub fn written(map: HeaderMap) -> Text {
   out.utf8_lossy()
 }
 
+pub fn folded(map: HeaderMap, width: Int) -> Text {
+  var out = List<u8>()
+  map.write_folded_to(edit out, width)
+  out.utf8_lossy()
+}
+
 // Returns a map that begins with other fields. With enough of those, it has an index.
 pub fn padded_map_of(padding: Size, fields: [(Str, Str)]) -> HeaderMap {
   var map = HeaderMap.new()

@@ -1,0 +1,47 @@
+// Writes a field as lines that keep within a width, where its value has spaces to fold at.
+
+// Adds a field's lines, whether or not it's safe to write.
+pub fn write(edit out: List<u8>, name: [u8], value: [u8], width: Int) {
+  require width >= 0
+
+  out.extend(name)
+  out.extend(": ")
+  var rest = value, room = width - name.size - ": ".size
+  loop {
+    end = line_end(rest, room)
+    out.extend(rest[..end])
+    out.extend("\r\n")
+    if end == rest.size { return }
+    rest = rest[end..]
+    room = width
+  }
+}
+
+// Returns how much of this text goes on a line that has room for so many bytes. A long name can
+// make that less than 0.
+//
+// What the search backward passes over has no place to fold, so the next line takes all of it. No
+// byte is searched more than twice, whatever the width.
+fn line_end(text: [u8], room: Int) -> Size {
+  if text.size <= room { return text.size }
+
+  first_too_far = max(room + 1, 0)
+  for at in reverse 0..first_too_far {
+    if can_fold_at(text, at) { return at }
+  }
+
+  for at in first_too_far..text.size {
+    if can_fold_at(text, at) { return at }
+  }
+
+  text.size
+}
+
+// The space has to be alone between two words. A reader turns a fold and all the blanks around it
+// into one space, and some take a line of blanks for the end of the headers.
+inline fn can_fold_at(text: [u8], at: Int) -> Bool {
+  0 < at < text.size - 1
+    and text[at] == ' '
+    and text[at - 1] is not ' ' | '\t'
+    and text[at + 1] is not ' ' | '\t'
+}

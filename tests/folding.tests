@@ -1,0 +1,77 @@
+import headermap { HeaderMap, ReadOptions, Reader }
+import ./helpers { folded, listing, map_of, values_of, written }
+
+const six_words = "one two three four five six"
+
+test "each line takes as many words as it can" {
+  map = map_of([("Subject", six_words)])
+  expect folded(map, 20) == "Subject: one two\r\n three four five six\r\n"
+  expect folded(map, 19) == "Subject: one two\r\n three four five\r\n six\r\n"
+}
+
+test "a field that fits isn't folded, and folding doesn't change the map" {
+  map = map_of([("Subject", six_words)])
+  expect folded(map, each(36, Int.max_value())) == "Subject: one two three four five six\r\n"
+  expect folded(map, 35) == "Subject: one two three four five\r\n six\r\n"
+  expect written(map) == "Subject: one two three four five six\r\n"
+  expect values_of(map, "Subject") == [six_words]
+}
+
+test "a word that's too long runs over" {
+  map = map_of([("X-Id", "a 0123456789abc b c"), ("Message-ID", "<1@example.org>")])
+  expect folded(map, 10) == "X-Id: a\r\n 0123456789abc\r\n b c\r\nMessage-ID: <1@example.org>\r\n"
+}
+
+test "a width of 0 gives each word a line, and the first stays with the name" {
+  expect folded(map_of([("To", "a b c"), ("X-Empty", "")]), 0)
+    == "To: a\r\n b\r\n c\r\nX-Empty: \r\n"
+  expect folded(HeaderMap.new(), 0) == ""
+}
+
+test "the width counts bytes, but not what the output already holds" {
+  (width, expected) =
+    each((9, "startcc: é é\r\nCC: a b c\r\n"), (8, "startcc: é\r\n é\r\nCC: a b\r\n c\r\n"))
+  var map = map_of([("cc", "é é"), ("Bcc", "x y"), ("CC", "a b c")]), out = copy "start".bytes
+  map.remove("Bcc")
+  map.write_folded_to(edit out, width)
+  expect out.utf8_lossy() == expected
+}
+
+test "a field that can't be written is refused, and the output is left as it was" {
+  var out = copy "start".bytes
+  bad_value = map_of([("A", "one two three"), ("B", "x\r\n y")])
+  expect bad_value.write_folded_to(edit out, 8) fails :bad_value(1)
+  bad_name = map_of([("A", "one two three"), ("B C", "x")])
+  expect bad_name.write_folded_to(edit out, 8) fails :bad_name(1)
+  expect out.utf8_lossy() == "start"
+}
+
+test "forty references take twenty lines of mail" {
+  ids = List.filled_by(40, n => "<message-{(n + 1).zero_pad(4)}@mail.example.org>")
+  text = folded(map_of([("References", ids.join(" "))]), 78)
+  pairs = List.filled_by(20, n => " {ids[2 * n]} {ids[2 * n + 1]}\r\n")
+  expect text == "References:" + pairs.join("")
+  expect text.lines().map(line => line.size) == [75] + List.filled(19, 64)
+}
+
+fn map_read_from(lines: Str) -> HeaderMap {
+  var reader = Reader.new(ReadOptions { max_bytes: 8192, max_fields: 100, allows_folds: true })
+  var map = HeaderMap.new()
+  expect reader.read("{lines}\r\n", edit map) is :done(_)
+  map
+}
+
+test "a run of blanks or a tab isn't folded, so the value reads back the same" {
+  blanks = each("  ", "   ", " \t", "\t ", "\t \t", "\t")
+  map = map_read_from("A: a b{blanks}c d\r\n")
+  expect folded(map, 0) == "A: a\r\n b{blanks}c\r\n d\r\n"
+  expect folded(map, 7).starts_with("A: a\r\n b{blanks}c")
+  for width in 0..=12 {
+    expect listing(map_read_from(folded(map, width))) == ["A=a b{blanks}c d"]
+  }
+}
+
+test "blanks at a value's ends never get a line of their own" {
+  map = map_of([("A", " a b "), ("B", "   "), ("C", " ")])
+  expect folded(map, each(0..=7)) == "A:  a\r\n b \r\nB:    \r\nC:  \r\n"
+}
