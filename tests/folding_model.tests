@@ -1,0 +1,102 @@
+// Compares a write with a width to a plain one that goes word by word, and shares none of its code.
+
+import headermap { HeaderMap, ReadOptions, Reader, Unwritable }
+import random
+import ./helpers { folded, listing, map_of, written }
+
+fn is_in_word(byte: u8?) -> Bool { byte is some(b) and b != ' ' and b != '\t' }
+
+// Cuts a value before each space that's alone between two words.
+fn pieces_of(value: [u8]) -> List<List<u8>> {
+  var pieces: List<List<u8>> = [[]]
+  for at, byte in value {
+    if byte == ' ' and is_in_word(value.get(at - 1)) and is_in_word(value.get(at + 1)) {
+      pieces.push([])
+    }
+
+    pieces[pieces.size - 1].push(byte)
+  }
+
+  pieces
+}
+
+fn plainly_folded(map: HeaderMap, width: Int) -> Text {
+  var lines = List<List<u8>>()
+  for field in map.fields() {
+    lines.push(concat([field.name, ": "]))
+    for count, piece in pieces_of(field.value) {
+      if count > 0 and lines[lines.size - 1].size + piece.size > width { lines.push([]) }
+      lines[lines.size - 1].extend(piece)
+    }
+  }
+
+  lines.flat_map(line => concat([line, "\r\n"])).utf8_lossy()
+}
+
+fn fields_in(lines: Str) -> List<Text> {
+  var reader = Reader.new(ReadOptions { max_bytes: 1_000_000, max_fields: 100, allows_folds: true })
+  var map = HeaderMap.new()
+  expect reader.read("{lines}\r\n", edit map) == :done(lines.size + 2)
+  listing(map)
+}
+
+fn expect_right(map: HeaderMap, width: Int) {
+  text = folded(map, width)
+  expect text == plainly_folded(map, width)
+  expect text.replace("\r\n ", " ") == written(map)
+  expect fields_in(text) == fields_in(written(map))
+  expect text.lines().all(line => line.bytes.any(byte => is_in_word(byte)))
+}
+
+test "every short value is folded as the plain way does, at every width" {
+  size = each(0..=8)
+  for number in 0..3.pow(size) {
+    value = List.filled_by(size, at => "x \t"[number / 3.pow(at) % 3]).utf8_lossy()
+    map = map_of([("A", value)])
+    for width in 0..=size + 4 { expect_right(map, width) }
+  }
+}
+
+fn any_value(edit rng: random.Rng) -> Text {
+  gaps = [" ", " ", " ", " ", "  ", "\t", " \t", "\u{b}", "é", ":"]
+  longest = [2, 10, 120][rng.below(3)]
+  var value = ""
+  for _ in 0..rng.below(40) {
+    value.add("w".repeat(rng.below(longest)))
+    value.add(gaps[rng.below(gaps.size)])
+  }
+
+  value + "w".repeat(rng.below(3))
+}
+
+test "a map that has been changed is folded as the plain way does" (seed: u64) {
+  var rng = random.new(seed), map = HeaderMap.new()
+  for _ in 0..rng.below(90) {
+    name = "n".repeat(rng.between(1, 90))
+    match rng.below(8) {
+      0 => map.remove(name)
+      1 => map.set(name, any_value(edit rng))
+      else => map.append(name, any_value(edit rng))
+    }
+  }
+
+  for width in [rng.below(10), rng.below(100), 78, 998] { expect_right(map, width) }
+}
+
+fn refusal_of(write: fn() fails Unwritable) -> Unwritable? {
+  write() catch refusal { return refusal }
+  none
+}
+
+test "whatever the fields hold, a width doesn't change what's refused" (
+  fields: List<(List<u8>, List<u8>)>,
+  width: u8,
+) {
+  var map = map_of([("A", "one two three")])
+  for (name, value) in fields { map.append(concat(["x", name]), value) }
+
+  var plain = copy "start".bytes, out = copy "start".bytes
+  refusal = refusal_of(() => map.write_to(edit plain))
+  expect refusal_of(() => map.write_folded_to(edit out, width)) == refusal
+  expect out.replace("\r\n ", " ") == plain
+}
