@@ -7,6 +7,7 @@ pub module
 part reader, internal/reader_rules, internal/proofs/reader
 
 import ./index { Index, is_sized_for, max_positions }
+import ./internal/fold_rules { folded }
 import ./internal/folds
 import ./internal/lines
 import ./internal/model {
@@ -408,6 +409,13 @@ pub fn HeaderMap.write_to(self, edit out: List<u8>) fails Unwritable {
 // CR LF goes in before a space that's alone between two words, and each line takes as much as it
 // can. One that can't be folded within the width runs over.
 pub fn HeaderMap.write_folded_to(self, edit out: List<u8>, width: Limit) fails Unwritable {
+  claim if fails { out == old out }
+  claim succeeds == every line in @contents() { line.is_writable() }
+  claim if succeeds { out == old out + folded(@contents(), width) }
+  claim if fails fault { is_first_fault(fault, @contents()) }
+  claim never panics
+  claim terminates
+
   if @first_unwritable() is some(fault) { fail fault }
   for Field { name, value } in @fields() { folds.write(edit out, name, value, width) }
 }

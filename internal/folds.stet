@@ -1,13 +1,24 @@
 // Writes a field as lines that keep within a width, where its value has spaces to fold at.
 
+import ./fold_rules { folded_field, folded_text, is_place, line_size }
+import ./model { Line }
+
 // Adds a field's lines, whether or not it's safe to write.
 pub fn write(edit out: List<u8>, name: [u8], value: [u8], width: Int) {
   require width >= 0
+
+  claim out == old out + folded_field(Line { name, value }, width)
+  claim never panics
+  claim terminates
 
   out.extend(name)
   out.extend(": ")
   var rest = value, room = width - name.size - ": ".size
   loop {
+    invariant out + folded_text(rest, room, width)
+      == old out + folded_field(Line { name, value }, width)
+    decreases rest.size
+
     end = line_end(rest, room)
     out.extend(rest[..end])
     out.extend("\r\n")
@@ -23,6 +34,8 @@ pub fn write(edit out: List<u8>, name: [u8], value: [u8], width: Int) {
 // What the search backward passes over has no place to fold, so the next line takes all of it. No
 // byte is searched more than twice, whatever the width.
 fn line_end(text: [u8], room: Int) -> Size {
+  claim result == line_size(text, room)
+
   if text.size <= room { return text.size }
 
   first_too_far = max(room + 1, 0)
@@ -40,6 +53,8 @@ fn line_end(text: [u8], room: Int) -> Size {
 // The space has to be alone between two words. A reader turns a fold and all the blanks around it
 // into one space, and some take a line of blanks for the end of the headers.
 inline fn can_fold_at(text: [u8], at: Int) -> Bool {
+  claim result == is_place(text, at)
+
   0 < at < text.size - 1
     and text[at] == ' '
     and text[at - 1] is not ' ' | '\t'
