@@ -4,10 +4,10 @@
 
 pub module
 
-part reader, internal/reader_rules, internal/proofs/reader
+part reader, internal/reader_rules, internal/proofs/reader, internal/proofs/reader_folds
 
 import ./index { Index, is_sized_for, max_positions }
-import ./internal/fold_rules { folded }
+import ./internal/fold_rules { folded, folded_field, folded_text, line_size }
 import ./internal/folds
 import ./internal/lines
 import ./internal/model {

@@ -1,7 +1,7 @@
 // Says what must never happen to someone who reads a block, through the real calls. This file is
 // only here for its proofs.
 
-import ../headermap { HeaderMap, ReadOptions, Reader, Reading, Refusal, max_fields }
+import ../headermap { HeaderMap, Limit, ReadOptions, Reader, Reading, Refusal, max_fields }
 
 // What a caller knows after some pieces. `size` adds up the bytes that belonged to the block.
 type Outcome = unfinished | done(Int) | refused(Refusal)
@@ -85,6 +85,32 @@ pub fn fields_read_back(
 
   var next_reader = Reader.new(next_hop), next_map = HeaderMap.new()
   proof Reading { options: next_hop }.reads_block(map.contents(), max_fields)
+  progress = next_reader.read(out, edit next_map) catch _ { return proof_only(false) }
+  proof_only(progress == :done(out.size) and next_map.contents() == map.contents())
+}
+
+// No width changes a value that was read, for a next hop that allows folds.
+pub fn folded_fields_read_back(
+  options: ReadOptions,
+  input: [u8],
+  width: Limit,
+  next_hop: ReadOptions,
+) -> ProofOnly<Bool> {
+  require next_hop.allows_folds
+
+  claim result
+
+  var reader = Reader.new(options), map = HeaderMap.new()
+  proof Reading { options }.reads_clean_fields(input, max_fields)
+  _ = reader.read(input, edit map) catch _ { return proof_only(true) }
+
+  var out = List<u8>()
+  map.write_folded_to(edit out, width) catch _ { return proof_only(false) }
+  out.extend("\r\n")
+  if out.size > next_hop.max_bytes or map.size() > next_hop.max_fields { return proof_only(true) }
+
+  var next_reader = Reader.new(next_hop), next_map = HeaderMap.new()
+  proof Reading { options: next_hop }.reads_folded_block(map.contents(), width, max_fields)
   progress = next_reader.read(out, edit next_map) catch _ { return proof_only(false) }
   proof_only(progress == :done(out.size) and next_map.contents() == map.contents())
 }

@@ -1,0 +1,123 @@
+// Lemmas that take the plain reader over fields that were written with a width.
+
+part of headermap
+
+// Says whether the reader is at the start of a line, and has just these fields.
+spec fn Reading.is_between_lines(self, fields: [Line], taken: Int) -> Bool {
+  @status is :open and @unfinished.size == 0 and @fields == fields and @taken == taken
+}
+
+// Says whether this is what's left of a clean value, from a place to fold on.
+spec fn is_continuation(text: [u8]) -> Bool {
+  text.size > 1
+    and text[0] == ' '
+    and has_no_outer_blanks(text[1..])
+    and model.is_writable_value(text)
+}
+
+proof fn Reading.reads_fold(self, earlier: [Line], last: Line, text: [u8], room: Int) {
+  spec bytes = text + "\r\n".bytes
+
+  require @options.allows_folds, @is_between_lines(earlier + [last], @taken)
+  require last.value.size > 0, is_continuation(text)
+  require @taken + bytes.size <= @options.max_bytes,
+    last.value.size + bytes.size <= Size.max_items()
+
+  claim @after(bytes, room).is_between_lines(
+    earlier + [Line { name: last.name, value: last.value + text }],
+    @taken + bytes.size,
+  )
+
+  line = text + ['\r']
+  @waits_for_lf(line, room)
+  prove trimmed(text) == text[1..]
+  prove status_after(line, @options, @fields.size, room) is :open
+  prove model.joined(last.value, text[1..]) == last.value + text
+  prove with_line(@fields, line) == earlier + [Line { name: last.name, value: last.value + text }]
+}
+
+proof fn Reading.reads_folds(self, earlier: [Line], last: Line, text: [u8], width: Int, room: Int) {
+  spec bytes = folded_text(text, width, width)
+
+  require @options.allows_folds, @is_between_lines(earlier + [last], @taken)
+  require last.value.size > 0, is_continuation(text)
+  require @taken + bytes.size <= @options.max_bytes,
+    last.value.size + bytes.size <= Size.max_items()
+
+  claim @after(bytes, room).is_between_lines(
+    earlier + [Line { name: last.name, value: last.value + text }],
+    @taken + bytes.size,
+  )
+
+  decreases text.size
+
+  size = line_size(text, width)
+  if size == text.size {
+    @reads_fold(earlier, last, text, room)
+  } else {
+    line = text[..size] + "\r\n".bytes
+    so_far = Line { name: last.name, value: last.value + text[..size] }
+    @reads_fold(earlier, last, text[..size], room)
+    @after(line, room).reads_folds(earlier, so_far, text[size..], width, room)
+    @ignores_cut(line, folded_text(text[size..], width, width), room)
+    prove so_far.value + text[size..] == last.value + text
+  }
+}
+
+proof fn Reading.reads_folded_field(self, field: Line, width: Int, room: Int) {
+  spec bytes = folded_field(field, width)
+
+  require @options.allows_folds, @is_between_lines(@fields, @taken)
+  require is_clean(field), @fields.size < @options.max_fields
+  require @taken + bytes.size <= @options.max_bytes, bytes.size <= Size.max_items()
+
+  claim @after(bytes, room).is_between_lines(@fields + [field], @taken + bytes.size)
+
+  size = line_size(field.value, width - field.name.size - 2)
+  if size == field.value.size {
+    prove bytes == field.written()
+    @reads_field(field, room)
+  } else {
+    first = Line { name: field.name, value: field.value[..size] }
+    rest = field.value[size..]
+    prove bytes == first.written() + folded_text(rest, width, width)
+    @reads_field(first, room)
+    @after(first.written(), room).reads_folds(@fields, first, rest, width, room)
+    @ignores_cut(first.written(), folded_text(rest, width, width), room)
+    prove first.value + rest == field.value
+  }
+}
+
+proof fn Reading.reads_folded_fields(self, fields: [Line], width: Int, room: Int) {
+  spec bytes = folded(fields, width)
+
+  require self == Reading { options: @options }, @options.allows_folds
+  require every field in fields { is_clean(field) }
+  require bytes.size <= min(@options.max_bytes, Size.max_items()),
+    fields.size <= @options.max_fields
+
+  claim @after(bytes, room).is_between_lines(fields, bytes.size)
+
+  if fields.last() is some(last) {
+    earlier = fields[..fields.size - 1]
+    prove bytes == folded(earlier, width) + folded_field(last, width)
+    @reads_folded_fields(earlier, width, room)
+    @after(folded(earlier, width), room).reads_folded_field(last, width, room)
+    @ignores_cut(folded(earlier, width), folded_field(last, width), room)
+  }
+}
+
+pub proof fn Reading.reads_folded_block(self, fields: [Line], width: Int, room: Int) {
+  spec block = folded(fields, width) + "\r\n".bytes
+  spec end = @after(block, room)
+
+  require self == Reading { options: @options }, @options.allows_folds
+  require every field in fields { is_clean(field) }
+  require block.size <= min(@options.max_bytes, Size.max_items())
+  require fields.size <= min(@options.max_fields, room)
+
+  claim end.is_accepted() and end.fields == fields and end.taken == block.size
+
+  @reads_folded_fields(fields, width, room)
+  prove block[..block.size - 1] == folded(fields, width) + ['\r']
+}
