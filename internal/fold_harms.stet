@@ -35,8 +35,6 @@ proof fn fields_unfold(fields: [Line], width: Int) {
     earlier = fields[..fields.size - 1]
     fields_unfold(earlier, width)
     field_unfolds(folded(earlier, width), last, width)
-    prove folded(fields, width) == folded(earlier, width) + folded_field(last, width)
-    prove written(fields) == written(earlier) + last.written()
   }
 }
 
@@ -48,7 +46,6 @@ proof fn field_unfolds(done: [u8], field: Line, width: Int) {
   start = field.name + ": ".bytes
   text_unfolds(done + start, field.value, width - start.size, width)
   has_no_fold(done, start + field.value)
-  prove done + start + field.value == done + (start + field.value)
 }
 
 proof fn text_unfolds(done: [u8], text: [u8], room: Int, width: Int) {
@@ -64,18 +61,7 @@ proof fn text_unfolds(done: [u8], text: [u8], room: Int, width: Int) {
     text_unfolds(line + "\r\n".bytes, rest, width, width)
     fold_is_dropped(line, rest)
     has_no_fold(line, rest)
-    prove line + rest == done + text
-    prove done + folded_text(text, room, width)
-      == line + "\r\n".bytes + folded_text(rest, width, width)
-  } else {
-    line_end_is_kept(done + text)
   }
-}
-
-proof fn line_end_is_kept(done: [u8]) {
-  claim unfolded(done + "\r\n".bytes) == unfolded(done) + "\r\n".bytes
-
-  prove unfolded(done + ['\r']) == unfolded(done) + ['\r']
 }
 
 proof fn fold_is_dropped(done: [u8], text: [u8]) {

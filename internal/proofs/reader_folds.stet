@@ -32,8 +32,6 @@ proof fn Reading.reads_fold(self, earlier: [Line], last: Line, text: [u8], room:
   @waits_for_lf(line, room)
   prove trimmed(text) == text[1..]
   prove status_after(line, @options, @fields.size, room) is :open
-  prove model.joined(last.value, text[1..]) == last.value + text
-  prove with_line(@fields, line) == earlier + [Line { name: last.name, value: last.value + text }]
 }
 
 proof fn Reading.reads_folds(self, earlier: [Line], last: Line, text: [u8], width: Int, room: Int) {
@@ -53,6 +51,7 @@ proof fn Reading.reads_folds(self, earlier: [Line], last: Line, text: [u8], widt
 
   size = line_size(text, width)
   if size == text.size {
+    // The last line ends the induction.
     @reads_fold(earlier, last, text, room)
   } else {
     line = text[..size] + "\r\n".bytes
@@ -60,7 +59,6 @@ proof fn Reading.reads_folds(self, earlier: [Line], last: Line, text: [u8], widt
     @reads_fold(earlier, last, text[..size], room)
     @after(line, room).reads_folds(earlier, so_far, text[size..], width, room)
     @ignores_cut(line, folded_text(text[size..], width, width), room)
-    prove so_far.value + text[size..] == last.value + text
   }
 }
 
@@ -75,16 +73,13 @@ proof fn Reading.reads_folded_field(self, field: Line, width: Int, room: Int) {
 
   size = line_size(field.value, width - field.name.size - 2)
   if size == field.value.size {
-    prove bytes == field.written()
     @reads_field(field, room)
   } else {
     first = Line { name: field.name, value: field.value[..size] }
     rest = field.value[size..]
-    prove bytes == first.written() + folded_text(rest, width, width)
     @reads_field(first, room)
     @after(first.written(), room).reads_folds(@fields, first, rest, width, room)
     @ignores_cut(first.written(), folded_text(rest, width, width), room)
-    prove first.value + rest == field.value
   }
 }
 
@@ -100,7 +95,6 @@ proof fn Reading.reads_folded_fields(self, fields: [Line], width: Int, room: Int
 
   if fields.last() is some(last) {
     earlier = fields[..fields.size - 1]
-    prove bytes == folded(earlier, width) + folded_field(last, width)
     @reads_folded_fields(earlier, width, room)
     @after(folded(earlier, width), room).reads_folded_field(last, width, room)
     @ignores_cut(folded(earlier, width), folded_field(last, width), room)
@@ -119,5 +113,4 @@ pub proof fn Reading.reads_folded_block(self, fields: [Line], width: Int, room: 
   claim end.is_accepted() and end.fields == fields and end.taken == block.size
 
   @reads_folded_fields(fields, width, room)
-  prove block[..block.size - 1] == folded(fields, width) + ['\r']
 }
