@@ -22,15 +22,12 @@
 - A map holds 32,768 fields and refuses more. The other half of what a slot can number is for removed fields that haven't been swept out yet.
 - Only A to Z are folded, as in HTTP, mail and SIP. Every other byte has to match exactly.
 - Each field is written as `Name: value` and CR LF.
-- A width is any number of bytes from 0 up. It counts all of a line but its CR LF, and nothing that the output already holds.
-- A field that's longer than the width is folded, by a CR LF before a space that's alone between two words. Each line takes as much as it can, and one that can't be folded within the width runs over to the next such space, or to the value's end.
-- A write's time grows in proportion to the bytes written, whatever the width.
 - Every long probe reseeds, since the index is never over a quarter full.
 - The package draws the seed, so that nobody can hard-code one. Its users have to grant it Random.
 - Sixteen names may share a hash, or 48 a scan's tag, with no reseed. A lookup among them takes about eight times as long as an honest one.
-- `write_to` lets out every byte of a value but CR, LF and NUL, including other control bytes and spaces at its ends.
+- A write lets out every byte of a value but CR, LF and NUL, including other control bytes and spaces at its ends.
 - A sweep may allocate. It makes a new buffer and index, so a reused map allocates for each message that loses over half its fields, or that's long and loses any to `retain`.
-- Any bytes can be stored and looked up. Only `write_to` refuses a field, so HTTP/2's `:path` or a folded mail header has to be written through `fields()`.
+- Any bytes can be stored and looked up. Only a write refuses a field, so HTTP/2's `:path` or a value that already has a fold in it has to be written through `fields()`.
 - Only a read trims a value or joins its folds. Values are never joined or split at commas.
 - A name that's removed and added again goes at the end, with its new spelling.
 - A map that has reseeded stays seeded until `clear`.

@@ -1,5 +1,5 @@
 # headermap
-A map for message headers, as in HTTP, mail or SIP. Names match whatever their case, but are written back with their original spelling and order. A repeated field keeps all its values. It can read a block of headers as it arrives. It's quick for a dozen fields, and stays quick for thousands that were chosen to collide.
+A map for message headers, as in HTTP, mail or SIP. Names match whatever their case, but are written back with their original spelling and order. A repeated field keeps all its values. It can read a block of headers as it arrives, and fold long lines for mail. It's quick for a dozen fields, and stays quick for thousands that were chosen to collide.
 
 Add it with `stet add DIR me/headermap`, where DIR is this folder. Then put an indented `may use Random` below its entry in your package.stet. It only draws random bytes when names collide.
 
@@ -33,11 +33,33 @@ Names and values are bytes, and you can pass text for either. What you read back
 | `remove(name)` | Removes all the name's fields, and returns how many there were. |
 | `retain(keep)` | Removes each field for which `keep` returns false. |
 | `write_to(edit out)` | Adds a `Name: value` line for each field. It fails with `Unwritable` if a value has a CR, LF or NUL, or if a name is empty, has a colon or isn't all visible ASCII. |
+| `write_folded_to(edit out, width)` | Does the same, but folds a field that's longer than `width` bytes. |
 | `clear()` | Empties the map, and keeps its memory for the next message. What a huge message took is given back once a much smaller one has been cleared. |
 | `size()`, `is_empty()` | Counts the fields, including repeats. |
 | `is_seeded()`, `index_slots()` | Says whether collisions have forced a new hash, and how large the index is. |
 
 The map doesn't limit the size of a name or a value, but a `Reader` limits a block's bytes.
+
+## Folding long lines
+Mail wants lines of 78 bytes, so you can give a width when you write. It's any number of bytes from 0 up, and counts all of a line but its CR LF. What `out` already holds doesn't count.
+
+    import me/headermap { HeaderMap }
+
+    fn main() {
+      var headers = HeaderMap.new()
+      headers.append("Subject", "one two three four five six")
+
+      // Writes "Subject: one two\r\n three four five six\r\n".
+      var out = List<u8>()
+      headers.write_folded_to(edit out, 20)
+      Console.print(out.utf8_lossy())
+    }
+
+A field that fits is written as `write_to` writes it. In a longer one, CR LF goes in before a space, and each line takes as much as it can. The first word stays on the name's line, and no word is split. To read the output back, use `allows_folds: true`.
+
+Only a space that's alone between two words is a place to fold. A run of spaces or tabs would be read back as one space, and a space at the value's end would make a line of only a blank. A line that can't be folded within the width runs over to the next place, or to the value's end. That isn't a failure, even past the 998 bytes that mail allows.
+
+Time grows in proportion to the bytes written. At a width of 78, a dozen short fields take about 25 ns each, and a long value takes under 1 ns a byte. To take your own times, run `stet build bench/folding.stet -o tmp/folding && tmp/folding`.
 
 ## Reading a block
 Give a `Reader` each piece of input once, starting at the first header line. A piece can have any size. Your map doesn't change until the block is accepted, and its fields are then appended, so trailers can follow headers.
@@ -115,11 +137,13 @@ The claims in headermap.stet compare the map with a plain list of fields, which 
 - **Refusals.** `append` is refused exactly when the map is full, and `set` when it's full and the name is new. The map is then as it was.
 - **What's written.** `write_to` adds exactly one `Name: value` line for each field, so no byte of a removed field or an earlier message is in `out`.
 - **Safe output.** `write_to` fails exactly when a field breaks the table's rules. It then names the first such field, and `out` is as it was. What it does write has one CR and one LF for each field, and no NUL.
+- **Folding.** `write_folded_to` adds exactly the lines that "Folding long lines" describes, at any width. internal/fold_rules.stet defines them.
+- **Only folds are added.** Drop each CR LF that has a space after it, and what `write_folded_to` wrote is exactly what `write_to` writes. It's refused exactly when `write_to` is, for the same fault, and `out` is then as it was.
 - **The index's size.** It depends only on the number of fields, counting any that wait to be swept. No call grows an index that has four slots for each of those and one more. `remove`, `retain` and a `set` of a name that's there never grow it.
 - **Probes.** Every name in the index is within 16 probes of where its search starts. A lookup goes along those 16 at most twice and compares at most 17 names, or 48 if there's no index.
 - **Reseeding.** Unless the index is due to grow or be swept, an `append` that isn't refused reseeds exactly when other names have all 16 of its name's slots. A new map has no seed. A seed is 16 newly drawn bytes, and the map keeps it until another is drawn or until `clear`.
-- **No panics** in lookups, `append`, `set`, `remove`, `retain`, `clear`, `write_to` or going through the fields, unless memory runs out or your own function or provider panics.
-- **No endless loops** in lookups, `write_to` or going through the fields.
+- **No panics** in lookups, `append`, `set`, `remove`, `retain`, `clear`, either write or going through the fields, unless memory runs out or your own function or provider panics.
+- **No endless loops** in lookups, either write or going through the fields.
 
 `retain` is proved for a `keep` that changes nothing. One that keeps state is only tested.
 
@@ -128,7 +152,7 @@ The claims in reader.stet compare a `Reader` with a plain one that takes a byte 
 - **Answers.** Each piece gets just the answer that "Reading a block" gives, with the right count of bytes, or the right reason and line. A restart leaves nothing of the last block.
 - **Cuts.** However the bytes are cut into pieces, a read into the same map gives the same fields and the same end of the block, or the same refusal.
 - **Your map.** It's exactly as it was after each piece but the one that completes an accepted block. That one adds just the block's fields, in order, after the map's own.
-- **Reading back.** The fields of a block can always be written. That output, with an empty line and high enough limits, reads back as the same fields, whether or not folds are allowed.
+- **Reading back.** The fields of a block can always be written. That output, with an empty line and high enough limits, reads back as the same fields. With no width, that's so whether or not folds are allowed. With any width, it's so if they are.
 - **No panics** in `read` or `restart`, unless memory runs out or your Random provider panics.
 
 Your program only proves these again if its own claims rely on them, and that takes a few minutes the first time. A `claim never panics` of yours is proved afresh through the map's code, which works for `append` but not for `set`. A `must not panic` line rejects calls of the map, so use `must only panic explicitly`.
@@ -141,5 +165,6 @@ Your program only proves these again if its own claims rely on them, and that ta
 - A cleared map takes no new memory to append a message like the last, and gives back a huge one's after a small one. Drawing a seed does allocate, and so does a sweep, which moves the fields to a new buffer.
 - A block of colliding names reseeds the map, and gets an honest block's index. `read` does that through `append`, but its own claims only cover the fields.
 - A read's time and memory, on megabytes of long lines, folds and tiny fields. A restarted reader takes no new memory for a block like the last.
+- The time that folding takes, on megabytes of tiny words, huge words and blanks, at narrow and huge widths.
 
-Tests also compare every call with a second plain list, and the reader with a second plain reader. Those share no code with the package or its claims.
+Tests also compare every call with a second plain list, the reader with a second plain reader, and folding with a second plain way to fold. Those share no code with the package or its claims.

@@ -34,6 +34,12 @@ pub fn read_trailers(edit map: HeaderMap, bytes: [u8]) {
   var reader = headermap.Reader.new(headermap.ReadOptions { max_bytes: 8192, max_fields: 100 })
   _ = reader.read(bytes, edit map)
 }
+
+pub fn write_mail(map: HeaderMap, edit out: List<u8>) {
+  claim if fails { out == old out }
+
+  map.write_folded_to(edit out, 78)
+}
 END
 
 stet check --fix

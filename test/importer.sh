@@ -29,4 +29,5 @@ check_example() {
 }
 
 check_example '# headermap' 'a=1\nb=2\nHost: example.com\r\nSet-Cookie: a=1\r\nSET-COOKIE: b=2\r\n\n'
+check_example '## Folding long lines' 'Subject: one two\r\n three four five six\r\n\n'
 check_example '## Reading a block' '2 headers, and then hello\n'
