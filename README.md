@@ -130,36 +130,34 @@ These are rough times for each field, on one core of a Xeon server. To take your
 bench/proxy.stet times a busy proxy, with a thousand maps alive and the odd huge or hostile message. Filling a message, looking up ten names, making six changes and writing it out takes about 790 ns.
 
 ## What's proved
-The claims in headermap.stet compare the map with a plain list of fields, which internal/model.stet defines. They hold for any bytes, after any calls, and whatever seeds are drawn.
+The claims in headermap.stet compare the map with a plain list of fields, which internal/model.stet defines. They hold for any bytes, after any calls, and whatever seeds are drawn. But they assume that a `keep` that you give to `retain` changes nothing. A map's answers after one that keeps state are only tested.
 
-- **Lookups.** `get`, `has` and `get_all` give exactly the values of the fields with that name, in order, with or without an index. Two names match exactly when they differ only in the case of A to Z, and they then have the same tag and hashes.
-- **Changes.** `append`, `set`, `remove`, `retain` and `clear` do to the fields just what the table says. `fields()` gives them back byte for byte and in order, and `size()` and `is_empty()` count them.
+- **Lookups.** `get`, `has` and `get_all` give exactly the values of the fields with that name, in order, with or without an index. Two names match exactly when they differ only in the case of A to Z.
+- **Changes.** `append`, `set`, `remove`, `retain` and `clear` do to the fields just what the table of calls says. `fields()` gives them back byte for byte and in order, and `size()` and `is_empty()` count them.
 - **Refusals.** `append` is refused exactly when the map is full, and `set` when it's full and the name is new. The map is then as it was.
 - **What's written.** `write_to` adds exactly one `Name: value` line for each field, so no byte of a removed field or an earlier message is in `out`.
-- **Safe output.** `write_to` fails exactly when a field breaks the table's rules. It then names the first such field, and `out` is as it was. What it does write has one CR and one LF for each field, and no NUL.
+- **Safe output.** `write_to` fails exactly when a field breaks the rules in the table of calls. It then names the first such field, and `out` is as it was. What it does write has one CR and one LF for each field, and no NUL.
 - **Folding.** `write_folded_to` adds exactly the lines that "Folding long lines" describes, at any width. internal/fold_rules.stet defines them.
 - **Only folds are added.** Drop each CR LF that has a space after it, and what `write_folded_to` wrote is exactly what `write_to` writes. It's refused exactly when `write_to` is, for the same fault, and `out` is then as it was.
-- **The index's size.** It depends only on the number of fields, counting any that wait to be swept. No call grows an index that has four slots for each of those and one more. `remove`, `retain` and a `set` of a name that's there never grow it.
+- **The index's size.** It depends only on the number of fields, counting removed ones that haven't been swept out, so colliding names can't grow it. Adding a field only grows it if it would otherwise be over a quarter full. `remove`, `retain` and a `set` of a name that's there never grow it.
 - **Probes.** Every name in the index is within 16 probes of where its search starts. A lookup goes along those 16 at most twice and compares at most 17 names, or 48 if there's no index.
 - **Reseeding.** Unless the index is due to grow or be swept, an `append` that isn't refused reseeds exactly when other names have all 16 of its name's slots. A new map has no seed. A seed is 16 newly drawn bytes, and the map keeps it until another is drawn or until `clear`.
 - **No panics** in lookups, `append`, `set`, `remove`, `retain`, `clear`, either write or going through the fields, unless memory runs out or your own function or provider panics.
 - **No endless loops** in lookups, either write or going through the fields.
 
-`retain` is proved for a `keep` that changes nothing. One that keeps state is only tested.
-
 The claims in reader.stet compare a `Reader` with a plain one that takes a byte at a time, which internal/reader_rules.stet defines. They hold for any bytes and any limits.
 
-- **Answers.** Each piece gets just the answer that "Reading a block" gives, with the right count of bytes, or the right reason and line. A restart leaves nothing of the last block.
+- **Answers.** Each piece gets just the answer that "Reading a block" gives, with the right count of bytes, or the right reason and line. After a restart it answers as a new reader would, though the last block's bytes aren't wiped from its memory.
 - **Cuts.** However the bytes are cut into pieces, a read into the same map gives the same fields and the same end of the block, or the same refusal.
-- **Your map.** It's exactly as it was after each piece but the one that completes an accepted block. That one adds just the block's fields, in order, after the map's own.
-- **Reading back.** The fields of a block can always be written. That output, with an empty line and high enough limits, reads back as the same fields. With no width, that's so whether or not folds are allowed. With any width, it's so if they are.
+- **Your map.** Only the piece that completes an accepted block changes it. That piece adds just the block's fields, in order, after the map's own.
+- **Reading back.** The fields that you read can always be written. Add an empty line, and a reader with high enough limits gets the same fields from that output. If you wrote it with a width, that reader has to allow folds.
 - **No panics** in `read` or `restart`, unless memory runs out or your Random provider panics.
 
 Your program only proves these again if its own claims rely on them, and that takes a few minutes the first time. A `claim never panics` of yours is proved afresh through the map's code, which works for `append` but not for `set`. A `must not panic` line rejects calls of the map, so use `must only panic explicitly`.
 
 ## What's only tested
 - The seeded hash is SipHash-1-3. It agrees with std's on names of eight bytes or more, and with Rust's on a name of each size up to nine. That nobody can make it collide without the seed is taken on trust.
-- Reseeding ends. It draws seeds until one fits, so no proof could limit how many it takes, and a fake Random that always gives the same bytes can keep it going forever. Tests cover a first seed that doesn't help, and one that the attacker has learned.
+- `append`, `set`, `remove`, `retain` and `read` come to an end. No proof could show that, since each may reseed, which draws seeds until one fits. A fake Random that always gives the same bytes can keep that going forever. Tests cover a first seed that doesn't help, and one that the attacker has learned.
 - Honest names don't cause a reseed. `set` or a sweep reseeds when it meets a long probe.
 - Endless changes don't use up memory, and removing or setting thousands of fields takes only a few sweeps.
 - A cleared map takes no new memory to append a message like the last, and gives back a huge one's after a small one. Drawing a seed does allocate, and so does a sweep, which moves the fields to a new buffer.
