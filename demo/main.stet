@@ -34,8 +34,8 @@ fn remove_hop_headers(edit headers: HeaderMap) {
   headers.remove("connection")
 }
 
-fn main() {
-  var headers = read_headers(arriving)
+fn handle_request(pieces: [Text]) {
+  var headers = read_headers(pieces)
   if headers.get("HOST") is some(host) { Console.print("A request for {host.utf8_lossy()}") }
   for value in headers.get_all("Accept") { Console.print("It accepts {value.utf8_lossy()}") }
 
@@ -48,3 +48,5 @@ fn main() {
   Console.print("It's passed on with:")
   for line in out.lines() { Console.print("  {line.utf8_lossy()}") }
 }
+
+fn main() { handle_request(arriving) }
