@@ -1,6 +1,6 @@
 // Does what a proxy does to a request's headers before passing it on.
 
-import headermap { HeaderMap, ReadOptions, Reader }
+import headermap { HeaderMap, Line, ReadOptions, Reader }
 
 // What follows the request line, in the pieces that a connection might give.
 const arriving: List<Text> = [
@@ -34,14 +34,28 @@ fn remove_hop_headers(edit headers: HeaderMap) {
   headers.remove("connection")
 }
 
+spec fn fields_named(headers: HeaderMap, name: [u8]) -> List<Line> {
+  headers.contents().filter(line => line.is_named(name))
+}
+
+// Makes all of the proxy's changes to a request.
+fn prepare_for_next_hop(edit headers: HeaderMap) {
+  // Whatever the client sent, the next hop agrees on whom it's for and where its body ends.
+  claim every name in ["Host", "Content-Length", "Transfer-Encoding"] {
+    fields_named(headers, name) == fields_named(old headers, name)
+  }
+
+  remove_hop_headers(edit headers)
+  headers.set("max-forwards", "9")
+  headers.append("Via", "1.1 demo")
+}
+
 fn handle_request(pieces: [Text]) {
   var headers = read_headers(pieces)
   if headers.get("HOST") is some(host) { Console.print("A request for {host.utf8_lossy()}") }
   for value in headers.get_all("Accept") { Console.print("It accepts {value.utf8_lossy()}") }
 
-  remove_hop_headers(edit headers)
-  headers.set("max-forwards", "9")
-  headers.append("Via", "1.1 demo")
+  prepare_for_next_hop(edit headers)
 
   var out = List<u8>()
   headers.write_to(edit out)

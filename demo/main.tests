@@ -1,4 +1,5 @@
 import headermap { Refusal }
+import random
 import system { FakeLog, FakeStdout }
 
 test "the proxy passes on all but this hop's headers, as they were spelled" {
@@ -41,6 +42,34 @@ test "a second Connection can't strip Transfer-Encoding" {
   request =
     "transfer-encoding: chunked\r\nConnection: close\r\n" + "connection: Transfer-Encoding\r\n\r\n"
   expect passed_on(request) == ["transfer-encoding: chunked"] + added
+}
+
+fn in_any_case(edit rng: random.Rng, name: Str) -> Text {
+  name.bytes
+    .map(byte => if rng.below(2) == 0 { byte.lower_ascii() } else { byte.upper_ascii() })
+    .utf8_lossy()
+}
+
+const always_passed: List<Text> = ["Host", "Content-Length", "Transfer-Encoding"]
+const passed_unless_listed: List<Text> = ["Hos", "X-Host", "Content-Lengths", "TE", "Cookie"]
+
+test "just Connection and what it lists are dropped, and never the framing" (seed: u64) {
+  var rng = random.new(seed), request = "", expected = List<Text>()
+  names = always_passed + passed_unless_listed
+  listed = names.filter(_ => rng.below(2) == 0)
+  for name in listed {
+    before = ["", " ", "close,\t", ",, connection , "][rng.below(4)]
+    request.add("{in_any_case(edit rng, "Connection")}: {before}{in_any_case(edit rng, name)}\r\n")
+  }
+
+  for n in 0..rng.below(90) {
+    name = names[rng.below(names.size)]
+    line = "{in_any_case(edit rng, name)}: {n}"
+    request.add("{line}\r\n")
+    if always_passed.has(name) or not listed.has(name) { expected.push(line) }
+  }
+
+  expect passed_on("{request}\r\n") == expected + added
 }
 
 test "a bare LF can't smuggle in a header" {
