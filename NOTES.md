@@ -17,6 +17,7 @@
 10. The fields that I read can always be written, and that output, with an empty line and high enough limits, reads back as the same fields. If I wrote it with a width, the reader has to allow folds.
 11. Apart from the CR LFs that folding puts in, a write with a width gives exactly the bytes that one with no width does.
 12. A write with a width is refused exactly when one with no width is, and in the same way.
+13. A client can't make the sample proxy drop Host, Content-Length or Transfer-Encoding.
 
 ## Other rules
 - A map holds 32,768 fields and refuses more. The other half of what a slot can number is for removed fields that haven't been swept out yet.

@@ -21,7 +21,7 @@ Add it with `stet add DIR me/headermap`, where DIR is this folder. Then put an i
       Console.print(out.utf8_lossy())
     }
 
-Names and values are bytes, and you can pass text for either. What you read back borrows from the map. demo/main.stet reads a request's headers and forwards them, as a proxy would.
+Names and values are bytes, and you can pass text for either. What you read back borrows from the map. demo/main.stet reads a request's headers and forwards them, as a proxy would. It drops Connection and the names that Connection lists, but never Host, Content-Length or Transfer-Encoding.
 
 | Call | What it does |
 |-|-|

@@ -23,6 +23,14 @@ fn read_headers(pieces: [Text]) -> HeaderMap {
   fail CutShort {}
 }
 
+// If a client could have one of these dropped, the next hop might send its request to another host,
+// or take its body for another request.
+fn is_framing(name: [u8]) -> Bool {
+  name.equals_no_case_ascii("Host")
+    or name.equals_no_case_ascii("Content-Length")
+    or name.equals_no_case_ascii("Transfer-Encoding")
+}
+
 // Connection lists the headers that are only meant for this hop.
 fn remove_hop_headers(edit headers: HeaderMap) {
   var listed = List<List<u8>>()
@@ -30,7 +38,10 @@ fn remove_hop_headers(edit headers: HeaderMap) {
     for name in value.split(',') { listed.push(name.trim()) }
   }
 
-  for name in listed { headers.remove(name) }
+  for name in listed {
+    if not is_framing(name) { headers.remove(name) }
+  }
+
   headers.remove("connection")
 }
 
