@@ -75,3 +75,37 @@ test "blanks at a value's ends never get a line of their own" {
   map = map_of([("A", " a b "), ("B", "   "), ("C", " ")])
   expect folded(map, each(0..=7)) == "A:  a\r\n b \r\nB:    \r\nC:  \r\n"
 }
+
+fn word(size: Size) -> Text { "a".repeat(size) }
+
+test "a long word that came on a line of its own is written on one" {
+  lines = "X-Token:\r\n {word(997)}\r\n"
+  map = map_read_from(lines)
+  expect folded(map, 78) == lines
+  expect listing(map) == ["X-Token={word(997)}"]
+  expect written(map) == "X-Token: {word(997)}\r\n"
+}
+
+test "the space after a colon doesn't take a line past 998 bytes" {
+  expect folded(map_read_from("A:{word(996)}\r\n"), 78) == "A:\r\n {word(996)}\r\n"
+}
+
+test "the first word only leaves the name's line if that makes both lines legal" {
+  expect folded(map_of([("X-Token", word(990))]), 78) == "X-Token:\r\n {word(990)}\r\n"
+  for value in [word(989), word(998), " {word(990)}", "\t{word(990)}"] {
+    expect folded(map_of([("X-Token", value)]), 78) == "X-Token: {value}\r\n"
+  }
+}
+
+test "the line after a lone name takes what the width allows" {
+  map = map_of([("X-Token", "{word(990)} b c")])
+  expect folded(map, 78) == "X-Token:\r\n {word(990)}\r\n b c\r\n"
+  expect folded(map, 998) == "X-Token:\r\n {word(990)} b c\r\n"
+  expect folded(map, 999) == "X-Token: {word(990)}\r\n b c\r\n"
+}
+
+test "a long name only gets a line of its own if it fits there and has a value" {
+  expect folded(map_of([(word(997), "b")]), 78) == "{word(997)}:\r\n b\r\n"
+  expect folded(map_of([(word(997), "")]), 78) == "{word(997)}: \r\n"
+  expect folded(map_of([(word(998), "b")]), 78) == "{word(998)}: b\r\n"
+}
