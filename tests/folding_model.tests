@@ -33,18 +33,18 @@ fn plainly_folded(map: HeaderMap, width: Int) -> Text {
   lines.flat_map(line => concat([line, "\r\n"])).utf8_lossy()
 }
 
-fn fields_in(lines: Str) -> List<Text> {
+fn map_read_from(lines: Str) -> HeaderMap {
   var reader = Reader.new(ReadOptions { max_bytes: 1_000_000, max_fields: 100, allows_folds: true })
   var map = HeaderMap.new()
   expect reader.read("{lines}\r\n", edit map) == :done(lines.size + 2)
-  listing(map)
+  map
 }
 
 fn expect_right(map: HeaderMap, width: Int) {
   text = folded(map, width)
   expect text == plainly_folded(map, width)
   expect text.replace("\r\n ", " ") == written(map)
-  expect fields_in(text) == fields_in(written(map))
+  expect listing(map_read_from(text)) == listing(map_read_from(written(map)))
   expect text.lines().all(line => line.bytes.any(byte => is_in_word(byte)))
 }
 
@@ -81,6 +81,41 @@ test "a map that has been changed is folded as the plain way does" (seed: u64) {
   }
 
   for width in [rng.below(10), rng.below(100), 78, 998] { expect_right(map, width) }
+}
+
+// Returns a size from 1 to `most`, which is often at one end or the other.
+fn any_size(edit rng: random.Rng, most: Int) -> Int {
+  [1 + rng.below(min(most, 3)), 1 + rng.below(most), most - rng.below(min(most, 3))][rng.below(3)]
+}
+
+// Fills a line with words and blanks, up to 998 bytes at most.
+fn any_legal_line(edit rng: random.Rng, start: Str) -> Text {
+  size = start.size + any_size(edit rng, 999 - start.size) - 1
+  var line = "{start}"
+  while line.size < size {
+    line.add(["", "", " ", " ", "  ", "\t"][rng.below(6)])
+    line.add("w".repeat(any_size(edit rng, 998)))
+  }
+
+  "{line[..size]}\r\n"
+}
+
+test "mail that's read with no line over 998 bytes is written with none" (seed: u64) {
+  var rng = random.new(seed), lines = ""
+  for _ in 0..rng.below(20) {
+    lines.add(any_legal_line(edit rng, "{"n".repeat(any_size(edit rng, 997))}:"))
+    for _ in 0..rng.below(3) {
+      lines.add(any_legal_line(edit rng, [" ", "\t"][rng.below(2)]))
+    }
+  }
+
+  map = map_read_from(lines)
+  for width in [0, 78, rng.below(998), 997, 998] {
+    expect_right(map, width)
+    for line in folded(map, width).lines() {
+      expect line.size <= 998 or line == "{"n".repeat(997)}: "
+    }
+  }
 }
 
 fn refusal_of(write: fn() fails Unwritable) -> Unwritable? {
