@@ -1,8 +1,7 @@
 # Notes
 
 ## Open questions
-- **May a fold change the blanks that are read back?** The ticket folds at any space, but a read turns a fold and all the blanks around it into one space, so `a  b` would come back as `a b`. Rule 10 outranks the ticket, so a space that's next to a space or a tab is never a place to fold. A line with no other spaces runs over, even past mail's 998 bytes.
-- **May a value be folded at a space that ends it?** For now it isn't. That would make a line of only a blank, which mail forbids, and which some readers take for the end of the headers.
+None.
 
 ## What must always hold
 1. I find a field however I capitalize its name, and I never get another name's value.
@@ -18,6 +17,8 @@
 11. Apart from the CR LFs that folding puts in, a write with a width gives exactly the bytes that one with no width does.
 12. A write with a width is refused exactly when one with no width is, and in the same way.
 13. A client can't make the sample proxy drop Host, Content-Length or Transfer-Encoding.
+14. If no line of a block that I read is over 998 bytes, none is when I write its fields with a width of 998 or less. The only exception is a name of 997 bytes with an empty value.
+15. A space beside another space or a tab is never a place to fold, and nor is a space that ends a value.
 
 ## Other rules
 - A map holds 32,768 fields and refuses more. The other half of what a slot can number is for removed fields that haven't been swept out yet.

@@ -55,9 +55,16 @@ Mail wants lines of 78 bytes, so you can give a width when you write. It's any n
       Console.print(out.utf8_lossy())
     }
 
-A field that fits is written as `write_to` writes it. In a longer one, CR LF goes in before a space, and each line takes as much as it can. The first word stays on the name's line, and no word is split. To read the output back, use `allows_folds: true`.
+A field that fits is written as `write_to` writes it. In a longer one, CR LF goes in before a space, and each line takes as much as it can. No word is split. To read the output back, use `allows_folds: true`.
 
 Only a space that's alone between two words is a place to fold. A run of spaces or tabs would be read back as one space, and a space at the value's end would make a line of only a blank. A line that can't be folded within the width runs over to the next place, or to the value's end. That isn't a failure, even past the 998 bytes that mail allows.
+
+The first word stays on the name's line, unless all of these hold:
+- That line would be over both the width and 998 bytes.
+- Cutting it after the colon gives two lines of 998 bytes at most.
+- The value isn't empty, and doesn't start with a space or a tab.
+
+CR LF then goes in before the space that follows the colon, and the second line takes as much as it can, like any other. So if you read a block with no line over 998 bytes, a width of 998 or less writes none. The only exception is a name of 997 bytes with an empty value, whose line has 999.
 
 Time grows in proportion to the bytes written. At a width of 78, a dozen short fields take about 25 ns each, and a long value takes under 1 ns a byte. To take your own times, run `stet build bench/folding.stet -o tmp/folding && tmp/folding`.
 

@@ -407,7 +407,8 @@ pub fn HeaderMap.write_to(self, edit out: List<u8>) fails Unwritable {
 
 // Does what `write_to` does, but folds a field that's longer than `width` bytes, as mail wants. A
 // CR LF goes in before a space that's alone between two words, and each line takes as much as it
-// can. One that can't be folded within the width runs over.
+// can. One that can't be folded within the width runs over. The first word only leaves the name's
+// line to keep both within the 998 bytes that mail allows.
 pub fn HeaderMap.write_folded_to(self, edit out: List<u8>, width: Limit) fails Unwritable {
   claim if fails { out == old out }
   claim succeeds == every line in @contents() { line.is_writable() }

@@ -42,7 +42,24 @@ pub spec fn folded_text(text: [u8], room: Int, width: Int) -> List<u8> {
   text[..size] + "\r\n".bytes + folded_text(text[size..], width, width)
 }
 
+// The first word leaves the name's line if that line would be over both the width and 998 bytes,
+// cutting it after the colon gives two lines of 998 at most, and the value starts with a word.
+pub spec fn moves_first_word(field: Line, width: Int) -> Bool {
+  up_to_cut = field.name.size + 1
+  after_cut = 1 + line_size(field.value, width - up_to_cut - 1)
+  up_to_cut + after_cut > width
+    and up_to_cut + after_cut > 998
+    and up_to_cut <= 998
+    and after_cut <= 998
+    and field.value.first() is some(byte)
+    and is_in_word(byte)
+}
+
 pub spec fn folded_field(field: Line, width: Int) -> List<u8> {
+  if moves_first_word(field, width) {
+    return field.name + ":\r\n ".bytes + folded_text(field.value, width - 1, width)
+  }
+
   start = field.name + ": ".bytes
   start + folded_text(field.value, width - start.size, width)
 }

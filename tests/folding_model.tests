@@ -20,13 +20,29 @@ fn pieces_of(value: [u8]) -> List<List<u8>> {
   pieces
 }
 
+// Returns a value's lines, when the first has to begin with `start` and the first word.
+fn lines_after(start: [u8], value: [u8], width: Int) -> List<List<u8>> {
+  var lines: List<List<u8>> = [start]
+  for count, piece in pieces_of(value) {
+    if count > 0 and lines[lines.size - 1].size + piece.size > width { lines.push([]) }
+    lines[lines.size - 1].extend(piece)
+  }
+
+  lines
+}
+
 fn plainly_folded(map: HeaderMap, width: Int) -> Text {
   var lines = List<List<u8>>()
   for field in map.fields() {
-    lines.push(concat([field.name, ": "]))
-    for count, piece in pieces_of(field.value) {
-      if count > 0 and lines[lines.size - 1].size + piece.size > width { lines.push([]) }
-      lines[lines.size - 1].extend(piece)
+    with_name = lines_after(concat([field.name, ": "]), field.value, width)
+    first = with_name[0]
+    cut = field.name.size + 1
+    is_too_long = first.size > width and first.size > 998
+    if is_too_long and cut <= 998 and first.size - cut <= 998 and is_in_word(field.value.first()) {
+      lines.push(first[..cut])
+      lines.extend(lines_after(" ", field.value, width))
+    } else {
+      lines.extend(with_name)
     }
   }
 
@@ -54,6 +70,18 @@ test "every short value is folded as the plain way does, at every width" {
     value = List.filled_by(size, at => "x \t"[number / 3.pow(at) % 3]).utf8_lossy()
     map = map_of([("A", value)])
     for width in 0..=size + 4 { expect_right(map, width) }
+  }
+}
+
+test "a first line of about 998 bytes is folded as the plain way does" {
+  name = "n".repeat(each(1, 2, 500, 995, 996, 997, 998))
+  for size in [0, 1, 2, 495, 496, 497, 498, 994, 995, 996, 997, 998] {
+    for before in ["", " ", "\t", "x ", "x  "] {
+      for after in ["", " ", " x", " x y", "\tx y"] {
+        map = map_of([(name, "{before}{"w".repeat(size)}{after}")])
+        for width in [0, 78, 997, 998, 999, 1000, 1500, 2000] { expect_right(map, width) }
+      }
+    }
   }
 }
 
