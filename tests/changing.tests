@@ -41,6 +41,16 @@ test "retain can remove one value of several" {
   expect listing(map)[padding..] == ["Via=a", "via=c"]
 }
 
+test "retain can drop a name's first, middle and last values beside a large one" {
+  var map = map_of([("Big", "a".repeat(10_000_000))])
+  for n in 0..60 { map.append("Cookie", "{n}") }
+  for value in ["0", "30", "59"] { map.retain(field => field.value != value.bytes) }
+  map.append("COOKIE", "60")
+  expect map.get("cookie") == "1".bytes and map.size() == 59
+  expect values_of(map, "cookie")
+    == List.filled_by(29, n => "{n + 1}") + List.filled_by(28, n => "{n + 31}") + ["60"]
+}
+
 test "a name is still found after one that it collided with is removed" {
   [first, second] = names_for_slot(3, 256, 2) else panic("two were asked for")
   var map = padded_map_of(50, [(first, "1"), (second, "2")])

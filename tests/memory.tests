@@ -3,6 +3,7 @@
 import headermap { HeaderMap }
 import random
 import sim
+import ./helpers { map_of }
 
 // A copy has no room to grow, so this leaves that out.
 fn memory_of(map: HeaderMap) -> Int {
@@ -122,4 +123,21 @@ test "replacing each of thousands of fields copies the map only a few times" {
 
     expect allocated <= 4 * needed
   }
+}
+
+// Returns how much is allocated to drop 2,000 small fields that follow this value, one to a call.
+fn cost_of_drops_after(value: Str) -> Int {
+  names = List.filled_by(2000, n => "X-{n}")
+  var map = map_of([("Big", value)])
+  for name in names { map.append(name, "v") }
+  allocated = sim.bytes_allocated(() => {
+    for name in names { map.retain(field => field.name != name.bytes) }
+  })
+
+  expect map.size() == 1 and map.get("Big") == value.bytes
+  allocated
+}
+
+test "dropping fields one to a call doesn't copy a large value that's kept" {
+  expect cost_of_drops_after("a".repeat(10_000_000)) < cost_of_drops_after("") + 10_000
 }
