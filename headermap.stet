@@ -500,7 +500,9 @@ simd fn remove_from(edit store: Store, index: Index, first: Size) -> Size {
   removed
 }
 
+// This copies every value, so it has to wait until enough changes have been made to pay for that.
 fn sweep(edit store: Store, edit index: Index) {
+  proved require store.is_wasteful() or store.entries.size == max_positions
   proved require store.entries.size <= max_positions
   claim live(store.records) == live(old store.records)
   claim store.entries.size == (old store).field_count()

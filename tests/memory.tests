@@ -141,3 +141,33 @@ fn cost_of_drops_after(value: Str) -> Int {
 test "dropping fields one to a call doesn't copy a large value that's kept" {
   expect cost_of_drops_after("a".repeat(10_000_000)) < cost_of_drops_after("") + 10_000
 }
+
+// Makes any change to the fields that have small values.
+fn change_small_fields(edit rng: random.Rng, edit map: HeaderMap) {
+  name = "X-{rng.below(100)}"
+  value = "{rng.below(100)}"
+  match rng.below(8) {
+    0 => map.set(name, value)
+    1 => map.remove(name)
+    2 => map.retain(field => field.name != name.bytes)
+    3 => map.retain(field => field.value != value.bytes)
+    else => map.append(name, value)
+  }
+}
+
+test "no change to small fields copies the large values, but for the buffer's growth" (seed: u64) {
+  var rng = random.new(seed), map = HeaderMap.new(), copies = 0
+  large_size = 1_000_000
+  large_count = [1, 2, 20][rng.below(3)]
+  for n in 0..large_count {
+    for _ in 0..rng.below(200 / large_count) { change_small_fields(edit rng, edit map) }
+    map.append("Large-{n}", "a".repeat(large_size / large_count))
+  }
+
+  for _ in 0..200 {
+    allocated = sim.bytes_allocated(() => change_small_fields(edit rng, edit map))
+    if allocated >= large_size / large_count { copies += 1 }
+  }
+
+  expect copies <= 1
+}
