@@ -28,7 +28,8 @@ None.
 - The package draws the seed, so that nobody can hard-code one. Its users have to grant it Random.
 - Sixteen names may share a hash, or 48 a scan's tag, with no reseed. A lookup among them takes about eight times as long as an honest one.
 - A write lets out every byte of a value but CR, LF and NUL, including other control bytes and spaces at its ends.
-- A sweep may allocate. It makes a new buffer and index, so a reused map allocates for each message that loses over half its fields, or that's long and loses any to `retain`.
+- A sweep may allocate. It makes a new buffer and index, so a reused map allocates for each message that loses over half its fields.
+- A `retain` that drops fields from a long list makes a new index, without them. Their bytes wait for a sweep, as those that `remove` leaves do.
 - Any bytes can be stored and looked up. Only a write refuses a field, so HTTP/2's `:path` or a value that already has a fold in it has to be written through `fields()`.
 - Only a read trims a value or joins its folds. Values are never joined or split at commas.
 - A name that's removed and added again goes at the end, with its new spelling.

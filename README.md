@@ -121,7 +121,7 @@ These are rough times to read a block into a cleared map, with lines of about 45
 ## How it works
 All names and values are in one byte buffer, with eight bytes for each field to say where it is. Up to 48 fields are scanned, by comparing a one-byte tag for each. A longer list gets an index of sixteen-bit slots, which is never more than a quarter full. Case is folded eight or more bytes at a time, with no copy of the name.
 
-A scan compares at most 48 names, and no search of the index looks at more than 16 different slots. If a new name would need more, the map switches from its quick hash to SipHash-1-3 with a random seed, and rebuilds the index at the same size. Removed fields are swept out in batches.
+A scan compares at most 48 names, and no search of the index looks at more than 16 different slots. If a new name would need more, the map switches from its quick hash to SipHash-1-3 with a random seed, and rebuilds the index at the same size. Removed fields are swept out in batches. On a long list, a `retain` that drops a field builds the index again, so its time depends on the number of fields and on their names. It only copies values when a sweep is due, as `remove` does.
 
 A name of up to 32 bytes with a value of up to 128 is stored and written in pieces of fixed sizes, so the processor has few branches to guess. `write_to` checks the bytes as it copies them, and only goes back over each field if it saw something odd, such as a tab. A map takes about 2 KB once it has a field.
 
@@ -166,8 +166,8 @@ Your program only proves these again if its own claims rely on them, and that ta
 - The seeded hash is SipHash-1-3. It agrees with std's on names of eight bytes or more, and with Rust's on a name of each size up to nine. That nobody can make it collide without the seed is taken on trust.
 - `append`, `set`, `remove`, `retain` and `read` come to an end. No proof could show that, since each may reseed, which draws seeds until one fits. A fake Random that always gives the same bytes can keep that going forever. Tests cover a first seed that doesn't help, and one that the attacker has learned.
 - Honest names don't cause a reseed. `set` or a sweep reseeds when it meets a long probe.
-- Endless changes don't use up memory, and removing or setting thousands of fields takes only a few sweeps.
-- A cleared map takes no new memory to append a message like the last, and gives back a huge one's after a small one. Drawing a seed does allocate, and so does a sweep, which moves the fields to a new buffer.
+- Endless changes don't use up memory, and removing or setting thousands of fields takes only a few sweeps. Dropping small fields, by name or by `retain`, doesn't copy the large values beside them.
+- A cleared map takes no new memory to append a message like the last, and gives back a huge one's after a small one. Drawing a seed does allocate. So does a sweep, which moves the fields to a new buffer, and a `retain` that drops fields from a long list.
 - A block of colliding names reseeds the map, and gets an honest block's index. `read` does that through `append`, but its own claims only cover the fields.
 - A read's time and memory, on megabytes of long lines, folds and tiny fields. A restarted reader takes no new memory for a block like the last.
 - The time that folding takes, on megabytes of tiny words, huge words and blanks, at narrow and huge widths.

@@ -234,9 +234,12 @@ pub fn HeaderMap.retain(edit self, keep: fn(Field) -> Bool) uses Random {
     proof model.live_step(@store.records, position)
   }
 
-  // The index can't hold a name that has lost only some of its fields, so this can't wait.
-  if (is_indexed(@store) and @store.field_count() < size_before) or @store.is_wasteful() {
+  if @store.is_wasteful() {
     sweep(edit @store, edit @index)
+  } else if is_indexed(@store) and @store.field_count() < size_before {
+    // The index can't hold a name that has lost only some of its fields, so this can't wait.
+    @store.renumber()
+    reindex(@store, edit @index)
   }
 }
 
@@ -513,6 +516,18 @@ fn sweep(edit store: Store, edit index: Index) {
     or (last Random.bytes returned drawn and index.is_seeded_by(drawn))
 
   store.sweep()
+  reindex(store, edit index)
+}
+
+// Builds the index again, for fields that have new positions.
+fn reindex(store: Store, edit index: Index) {
+  proved require store.entries.size <= max_positions
+  claim are_in_step(store, index)
+  claim never panics
+  claim if (old index).is_seeded() { index.is_seeded() }
+  claim index.has_seed_of(old index)
+    or (last Random.bytes returned drawn and index.is_seeded_by(drawn))
+
   index.forget_fields()
   if is_indexed(store) { index.catch_up(store) }
 }

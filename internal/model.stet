@@ -7,7 +7,7 @@ import ./names { key }
 
 pub data Line { name: List<u8>, value: List<u8> }
 
-// What a store has at one position. A removed field keeps its position until the next sweep.
+// What a store has at one position. A removed field keeps it until the store gives new ones.
 pub data Record { line: Line, is_removed: Bool = false }
 
 pub spec fn Record.lines(self) -> List<Line> {

@@ -1,7 +1,7 @@
 // Keeps a message's fields in order, with all their names and values in one buffer.
 //
-// A removed field stays where it is until the next sweep, so that removing one doesn't move the
-// rest.
+// A removed field's bytes stay where they are until the next sweep, so that removing one doesn't
+// move the rest.
 
 part proofs/store
 
@@ -379,6 +379,27 @@ pub fn Store.sweep(edit self) {
   }
 
   self = swept
+}
+
+// Drops the entries of removed fields, which gives the others new positions. It moves no bytes in
+// the buffer, so what's wasted there still counts toward the next sweep.
+pub fn Store.renumber(edit self) {
+  claim live(@records) == live(old @records)
+  claim @records.size == (old self).field_count()
+
+  var entries = List<Entry>(), oversized_spans = List<Span>(), tags = [u8(0); max_scanned]
+  entries.reserve(@field_count())
+  for position in 0..@entries.size {
+    if @is_removed(position) { continue }
+    if entries.size < max_scanned { tags[entries.size] = names.tag(@name(position)) }
+    entries.push(entry_for(edit oversized_spans, entries.size, @span(position)))
+  }
+
+  @removed_count = 0
+  @entries = entries
+  @oversized_spans = oversized_spans
+  @tags = tags
+  @records = proof_only(@records.filter(record => not record.is_removed))
 }
 
 // Returns how many bytes of memory are in use.

@@ -12,6 +12,17 @@ test "a sweep leaves only the bytes of the fields that remain" {
   expect contents(store) == "a345ccc6" and store.entries.size == 2
 }
 
+test "renumbering drops removed fields, and leaves their bytes as waste" {
+  var store = Store.new()
+  long_name = "c".repeat(each(3, 300))
+  for name in ["a", "bb", long_name] { store.push(name, "12") }
+  store.remove(1)
+  store.renumber()
+  expect contents(store) == "a12bb12{long_name}12" and store.wasted_bytes == 4
+  expect store.entries.size == 2 and store.scan(long_name) == 1 and store.scan("bb") is none
+  expect store.name(1) == long_name.bytes and store.value(1) == "12".bytes
+}
+
 test "a store is wasteful once old values outweigh what it holds" {
   var store = Store.new()
   store.push("a", "x".repeat(5000))

@@ -58,10 +58,11 @@ test "a name is still found after one that it collided with is removed" {
   expect values_of(map, second) == ["2"]
 }
 
-test "a sweep keeps the seed, and clearing forgets it" {
+test "retain keeps the seed with or without a sweep, and clearing forgets it" {
   hostile = names_for_slot(0, 256, 52)
   var map = HeaderMap.new()
   for name in hostile { map.append(name, "v") }
+  map.set(hostile[0], "v".repeat(each(1, 10_000)))
   map.retain(field => field.name != hostile[0].bytes)
   expect map.is_seeded() and Random.bytes.calls.size == 1
   expect hostile[1..].all(name => map.has(name))

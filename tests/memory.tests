@@ -70,13 +70,13 @@ test "clear frees just what's over 8 KB and four times the last message's memory
   }
 }
 
-// Takes one field out of a long list, which `retain` does by sweeping.
+// Takes out a field that's over half of the map, which leads to a sweep.
 fn expect_lean_sweep(message: Message) {
   var map = HeaderMap.new()
   fill(edit map, message)
-  map.append("Gone", "")
+  map.append("Gone", "x".repeat(memory_of(map)))
   allocated = sim.bytes_allocated(() => map.retain(field => field.name != "Gone".bytes))
-  expect allocated <= memory_of(map) + max_spare
+  expect message.count * message.value_size <= allocated <= memory_of(map) + max_spare
 }
 
 test "a sweep doesn't double the buffer for its last field" {
@@ -139,7 +139,8 @@ fn cost_of_drops_after(value: Str) -> Int {
 }
 
 test "dropping fields one to a call doesn't copy a large value that's kept" {
-  expect cost_of_drops_after("a".repeat(10_000_000)) < cost_of_drops_after("") + 10_000
+  // Each call takes a few more bytes to say where a value of over 64 KB is.
+  expect cost_of_drops_after("a".repeat(10_000_000)) < cost_of_drops_after("") + 2000 * 50
 }
 
 // Makes any change to the fields that have small values.
