@@ -8,7 +8,7 @@ None.
 2. No value of a repeated field is lost, and I get them in the order they came.
 3. My fields are written back as they were spelled, in the order they came.
 4. Nobody can slip an extra header into my output through a name or a value.
-5. Nobody can make my lookups slow by choosing names that collide.
+5. Nobody can make my lookups slow by choosing names that collide, beyond this limit: a lookup compares my name with 48 others at most, or 17 if there's an index.
 6. Names that collide never make the index grow. They make it reseed.
 7. A call that's refused changes nothing, except that a read remembers its refusal.
 8. However the bytes are cut into pieces, I get the same fields and the same end of the block, or the same refusal.
@@ -26,7 +26,7 @@ None.
 - Each field is written as `Name: value` and CR LF.
 - Every long probe reseeds, since the index is never over a quarter full.
 - The package draws the seed, so that nobody can hard-code one. Its users have to grant it Random.
-- Sixteen names may share a hash, or 48 a scan's tag, with no reseed. A lookup among them takes about eight times as long as an honest one.
+- Sixteen names may share a hash, or 48 a scan's tag, with no reseed. Each comparison may read all of the name that's looked up, so the cost grows in proportion to that name's size. It's up to about 48 times an honest lookup that finds its name: about 20 times at 16 bytes, and 40 at 1,000. An honest scan for a missing name usually compares none, so against that the ratio has no limit.
 - A write lets out every byte of a value but CR, LF and NUL, including other control bytes and spaces at its ends.
 - A sweep may allocate. It makes a new buffer and index, so a reused map allocates for each message that loses over half its fields.
 - A `retain` that drops fields from a long list makes a new index, without them. Their bytes wait for a sweep, as those that `remove` leaves do.

@@ -136,6 +136,20 @@ These are rough times for each field, on one core of a Xeon server. To take your
 
 bench/proxy.stet times a busy proxy, with a thousand maps alive and the odd huge or hostile message. Filling a message, looking up ten names, making six changes and writing it out takes about 790 ns.
 
+## What chosen names can cost
+Up to 48 names can share a scan's tag, or 16 a hash, with no reseed. A lookup among them compares its name with 48 at most, or 17 if there's an index. Each comparison may read all of the name that you look up, and no more than that of the other. So the worst cost grows in proportion to the size of your name, however long the stored ones are. Take care if a client chooses that name too.
+
+An honest lookup that finds its name compares just one, so the worst takes up to about 48 times as long, and comes closer to that as the name gets longer. An honest scan for a missing name usually compares none. It takes about 10 ns at any size, so against that the ratio has no limit.
+
+These are rough times for a lookup. To take your own, run `stet build bench/colliding.stet -o tmp/colliding && tmp/colliding`.
+
+| The name's size | Found among honest names | Found or missing among 48 chosen ones | Ratio |
+|-|-|-|-|
+| 16 bytes | 15 ns | 270 ns | 18 |
+| 64 bytes | 18 ns | 430 ns | 24 |
+| 1,000 bytes | 125 ns | 5 µs | 40 |
+| 100,000 bytes | 10 µs | 450 µs | 45 |
+
 ## What's proved
 The claims in headermap.stet compare the map with a plain list of fields, which internal/model.stet defines. They hold for any bytes, after any calls, and whatever seeds are drawn. But they assume that a `keep` that you give to `retain` changes nothing. A map's answers after one that keeps state are only tested.
 
