@@ -7,7 +7,7 @@ pub module
 part reader, internal/reader_rules, internal/proofs/reader, internal/proofs/reader_folds
 
 import ./index { Index, is_sized_for, max_positions }
-import ./internal/fold_rules { folded, folded_field, folded_text, line_size }
+import ./internal/fold_rules { folded, folded_field, folded_text, line_size, moves_first_word }
 import ./internal/folds
 import ./internal/lines
 import ./internal/model {

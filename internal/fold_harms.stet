@@ -2,7 +2,7 @@
 // only here for its proofs.
 
 import ../headermap { HeaderMap, Limit, Line, Unwritable }
-import ./fold_rules { folded, folded_field, folded_text, line_size }
+import ./fold_rules { folded, folded_field, folded_text, line_size, moves_first_word }
 import ./model { is_writable_value, written }
 
 // Undoes folding as mail does, by dropping each CR LF that has a space after it.
@@ -43,9 +43,18 @@ proof fn field_unfolds(done: [u8], field: Line, width: Int) {
 
   claim unfolded(done + folded_field(field, width)) == unfolded(done) + field.written()
 
-  start = field.name + ": ".bytes
-  text_unfolds(done + start, field.value, width - start.size, width)
-  has_no_fold(done, start + field.value)
+  if moves_first_word(field, width) {
+    line = field.name + [':']
+    rest = [' '] + field.value
+    text_unfolds(done + field.name + ":\r\n ".bytes, field.value, width - 1, width)
+    prove done + field.name + ":\r\n ".bytes + field.value == done + line + "\r\n".bytes + rest
+    fold_is_dropped(done + line, rest)
+    has_no_fold(done, line)
+  } else {
+    start = field.name + ": ".bytes
+    text_unfolds(done + start, field.value, width - start.size, width)
+    has_no_fold(done, start + field.value)
+  }
 }
 
 proof fn text_unfolds(done: [u8], text: [u8], room: Int, width: Int) {

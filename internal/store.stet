@@ -389,17 +389,46 @@ pub fn Store.renumber(edit self) {
 
   var entries = List<Entry>(), oversized_spans = List<Span>(), tags = [u8(0); max_scanned]
   entries.reserve(@field_count())
+  spec var kept: List<Record> = []
+  spec var sources: List<Int> = []
   for position in 0..@entries.size {
+    invariant kept.size == entries.size and sources.size == entries.size
+    invariant live(kept) == live(@records[..position])
+    invariant kept.count(record => record.is_removed) == 0
+    invariant kept.sum(record => record.byte_count())
+      == @records[..position].sum(record => record.byte_count())
+
+    // Each new entry has the span of an old one, and no two come from the same one.
+    invariant every at in 0..entries.size {
+      0 <= sources[at] < position
+        and kept[at] == @records[sources[at]]
+        and not kept[at].is_removed
+        and not entries[at].is_removed
+        and (entries[at].name_size != oversized or at < oversized_spans.size)
+        and span_at(entries, oversized_spans, at)
+          == span_at(@entries, @oversized_spans, sources[at])
+    }
+
+    invariant every at in 0..entries.size {
+      every earlier in 0..at { sources[earlier] < sources[at] }
+    }
+
+    invariant every at in 0..min(entries.size, max_scanned) {
+      tags[at] == names.tag(kept[at].line.name)
+    }
+
     if @is_removed(position) { continue }
     if entries.size < max_scanned { tags[entries.size] = names.tag(@name(position)) }
     entries.push(entry_for(edit oversized_spans, entries.size, @span(position)))
+    spec kept = kept + [@records[position]]
+    spec sources = sources + [position]
   }
 
   @removed_count = 0
   @entries = entries
   @oversized_spans = oversized_spans
   @tags = tags
-  @records = proof_only(@records.filter(record => not record.is_removed))
+  @records = proof_only(kept)
 }
 
 // Returns how many bytes of memory are in use.

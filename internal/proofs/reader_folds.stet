@@ -19,12 +19,12 @@ proof fn Reading.reads_fold(self, earlier: [Line], last: Line, text: [u8], room:
   spec bytes = text + "\r\n".bytes
 
   require @options.allows_folds, @is_between_lines(earlier + [last], @taken)
-  require last.value.size > 0, is_continuation(text)
+  require is_continuation(text)
   require @taken + bytes.size <= @options.max_bytes,
     last.value.size + bytes.size <= Size.max_items()
 
   claim @after(bytes, room).is_between_lines(
-    earlier + [Line { name: last.name, value: last.value + text }],
+    earlier + [Line { name: last.name, value: model.joined(last.value, text[1..]) }],
     @taken + bytes.size,
   )
 
@@ -62,6 +62,44 @@ proof fn Reading.reads_folds(self, earlier: [Line], last: Line, text: [u8], widt
   }
 }
 
+// A field whose whole value is on the line below its name.
+spec fn written_below(field: Line) -> List<u8> {
+  field.name + ":\r\n ".bytes + field.value + "\r\n".bytes
+}
+
+proof fn Reading.reads_lone_name(self, name: [u8], room: Int) {
+  spec bytes = name + ":\r\n".bytes
+
+  require @is_between_lines(@fields, @taken), is_writable_name(name)
+  require @taken + bytes.size <= @options.max_bytes, bytes.size <= Size.max_items()
+  require @fields.size < @options.max_fields
+
+  claim @after(bytes, room)
+    .is_between_lines(@fields + [Line { name, value: [] }], @taken + bytes.size)
+
+  line = name + ":\r".bytes
+  @waits_for_lf(line, room)
+  prove status_after(line, @options, @fields.size, room) is :open
+  prove with_line(@fields, line) == @fields + [Line { name, value: [] }]
+}
+
+proof fn Reading.reads_field_below(self, field: Line, room: Int) {
+  spec bytes = written_below(field)
+
+  require @options.allows_folds, @is_between_lines(@fields, @taken)
+  require is_clean(field), field.value.size > 0, @fields.size < @options.max_fields
+  require @taken + bytes.size <= @options.max_bytes, bytes.size <= Size.max_items()
+
+  claim @after(bytes, room).is_between_lines(@fields + [field], @taken + bytes.size)
+
+  above = field.name + ":\r\n".bytes
+  text = [' '] + field.value
+  @reads_lone_name(field.name, room)
+  @after(above, room).reads_fold(@fields, Line { name: field.name, value: [] }, text, room)
+  @ignores_cut(above, text + "\r\n".bytes, room)
+  prove bytes == above + (text + "\r\n".bytes)
+}
+
 proof fn Reading.reads_folded_field(self, field: Line, width: Int, room: Int) {
   spec bytes = folded_field(field, width)
 
@@ -71,15 +109,18 @@ proof fn Reading.reads_folded_field(self, field: Line, width: Int, room: Int) {
 
   claim @after(bytes, room).is_between_lines(@fields + [field], @taken + bytes.size)
 
-  size = line_size(field.value, width - field.name.size - 2)
-  if size == field.value.size {
-    @reads_field(field, room)
-  } else {
-    first = Line { name: field.name, value: field.value[..size] }
+  is_moved = moves_first_word(field, width)
+  size = line_size(field.value, if is_moved { width - 1 } else { width - field.name.size - 2 })
+  first = Line { name: field.name, value: field.value[..size] }
+  start = if is_moved { written_below(first) } else { first.written() }
+  if is_moved { @reads_field_below(first, room) } else { @reads_field(first, room) }
+  if size < field.value.size {
     rest = field.value[size..]
-    @reads_field(first, room)
-    @after(first.written(), room).reads_folds(@fields, first, rest, width, room)
-    @ignores_cut(first.written(), folded_text(rest, width, width), room)
+    prove bytes == start + folded_text(rest, width, width)
+    @after(start, room).reads_folds(@fields, first, rest, width, room)
+    @ignores_cut(start, folded_text(rest, width, width), room)
+  } else {
+    prove bytes == start
   }
 }
 
