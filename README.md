@@ -172,6 +172,7 @@ The claims in reader.stet compare a `Reader` with a plain one that takes a byte 
 - **Cuts.** However the bytes are cut into pieces, a read into the same map gives the same fields and the same end of the block, or the same refusal.
 - **Your map.** Only the piece that completes an accepted block changes it. That piece adds just the block's fields, in order, after the map's own.
 - **Reading back.** The fields that you read can always be written. Add an empty line, and a reader with high enough limits gets the same fields from that output. If you wrote it with a width, that reader has to allow folds.
+- **Legal mail.** If no line of a block is over 998 bytes, none is when you write its fields with a width of 998 or less. That leaves out any block that has a name of 997 bytes with an empty value. That such a block's other lines stay legal is only tested.
 - **No panics** in `read` or `restart`, unless memory runs out or your Random provider panics.
 
 Your program only proves these again if its own claims rely on them, and that takes a few minutes the first time. A `claim never panics` of yours is proved afresh through the map's code, which works for `append` but not for `set`. A `must not panic` line rejects calls of the map, so use `must only panic explicitly`.

@@ -1,7 +1,13 @@
 // Says what must never happen to someone who relays mail, through the real calls. This file is only
 // here for its proofs.
 
-import ../headermap { HeaderMap, Limit, Line, ReadOptions, Reader }
+part proofs/mail
+
+import ../headermap { HeaderMap, Limit, Line, ReadOptions, Reader, Reading, max_fields }
+import ./fold_rules {
+  folded, folded_field, folded_text, is_in_word, is_place, line_size, moves_first_word,
+}
+import ./model { is_writable_value, joined }
 
 // How many bytes follow the last LF.
 spec fn last_line_size(bytes: [u8]) -> Int {
@@ -23,9 +29,15 @@ pub fn legal_mail_stays_legal(options: ReadOptions, block: [u8], width: Limit) -
   claim if has_legal_lines(block) and width <= 998 { result }
 
   var reader = Reader.new(options), map = HeaderMap.new()
+  proof Reading { options }.reads_clean_fields(block, max_fields)
   _ = reader.read(block, edit map) catch _ { return proof_only(true) }
 
   var out = List<u8>()
   map.write_folded_to(edit out, width) catch _ { return proof_only(false) }
+  proof if has_legal_lines(block) and width <= 998 {
+    reads_short_parts(options, block, max_fields)
+    fields_are_legal(map.contents(), width)
+  }
+
   proof_only(has_legal_lines(out) or any field in map.contents() { is_exception(field) })
 }

@@ -1,0 +1,162 @@
+// Lemmas that carry mail's limit from a block's lines to its fields, and from those to new lines.
+
+part of mail_harms
+
+spec fn has_place_near(text: [u8], start: Int) -> Bool {
+  any at in start..start + 998 { is_place(text, at) }
+}
+
+// From `first` on, no 998 bytes go by without a place to fold.
+spec fn has_short_words(text: [u8], first: Int) -> Bool {
+  every start in first..text.size - 997 { has_place_near(text, start) }
+}
+
+// The name fits on a line with its colon, and each word fits on one with its space.
+spec fn has_short_parts(field: Line) -> Bool {
+  field.name.size <= 997 and has_short_words(field.value, 0)
+}
+
+spec fn has_words_at_ends(text: [u8]) -> Bool {
+  text.size == 0 or (is_in_word(text[0]) and is_in_word(text[text.size - 1]))
+}
+
+// The space that joins two parts of a value is a place to fold.
+proof fn join_has_short_words(value: [u8], more: [u8]) {
+  require has_short_words(value, 0), more.size <= 997
+  require has_words_at_ends(value), has_words_at_ends(more)
+
+  claim has_short_words(joined(value, more), 0)
+
+  if value.size > 0 and more.size > 0 {
+    text = joined(value, more)
+    prove is_place(text, value.size)
+    prove every at in 0..value.size {
+      if is_place(value, at) { is_place(text, at) }
+    }
+
+    prove every start in 0..text.size - 997 { has_place_near(text, start) } by {
+      if start < value.size - 997 { prove has_place_near(value, start) }
+    }
+  }
+}
+
+proof fn reads_short_parts(options: ReadOptions, bytes: [u8], room: Int) {
+  require has_legal_lines(bytes)
+
+  spec end = Reading { options }.after(bytes, room)
+
+  claim every field in end.fields { has_short_parts(field) }
+  claim if not end.is_accepted() and end.reason() is none {
+    end.unfinished.size == last_line_size(bytes)
+  }
+
+  if bytes.size > 0 {
+    earlier = bytes[..bytes.size - 1]
+    reads_short_parts(options, earlier, room)
+    Reading { options }.reads_clean_fields(earlier, room)
+    before = Reading { options }.after(earlier, room)
+    line = before.unfinished
+    if before.fields.last() is some(last) and 1 < line.size <= 999 and not is_in_word(line[0]) {
+      join_has_short_words(last.value, line[..line.size - 1].trim_chars(ascii_set(" \t")))
+    }
+  }
+}
+
+proof fn text_is_added(done: [u8], text: [u8]) {
+  require has_legal_lines(done), last_line_size(done) + text.size <= 999
+  require every byte in text { byte != '\n' }
+
+  claim has_legal_lines(done + text)
+  claim last_line_size(done + text) == last_line_size(done) + text.size
+
+  if text.size > 0 { text_is_added(done, text[..text.size - 1]) }
+}
+
+// Says whether these are whole lines, and all legal.
+spec fn are_legal_lines(bytes: [u8]) -> Bool {
+  has_legal_lines(bytes) and last_line_size(bytes) == 0
+}
+
+proof fn line_is_added(done: [u8], text: [u8]) {
+  require are_legal_lines(done), text.size <= 998, every byte in text { byte != '\n' }
+
+  claim are_legal_lines(done + text + "\r\n".bytes)
+
+  text_is_added(done, text + ['\r'])
+}
+
+proof fn line_is_short(text: [u8], first: Int, room: Int) {
+  require has_short_words(text, first), first >= 0
+
+  claim line_size(text, room) <= max(room, first + 997)
+
+  if first < text.size - 997 { prove has_place_near(text, first) }
+}
+
+proof fn rest_has_short_words(text: [u8], first: Int, size: Int) {
+  require has_short_words(text, first), first <= 1, is_place(text, size)
+
+  claim has_short_words(text[size..], 1)
+
+  rest = text[size..]
+  prove every at in size + 1..text.size {
+    if is_place(text, at) { is_place(rest, at - size) }
+  }
+
+  prove every start in 1..rest.size - 997 { has_place_near(rest, start) } by {
+    prove has_place_near(text, start + size)
+  }
+}
+
+// `start` is what comes before the text on its first line.
+proof fn text_is_legal(done: [u8], start: [u8], text: [u8], first: Int, width: Int) {
+  spec room = width - start.size
+
+  require are_legal_lines(done), width <= 998, start.size + line_size(text, room) <= 998
+  require has_short_words(text, first), first <= 1, is_writable_value(start + text)
+  decreases text.size
+
+  claim are_legal_lines(done + start + folded_text(text, room, width))
+
+  size = line_size(text, room)
+  line = start + text[..size]
+  line_is_added(done, line)
+  if size < text.size {
+    rest_has_short_words(text, first, size)
+    line_is_short(text[size..], 1, width)
+    text_is_legal(done + line + "\r\n".bytes, [], text[size..], 1, width)
+  }
+}
+
+proof fn field_is_legal(done: [u8], field: Line, width: Int) {
+  require are_legal_lines(done), width <= 998, field.is_writable()
+  require has_short_parts(field), has_words_at_ends(field.value), not is_exception(field)
+
+  claim are_legal_lines(done + folded_field(field, width))
+
+  line_is_short(field.value, 0, width - field.name.size - 2)
+  if moves_first_word(field, width) {
+    line_is_added(done, field.name + [':'])
+    line_is_short(field.value, 0, width - 1)
+    text_is_legal(done + field.name + ":\r\n".bytes, [' '], field.value, 0, width)
+  } else {
+    text_is_legal(done, field.name + ": ".bytes, field.value, 0, width)
+  }
+}
+
+proof fn fields_are_legal(fields: [Line], width: Int) {
+  require width <= 998
+  require every field in fields {
+    field.is_writable() and has_short_parts(field) and has_words_at_ends(field.value)
+  }
+
+  claim are_legal_lines(folded(fields, width)) or any field in fields { is_exception(field) }
+
+  if fields.last() is some(last) and not is_exception(last) {
+    earlier = fields[..fields.size - 1]
+    fields_are_legal(earlier, width)
+    if are_legal_lines(folded(earlier, width)) {
+      field_is_legal(folded(earlier, width), last, width)
+    }
+  }
+}
