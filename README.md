@@ -175,6 +175,8 @@ The claims in reader.stet compare a `Reader` with a plain one that takes a byte 
 - **Legal mail.** If no line of a block is over 998 bytes, none is when you write its fields with a width of 998 or less. That leaves out any block that has a name of 997 bytes with an empty value. That such a block's other lines stay legal is only tested.
 - **No panics** in `read` or `restart`, unless memory runs out or your Random provider panics.
 
+The sample proxy has a claim too. Whatever a request holds, the proxy's changes leave its Host, Content-Length and Transfer-Encoding fields just as they were read. That the other names which Connection lists do go is only tested.
+
 Your program only proves these again if its own claims rely on them, and that takes a few minutes the first time. A `claim never panics` of yours is proved afresh through the map's code, which works for `append` but not for `set`. A `must not panic` line rejects calls of the map, so use `must only panic explicitly`.
 
 ## What's only tested

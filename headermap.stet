@@ -11,8 +11,8 @@ import ./internal/fold_rules { folded, folded_field, folded_text, line_size, mov
 import ./internal/folds
 import ./internal/lines
 import ./internal/model {
-  Record, are_removed_between, is_first, is_writable_name, live, values_of, with_only_value,
-  without_name, written,
+  Record, are_removed_between, is_first, is_writable_name, live, values_of, with_name,
+  with_only_value, without_name, written,
 }
 import ./internal/names
 import ./internal/store { Store, max_scanned }
@@ -76,6 +76,21 @@ pub type Line = model.Line
 // The map's fields as a plain list, in order and as they were spelled. The claims below say what
 // each call does in terms of this.
 pub spec fn HeaderMap.contents(self) -> List<Line> { live(@store.records) }
+
+pub spec fn HeaderMap.fields_named(self, name: [u8]) -> List<Line> { with_name(@contents(), name) }
+
+// An `append`, a `remove` or a `set` of this name would leave every other name's fields alone.
+pub proof fn HeaderMap.spares_other_names(self, name: [u8], value: [u8]) {
+  claim every other: List<u8> {
+    if not name.equals_no_case_ascii(other) {
+      with_name(@contents() + [Line { name, value }], other) == @fields_named(other)
+        and with_name(without_name(@contents(), name), other) == @fields_named(other)
+        and with_name(with_only_value(@contents(), name, value), other) == @fields_named(other)
+    }
+  } by {
+    model.changes_spare(@contents(), name, value, other)
+  }
+}
 
 pub data Full {}
 

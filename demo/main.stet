@@ -1,6 +1,6 @@
 // Does what a proxy does to a request's headers before passing it on.
 
-import headermap { HeaderMap, Line, ReadOptions, Reader }
+import headermap { HeaderMap, ReadOptions, Reader }
 
 // What follows the request line, in the pieces that a connection might give.
 const arriving: List<Text> = [
@@ -31,33 +31,41 @@ fn is_framing(name: [u8]) -> Bool {
     or name.equals_no_case_ascii("Transfer-Encoding")
 }
 
+spec fn have_same_framing(a: HeaderMap, b: HeaderMap) -> Bool {
+  a.fields_named("Host") == b.fields_named("Host")
+    and a.fields_named("Content-Length") == b.fields_named("Content-Length")
+    and a.fields_named("Transfer-Encoding") == b.fields_named("Transfer-Encoding")
+}
+
 // Connection lists the headers that are only meant for this hop.
 fn remove_hop_headers(edit headers: HeaderMap) {
+  claim have_same_framing(headers, old headers)
+
   var listed = List<List<u8>>()
   for value in headers.get_all("connection") {
     for name in value.split(',') { listed.push(name.trim()) }
   }
 
   for name in listed {
+    invariant have_same_framing(headers, old headers)
+
+    proof headers.spares_other_names(name, "")
     if not is_framing(name) { headers.remove(name) }
   }
 
+  proof headers.spares_other_names("connection", "")
   headers.remove("connection")
-}
-
-spec fn fields_named(headers: HeaderMap, name: [u8]) -> List<Line> {
-  headers.contents().filter(line => line.is_named(name))
 }
 
 // Makes all of the proxy's changes to a request.
 fn prepare_for_next_hop(edit headers: HeaderMap) {
   // Whatever the client sent, the next hop agrees on whom it's for and where its body ends.
-  claim every name in ["Host", "Content-Length", "Transfer-Encoding"] {
-    fields_named(headers, name) == fields_named(old headers, name)
-  }
+  claim have_same_framing(headers, old headers)
 
   remove_hop_headers(edit headers)
+  proof headers.spares_other_names("max-forwards", "9")
   headers.set("max-forwards", "9")
+  proof headers.spares_other_names("Via", "1.1 demo")
   headers.append("Via", "1.1 demo")
 }
 

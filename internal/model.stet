@@ -34,6 +34,10 @@ pub spec fn values_of(lines: [Line], name: [u8]) -> List<List<u8>> {
   lines.filter(line => line.is_named(name)).map(line => line.value)
 }
 
+pub spec fn with_name(lines: [Line], name: [u8]) -> List<Line> {
+  lines.filter(line => line.is_named(name))
+}
+
 pub spec fn without_name(lines: [Line], name: [u8]) -> List<Line> {
   lines.filter(line => not line.is_named(name))
 }

@@ -97,6 +97,30 @@ pub proof fn name_is_set(
   first_is_set(live(before[..first]), before[first].line, live(before[first + 1..]), name, value)
 }
 
+proof fn removal_spares(lines: [Line], name: [u8], other: [u8]) {
+  require key(name) != key(other)
+
+  claim with_name(without_name(lines, name), other) == with_name(lines, other)
+
+  if lines.size > 0 { removal_spares(lines[..lines.size - 1], name, other) }
+}
+
+pub proof fn changes_spare(lines: [Line], name: [u8], value: [u8], other: [u8]) {
+  require not name.equals_no_case_ascii(other)
+
+  claim with_name(lines + [Line { name, value }], other) == with_name(lines, other)
+  claim with_name(without_name(lines, name), other) == with_name(lines, other)
+  claim with_name(with_only_value(lines, name, value), other) == with_name(lines, other)
+
+  names.keys_go_by_bytes(name, other)
+  prove key(name) != key(other)
+  removal_spares(lines, name, other)
+  if lines.find_where(line => line.is_named(name)) is some(first) {
+    removal_spares(lines[first + 1..], name, other)
+    prove lines == lines[..first] + [lines[first]] + lines[first + 1..]
+  }
+}
+
 pub proof fn written_size(records: [Record]) {
   claim written(live(records)).size
     == records.sum(record => record.byte_count()) + 4 * live(records).size
