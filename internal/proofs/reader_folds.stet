@@ -19,12 +19,12 @@ proof fn Reading.reads_fold(self, earlier: [Line], last: Line, text: [u8], room:
   spec bytes = text + "\r\n".bytes
 
   require @options.allows_folds, @is_between_lines(earlier + [last], @taken)
-  require is_continuation(text)
+  require last.value.size > 0, is_continuation(text)
   require @taken + bytes.size <= @options.max_bytes,
     last.value.size + bytes.size <= Size.max_items()
 
   claim @after(bytes, room).is_between_lines(
-    earlier + [Line { name: last.name, value: model.joined(last.value, text[1..]) }],
+    earlier + [Line { name: last.name, value: last.value + text }],
     @taken + bytes.size,
   )
 
@@ -83,6 +83,21 @@ proof fn Reading.reads_lone_name(self, name: [u8], room: Int) {
   prove with_line(@fields, line) == @fields + [Line { name, value: [] }]
 }
 
+proof fn Reading.reads_first_words(self, earlier: [Line], field: Line, room: Int) {
+  spec bytes = [' '] + field.value + "\r\n".bytes
+
+  require @options.allows_folds, is_clean(field), field.value.size > 0
+  require @is_between_lines(earlier + [Line { name: field.name, value: [] }], @taken)
+  require @taken + bytes.size <= @options.max_bytes, bytes.size <= Size.max_items()
+
+  claim @after(bytes, room).is_between_lines(earlier + [field], @taken + bytes.size)
+
+  line = [' '] + field.value + ['\r']
+  @waits_for_lf(line, room)
+  prove trimmed([' '] + field.value) == field.value
+  prove status_after(line, @options, @fields.size, room) is :open
+}
+
 proof fn Reading.reads_field_below(self, field: Line, room: Int) {
   spec bytes = written_below(field)
 
@@ -95,9 +110,30 @@ proof fn Reading.reads_field_below(self, field: Line, room: Int) {
   above = field.name + ":\r\n".bytes
   text = [' '] + field.value
   @reads_lone_name(field.name, room)
-  @after(above, room).reads_fold(@fields, Line { name: field.name, value: [] }, text, room)
+  @after(above, room).reads_first_words(@fields, field, room)
   @ignores_cut(above, text + "\r\n".bytes, room)
   prove bytes == above + (text + "\r\n".bytes)
+}
+
+proof fn Reading.reads_moved_value(self, field: Line, width: Int, room: Int) {
+  spec bytes = field.name + ":\r\n ".bytes + folded_text(field.value, width - 1, width)
+
+  require @options.allows_folds, @is_between_lines(@fields, @taken)
+  require is_clean(field), field.value.size > 0, @fields.size < @options.max_fields
+  require @taken + bytes.size <= @options.max_bytes, bytes.size <= Size.max_items()
+
+  claim @after(bytes, room).is_between_lines(@fields + [field], @taken + bytes.size)
+
+  size = line_size(field.value, width - 1)
+  if size == field.value.size {
+    @reads_field_below(field, room)
+  } else {
+    first = Line { name: field.name, value: field.value[..size] }
+    rest = field.value[size..]
+    @reads_field_below(first, room)
+    @after(written_below(first), room).reads_folds(@fields, first, rest, width, room)
+    @ignores_cut(written_below(first), folded_text(rest, width, width), room)
+  }
 }
 
 proof fn Reading.reads_folded_field(self, field: Line, width: Int, room: Int) {
@@ -109,18 +145,17 @@ proof fn Reading.reads_folded_field(self, field: Line, width: Int, room: Int) {
 
   claim @after(bytes, room).is_between_lines(@fields + [field], @taken + bytes.size)
 
-  is_moved = moves_first_word(field, width)
-  size = line_size(field.value, if is_moved { width - 1 } else { width - field.name.size - 2 })
-  first = Line { name: field.name, value: field.value[..size] }
-  start = if is_moved { written_below(first) } else { first.written() }
-  if is_moved { @reads_field_below(first, room) } else { @reads_field(first, room) }
-  if size < field.value.size {
-    rest = field.value[size..]
-    prove bytes == start + folded_text(rest, width, width)
-    @after(start, room).reads_folds(@fields, first, rest, width, room)
-    @ignores_cut(start, folded_text(rest, width, width), room)
+  size = line_size(field.value, width - field.name.size - 2)
+  if moves_first_word(field, width) {
+    @reads_moved_value(field, width, room)
+  } else if size == field.value.size {
+    @reads_field(field, room)
   } else {
-    prove bytes == start
+    first = Line { name: field.name, value: field.value[..size] }
+    rest = field.value[size..]
+    @reads_field(first, room)
+    @after(first.written(), room).reads_folds(@fields, first, rest, width, room)
+    @ignores_cut(first.written(), folded_text(rest, width, width), room)
   }
 }
 
