@@ -47,7 +47,6 @@ proof fn field_unfolds(done: [u8], field: Line, width: Int) {
     line = field.name + [':']
     rest = [' '] + field.value
     text_unfolds(done + field.name + ":\r\n ".bytes, field.value, width - 1, width)
-    prove done + field.name + ":\r\n ".bytes + field.value == done + line + "\r\n".bytes + rest
     fold_is_dropped(done + line, rest)
     has_no_fold(done, line)
   } else {

@@ -7,7 +7,7 @@ import ../headermap { HeaderMap, Limit, Line, ReadOptions, Reader, Reading, max_
 import ./fold_rules {
   folded, folded_field, folded_text, is_in_word, is_place, line_size, moves_first_word,
 }
-import ./model { is_writable_value, joined }
+import ./model { is_writable_value }
 
 // How many bytes follow the last LF.
 spec fn last_line_size(bytes: [u8]) -> Int {

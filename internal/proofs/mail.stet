@@ -20,26 +20,7 @@ spec fn has_words_at_ends(text: [u8]) -> Bool {
   text.size == 0 or (is_in_word(text[0]) and is_in_word(text[text.size - 1]))
 }
 
-// The space that joins two parts of a value is a place to fold.
-proof fn join_has_short_words(value: [u8], more: [u8]) {
-  require has_short_words(value, 0), more.size <= 997
-  require has_words_at_ends(value), has_words_at_ends(more)
-
-  claim has_short_words(joined(value, more), 0)
-
-  if value.size > 0 and more.size > 0 {
-    text = joined(value, more)
-    prove is_place(text, value.size)
-    prove every at in 0..value.size {
-      if is_place(value, at) { is_place(text, at) }
-    }
-
-    prove every start in 0..text.size - 997 { has_place_near(text, start) } by {
-      if start < value.size - 997 { prove has_place_near(value, start) }
-    }
-  }
-}
-
+// Each part of a value came on a legal line, and the space that joins two parts is a place to fold.
 proof fn reads_short_parts(options: ReadOptions, bytes: [u8], room: Int) {
   require has_legal_lines(bytes)
 
@@ -54,11 +35,6 @@ proof fn reads_short_parts(options: ReadOptions, bytes: [u8], room: Int) {
     earlier = bytes[..bytes.size - 1]
     reads_short_parts(options, earlier, room)
     Reading { options }.reads_clean_fields(earlier, room)
-    before = Reading { options }.after(earlier, room)
-    line = before.unfinished
-    if before.fields.last() is some(last) and 1 < line.size <= 999 and not is_in_word(line[0]) {
-      join_has_short_words(last.value, line[..line.size - 1].trim_chars(ascii_set(" \t")))
-    }
   }
 }
 
@@ -85,27 +61,13 @@ proof fn line_is_added(done: [u8], text: [u8]) {
   text_is_added(done, text + ['\r'])
 }
 
-proof fn line_is_short(text: [u8], first: Int, room: Int) {
-  require has_short_words(text, first), first >= 0
-
-  claim line_size(text, room) <= max(room, first + 997)
-
-  if first < text.size - 997 { prove has_place_near(text, first) }
-}
-
 proof fn rest_has_short_words(text: [u8], first: Int, size: Int) {
   require has_short_words(text, first), first <= 1, is_place(text, size)
 
   claim has_short_words(text[size..], 1)
 
   rest = text[size..]
-  prove every at in size + 1..text.size {
-    if is_place(text, at) { is_place(rest, at - size) }
-  }
-
-  prove every start in 1..rest.size - 997 { has_place_near(rest, start) } by {
-    prove has_place_near(text, start + size)
-  }
+  prove every start in 1..rest.size - 997 { has_place_near(rest, start) }
 }
 
 // `start` is what comes before the text on its first line.
@@ -123,7 +85,6 @@ proof fn text_is_legal(done: [u8], start: [u8], text: [u8], first: Int, width: I
   line_is_added(done, line)
   if size < text.size {
     rest_has_short_words(text, first, size)
-    line_is_short(text[size..], 1, width)
     text_is_legal(done + line + "\r\n".bytes, [], text[size..], 1, width)
   }
 }
@@ -134,10 +95,8 @@ proof fn field_is_legal(done: [u8], field: Line, width: Int) {
 
   claim are_legal_lines(done + folded_field(field, width))
 
-  line_is_short(field.value, 0, width - field.name.size - 2)
   if moves_first_word(field, width) {
     line_is_added(done, field.name + [':'])
-    line_is_short(field.value, 0, width - 1)
     text_is_legal(done + field.name + ":\r\n".bytes, [' '], field.value, 0, width)
   } else {
     text_is_legal(done, field.name + ": ".bytes, field.value, 0, width)

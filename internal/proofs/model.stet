@@ -112,9 +112,6 @@ pub proof fn changes_spare(lines: [Line], name: [u8], value: [u8], other: [u8]) 
   claim with_name(without_name(lines, name), other) == with_name(lines, other)
   claim with_name(with_only_value(lines, name, value), other) == with_name(lines, other)
 
-  names.keys_go_by_bytes(name, other)
-  prove key(name) != key(other)
-  removal_spares(lines, name, other)
   if lines.find_where(line => line.is_named(name)) is some(first) {
     removal_spares(lines[first + 1..], name, other)
     prove lines == lines[..first] + [lines[first]] + lines[first + 1..]

@@ -4,7 +4,7 @@
 
 part of names
 
-pub proof fn keys_go_by_bytes(a: [u8], b: [u8]) {
+proof fn keys_go_by_bytes(a: [u8], b: [u8]) {
   claim (key(a) == key(b)) == (a.size == b.size and match_between(a, b, 0, a.size))
 }
 

@@ -79,8 +79,6 @@ proof fn Reading.reads_lone_name(self, name: [u8], room: Int) {
 
   line = name + ":\r".bytes
   @waits_for_lf(line, room)
-  prove status_after(line, @options, @fields.size, room) is :open
-  prove with_line(@fields, line) == @fields + [Line { name, value: [] }]
 }
 
 proof fn Reading.reads_first_words(self, earlier: [Line], field: Line, room: Int) {
@@ -95,7 +93,6 @@ proof fn Reading.reads_first_words(self, earlier: [Line], field: Line, room: Int
   line = [' '] + field.value + ['\r']
   @waits_for_lf(line, room)
   prove trimmed([' '] + field.value) == field.value
-  prove status_after(line, @options, @fields.size, room) is :open
 }
 
 proof fn Reading.reads_field_below(self, field: Line, room: Int) {
@@ -112,7 +109,6 @@ proof fn Reading.reads_field_below(self, field: Line, room: Int) {
   @reads_lone_name(field.name, room)
   @after(above, room).reads_first_words(@fields, field, room)
   @ignores_cut(above, text + "\r\n".bytes, room)
-  prove bytes == above + (text + "\r\n".bytes)
 }
 
 proof fn Reading.reads_moved_value(self, field: Line, width: Int, room: Int) {
@@ -130,6 +126,8 @@ proof fn Reading.reads_moved_value(self, field: Line, width: Int, room: Int) {
   } else {
     first = Line { name: field.name, value: field.value[..size] }
     rest = field.value[size..]
+
+    // The name and the first line of the value are a field, which the other lines then continue.
     @reads_field_below(first, room)
     @after(written_below(first), room).reads_folds(@fields, first, rest, width, room)
     @ignores_cut(written_below(first), folded_text(rest, width, width), room)
