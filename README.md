@@ -106,6 +106,12 @@ A name is what comes before a line's first colon, and its value is the rest, les
 | `:full` | It's the empty line, and the map has no room for all of the block's fields. |
 | `:too_long` | None of those fits, but `max_bytes` is used up and the block hasn't ended. The line is the first unfinished one. |
 
+**Know the reader's limits** before you rely on it for a protocol:
+- It takes control bytes in a value, apart from CR, LF and NUL. HTTP forbids all of those but the tab, so a server has to test for them.
+- It takes names that HTTP forbids, such as `Content-Length"(`, since it follows mail's rule for a name.
+- It refuses the blanks before a colon that SIP allows, as in `Subject : hi`.
+- It doesn't keep the blanks around a fold, so mail isn't relayed byte for byte. That can change quoted text, or break a signature.
+
 Time grows in proportion to the bytes and pieces. A reader holds the block's names and values, 24 bytes for each field, and any line that came in several pieces. High limits cost no memory.
 
 These are rough times to read a block into a cleared map, with lines of about 45 bytes, on one core of a Xeon server. Each is the best of 20 rounds, and a busy machine took up to twice as long. To take your own, run `stet build bench/reading.stet -o tmp/reading && tmp/reading`.

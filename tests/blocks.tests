@@ -50,6 +50,12 @@ test "a block's fields go after the map's, and a restart reads another block" {
   expect reader.read("\r\nA: 1\r\n", edit map) == :done(2) and map.size() == 3
 }
 
+test "control bytes in a value are read, and so is a name that HTTP forbids" {
+  var reader = Reader.new(usual), map = HeaderMap.new()
+  expect reader.read("Content-Length\"(: 5\u{1}\u{7f}\r\n\r\n", edit map) is :done(_)
+  expect listing(map) == ["Content-Length\"(=5\u{1}\u{7f}"]
+}
+
 test "a restart drops a block that's half read" {
   var reader = Reader.new(usual), map = HeaderMap.new()
   expect reader.read("A: 1\r\nB", edit map) == :more
