@@ -81,6 +81,8 @@ pub spec fn HeaderMap.fields_named(self, name: [u8]) -> List<Line> { with_name(@
 
 // An `append`, a `remove` or a `set` of this name would leave every other name's fields alone.
 pub proof fn HeaderMap.spares_other_names(self, name: [u8], value: [u8]) {
+  require max(name.size, value.size) <= Size.max_items()
+
   claim every other: List<u8> {
     if not name.equals_no_case_ascii(other) {
       with_name(@contents() + [Line { name, value }], other) == @fields_named(other)

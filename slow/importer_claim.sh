@@ -44,3 +44,7 @@ END
 
 stet check --fix
 stet prove --thorough
+
+# A copy of the sample proxy has to prove its claims too.
+sed 's|^import headermap|import me/headermap|' "$package/demo/main.stet" > src/main.stet
+stet prove --thorough

@@ -106,7 +106,7 @@ proof fn removal_spares(lines: [Line], name: [u8], other: [u8]) {
 }
 
 pub proof fn changes_spare(lines: [Line], name: [u8], value: [u8], other: [u8]) {
-  require not name.equals_no_case_ascii(other)
+  require max(name.size, value.size) <= Size.max_items(), not name.equals_no_case_ascii(other)
 
   claim with_name(lines + [Line { name, value }], other) == with_name(lines, other)
   claim with_name(without_name(lines, name), other) == with_name(lines, other)
