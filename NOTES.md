@@ -29,12 +29,12 @@ None.
 - Sixteen names may share a hash, or 48 a scan's tag, with no reseed. Each comparison may read all of the name that's looked up, so the cost grows in proportion to that name's size. It's up to about 48 times an honest lookup that finds its name: about 20 times at 16 bytes, and 40 at 1,000. An honest scan for a missing name usually compares none, so against that the ratio has no limit.
 - A write lets out every byte of a value but CR, LF and NUL, including other control bytes and spaces at its ends.
 - A sweep may allocate. It makes a new buffer and index, so a reused map allocates for each message that loses over half its fields.
-- A `retain` that drops fields from a long list makes a new index, without them. Their bytes wait for a sweep, as those that `remove` leaves do.
 - Any bytes can be stored and looked up. Only a write refuses a field, so HTTP/2's `:path` or a value that already has a fold in it has to be written through `fields()`.
 - Only a read trims a value or joins its folds. Values are never joined or split at commas.
 - A name that's removed and added again goes at the end, with its new spelling.
 - A map that has reseeded stays seeded until `clear`.
-- Removed fields count toward the index's size, and toward the 48 that are scanned, until they're swept out.
+- A `retain` that drops fields from a long list makes a new index. Their bytes wait for a sweep, as those that `remove` leaves do.
+- Removed fields count toward the index's size, and toward the 48 that are scanned, until a sweep or such a `retain` drops them.
 - `clear` frees the map's memory if an earlier message took over 8 KB, and over four times what this one did. That counts the index, but not spare room.
 - `write_to` may make `out` reserve up to 164 bytes more than the lines need, even when it fails.
 - Either of a read's limits may be 0, and a block of exactly the byte limit is accepted. With a byte limit of 0, even an empty piece is too long.

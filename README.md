@@ -57,7 +57,7 @@ Mail wants lines of 78 bytes, so you can give a width when you write. It's any n
 
 A field that fits is written as `write_to` writes it. In a longer one, CR LF goes in before a space, and each line takes as much as it can. No word is split. To read the output back, use `allows_folds: true`.
 
-Only a space that's alone between two words is a place to fold. A run of spaces or tabs would be read back as one space, and a space at the value's end would make a line of only a blank. A line that can't be folded within the width runs over to the next place, or to the value's end. That isn't a failure, even past the 998 bytes that mail allows.
+Within a value, only a space that's alone between two words is a place to fold. A run of spaces or tabs would be read back as one space, and a space at the value's end would make a line of only a blank. A line that can't be folded within the width runs over to the next place, or to the value's end. That isn't a failure, even past the 998 bytes that mail allows.
 
 The first word stays on the name's line, unless all of these hold:
 - That line would be over both the width and 998 bytes.
@@ -166,7 +166,7 @@ The claims in headermap.stet compare the map with a plain list of fields, which 
 - **Safe output.** `write_to` fails exactly when a field breaks the rules in the table of calls. It then names the first such field, and `out` is as it was. What it does write has one CR and one LF for each field, and no NUL.
 - **Folding.** `write_folded_to` adds exactly the lines that "Folding long lines" describes, at any width. internal/fold_rules.stet defines them.
 - **Only folds are added.** Drop each CR LF that has a space after it, and what `write_folded_to` wrote is exactly what `write_to` writes. It's refused exactly when `write_to` is, for the same fault, and `out` is then as it was.
-- **The index's size.** It depends only on the number of fields, counting removed ones that haven't been swept out, so colliding names can't grow it. Adding a field only grows it if it would otherwise be over a quarter full. `remove`, `retain` and a `set` of a name that's there never grow it.
+- **The index's size.** It depends only on the number of fields, counting removed ones until a sweep or a `retain` drops them, so colliding names can't grow it. Adding a field only grows it if it would otherwise be over a quarter full. `remove`, `retain` and a `set` of a name that's there never grow it.
 - **Probes.** Every name in the index is within 16 probes of where its search starts. A lookup goes along those 16 at most twice and compares at most 17 names, or 48 if there's no index.
 - **Reseeding.** Unless the index is due to grow or be swept, an `append` that isn't refused reseeds exactly when other names have all 16 of its name's slots. A new map has no seed. A seed is 16 newly drawn bytes, and the map keeps it until another is drawn or until `clear`.
 - **No panics** in lookups, `append`, `set`, `remove`, `retain`, `clear`, either write or going through the fields, unless memory runs out or your own function or provider panics.
@@ -193,6 +193,7 @@ Your program only proves these again if its own claims rely on them, and that ta
 - A cleared map takes no new memory to append a message like the last, and gives back a huge one's after a small one. Drawing a seed does allocate. So does a sweep, which moves the fields to a new buffer, and a `retain` that drops fields from a long list.
 - A block of colliding names reseeds the map, and gets an honest block's index. `read` does that through `append`, but its own claims only cover the fields.
 - A read's time and memory, on megabytes of long lines, folds and tiny fields. A restarted reader takes no new memory for a block like the last.
+- What one comparison of names costs is only measured. The proof covers how many a lookup makes.
 - The time that folding takes, on megabytes of tiny words, huge words and blanks, at narrow and huge widths.
 
 Tests also compare every call with a second plain list, the reader with a second plain reader, and folding with a second plain way to fold. Those share no code with the package or its claims.
