@@ -99,6 +99,14 @@ test "a block is refused whole if the map has no room for all of it" {
   expect reader.read("A: 1\r\n\r\n", edit map) == :done(8) and map.size() == 32_768
 }
 
+test "a block goes to the map that comes with its last piece, and only that map's room counts" {
+  var reader = Reader.new(mail), full = padded_map_of(max_fields, []), empty = HeaderMap.new()
+  before = written(full)
+  expect reader.read("A: 1\r\nB: ", edit full) == :more
+  expect reader.read("2\r\n\r\nbody", edit empty) == :done(5)
+  expect written(empty) == "A: 1\r\nB: 2\r\n" and written(full) == before
+}
+
 const two_fields = "A: 1\r\nB: 2\r\n\r\nbody"
 
 test "a block of exactly the byte limit is accepted, and a restart has the whole limit again" {
@@ -178,6 +186,17 @@ test "a fold can't continue a field of the map, or of an earlier block" {
   reader.restart()
   expect reader.read(" more\r\n\r\n", edit map) fails Refusal { reason: :bad_fold, line: 1 }
   expect listing(map) == ["A=1", "B=2"]
+}
+
+test "a reader and a map that are copied in the middle of a fold go on apart" {
+  var reader = Reader.new(mail), map = map_of([("Via", "1")])
+  expect reader.read("A: one\r\n tw", edit map) == :more
+
+  var other_reader = copy reader, other_map = copy map
+  expect reader.read("o\r\n\r\n", edit map) == :done(5)
+  expect other_reader.read("elve\r\nB: 2\r\n\r\n", edit other_map) == :done(14)
+  expect written(map) == "Via: 1\r\nA: one two\r\n"
+  expect written(other_map) == "Via: 1\r\nA: one twelve\r\nB: 2\r\n"
 }
 
 fn refusal_of_mail(piece: Str) -> Refusal? {

@@ -1,5 +1,5 @@
 import headermap { HeaderMap, ReadOptions, Reader }
-import ./helpers { folded, listing, map_of, values_of, written }
+import ./helpers { folded, listing, map_of, values_of, word, written }
 
 const six_words = "one two three four five six"
 
@@ -76,8 +76,6 @@ test "blanks at a value's ends never get a line of their own" {
   expect folded(map, each(0..=7)) == "A:  a\r\n b \r\nB:    \r\nC:  \r\n"
 }
 
-fn word(size: Size) -> Text { "a".repeat(size) }
-
 test "a long word that came on a line of its own is written on one" {
   lines = "X-Token:\r\n {word(997)}\r\n"
   map = map_read_from(lines)
@@ -108,4 +106,9 @@ test "a long name only gets a line of its own if it fits there and has a value" 
   expect folded(map_of([(word(997), "b")]), 78) == "{word(997)}:\r\n b\r\n"
   expect folded(map_of([(word(997), "")]), 78) == "{word(997)}: \r\n"
   expect folded(map_of([(word(998), "b")]), 78) == "{word(998)}: b\r\n"
+}
+
+test "a name that has to run over doesn't take the other lines of its block with it" {
+  map = map_read_from("{word(997)}:\r\nX-Token:\r\n\t{word(997)}\r\n b c\r\n")
+  expect folded(map, 78) == "{word(997)}: \r\nX-Token:\r\n {word(997)}\r\n b c\r\n"
 }

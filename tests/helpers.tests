@@ -34,3 +34,5 @@ pub fn padded_map_of(padding: Size, fields: [(Str, Str)]) -> HeaderMap {
   for (name, value) in fields { map.append(name, value) }
   map
 }
+
+pub fn word(size: Size) -> Text { "a".repeat(size) }

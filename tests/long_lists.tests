@@ -1,5 +1,5 @@
 import headermap { Full, HeaderMap, max_fields }
-import ./helpers { listing, values_of }
+import ./helpers { listing, values_of, word, written }
 
 test "every field is found at each size, as the index is built and grows" {
   var map = HeaderMap.new()
@@ -39,4 +39,35 @@ test "a name that was removed or set stays that way as the index grows" {
   expect map.index_slots() == 1024 and not map.has("Via")
   expect values_of(map, "Cookie") == ["only"]
   expect values_of(map, "Date") == List.filled_by(10, n => "{6 * n + 2}")
+}
+
+test "a removed field counts toward the index until a retain drops another" {
+  var map = HeaderMap.new()
+  for n in 0..=48 { map.append("X-{n}", "{n}") }
+  expect map.index_slots() == 256
+  map.remove("X-0")
+  expect map.index_slots() == 256
+  map.retain(_ => true)
+  expect map.index_slots() == 256
+
+  map.retain(field => field.name != "X-1".bytes)
+  expect map.index_slots() == 0 and map.size() == 47
+  expect map.get("x-48") == "48".bytes and not map.has("x-0") and not map.has("x-1")
+}
+
+// The store keeps a name of over 254 bytes, or a value of over 65,535, in another way.
+test "large fields can be set once a retain has given them new positions" {
+  var map = HeaderMap.new()
+  for n in 0..60 { map.append("X-{n}", "v") }
+  map.append(word(254), word(65_535))
+  map.append(word(255), "b")
+  map.append("C", word(65_536))
+  map.retain(field => field.name != "X-0".bytes)
+  map.set("c", "short")
+  map.set("A".repeat(254), word(65_536))
+
+  expect map.size() == 62
+  expect written(map)
+    == List.filled_by(59, n => "X-{n + 1}: v\r\n").join("")
+      + "{word(254)}: {word(65_536)}\r\n{word(255)}: b\r\nC: short\r\n"
 }

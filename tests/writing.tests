@@ -25,6 +25,15 @@ test "a refusal says which header is at fault" {
   expect "{Unwritable.bad_value(2)}" == "header 3 has a CR, LF or NUL in its value"
 }
 
+test "a refusal doesn't count removed fields, and blames a name before its value" {
+  var map = map_of([("A", "1"), ("Gone", "x"), ("B C", "x\ny")]), out = copy "start".bytes
+  map.remove("gone")
+  expect map.write_to(edit out) fails :bad_name(1)
+  expect map.write_folded_to(edit out, 78) fails :bad_name(1)
+  expect out.utf8_lossy() == "start"
+  expect "{Unwritable.bad_name(1)}" == "header 2 needs a name of visible ASCII, with no colon"
+}
+
 test "whatever a field holds, it's refused or read back as itself" (
   name: List<u8>,
   value: List<u8>,
