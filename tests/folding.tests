@@ -1,5 +1,5 @@
-import headermap { HeaderMap, ReadOptions, Reader }
-import ./helpers { folded, listing, map_of, values_of, word, written }
+import headermap { HeaderMap }
+import ./helpers { folded, listing, map_of, map_read_from, values_of, word, written }
 
 const six_words = "one two three four five six"
 
@@ -52,13 +52,6 @@ test "forty references take twenty lines of mail" {
   pairs = List.filled_by(20, n => " {ids[2 * n]} {ids[2 * n + 1]}\r\n")
   expect text == "References:" + pairs.join("")
   expect text.lines().map(line => line.size) == [75] + List.filled(19, 64)
-}
-
-fn map_read_from(lines: Str) -> HeaderMap {
-  var reader = Reader.new(ReadOptions { max_bytes: 8192, max_fields: 100, allows_folds: true })
-  var map = HeaderMap.new()
-  expect reader.read("{lines}\r\n", edit map) is :done(_)
-  map
 }
 
 test "a run of blanks or a tab isn't folded, so the value reads back the same" {

@@ -1,8 +1,8 @@
 // Compares a write with a width to a plain one that goes word by word, and shares none of its code.
 
-import headermap { HeaderMap, ReadOptions, Reader, Unwritable }
+import headermap { HeaderMap }
 import random
-import ./helpers { folded, listing, map_of, written }
+import ./helpers { folded, listing, map_of, map_read_from, refusal_from, written }
 
 fn is_in_word(byte: u8?) -> Bool { byte is some(b) and b != ' ' and b != '\t' }
 
@@ -47,13 +47,6 @@ fn plainly_folded(map: HeaderMap, width: Int) -> Text {
   }
 
   lines.flat_map(line => concat([line, "\r\n"])).utf8_lossy()
-}
-
-fn map_read_from(lines: Str) -> HeaderMap {
-  var reader = Reader.new(ReadOptions { max_bytes: 1_000_000, max_fields: 100, allows_folds: true })
-  var map = HeaderMap.new()
-  expect reader.read("{lines}\r\n", edit map) == :done(lines.size + 2)
-  map
 }
 
 fn expect_right(map: HeaderMap, width: Int) {
@@ -146,11 +139,6 @@ test "mail that's read with no line over 998 bytes is written with none" (seed: 
   }
 }
 
-fn refusal_of(write: fn() fails Unwritable) -> Unwritable? {
-  write() catch refusal { return refusal }
-  none
-}
-
 test "whatever the fields hold, a width doesn't change what's refused" (
   fields: List<(List<u8>, List<u8>)>,
   width: u8,
@@ -159,7 +147,7 @@ test "whatever the fields hold, a width doesn't change what's refused" (
   for (name, value) in fields { map.append(concat(["x", name]), value) }
 
   var plain = copy "start".bytes, out = copy "start".bytes
-  refusal = refusal_of(() => map.write_to(edit plain))
-  expect refusal_of(() => map.write_folded_to(edit out, width)) == refusal
+  refusal = refusal_from(() => map.write_to(edit plain))
+  expect refusal_from(() => map.write_folded_to(edit out, width)) == refusal
   expect out.replace("\r\n ", " ") == plain
 }

@@ -1,8 +1,16 @@
-import headermap { HeaderMap }
+import headermap { HeaderMap, ReadOptions, Reader }
 
 pub fn map_of(fields: [(Str, Str)]) -> HeaderMap {
   var map = HeaderMap.new()
   for (name, value) in fields { map.append(name, value) }
+  map
+}
+
+// Reads these lines, which may have folds, and then an empty one.
+pub fn map_read_from(lines: Str) -> HeaderMap {
+  var reader = Reader.new(ReadOptions { max_bytes: 1_000_000, max_fields: 100, allows_folds: true })
+  var map = HeaderMap.new()
+  expect reader.read("{lines}\r\n", edit map) == :done(lines.size + 2)
   map
 }
 
@@ -36,3 +44,9 @@ pub fn padded_map_of(padding: Size, fields: [(Str, Str)]) -> HeaderMap {
 }
 
 pub fn word(size: Size) -> Text { "a".repeat(size) }
+
+// Returns what a read or a write fails with, or none if it succeeds.
+pub fn refusal_from<Result, Failure>(call: fn() -> Result fails Failure) -> Failure? {
+  _ = call() catch refusal { return refusal }
+  none
+}

@@ -4,6 +4,7 @@ import headermap { HeaderMap, Unwritable }
 import random
 import ../bench/traffic { Traffic }
 import ./attacks { names_for_slot }
+import ./helpers { refusal_from }
 
 data Line { name: List<u8>, value: List<u8> }
 
@@ -91,14 +92,9 @@ fn call_both(edit map: HeaderMap, edit model: Model, call: Call) {
   }
 }
 
-fn write_or_refuse(map: HeaderMap, edit out: List<u8>) -> Unwritable? {
-  map.write_to(edit out) catch refusal { return refusal }
-  none
-}
-
 fn expect_same(map: HeaderMap, model: Model, names: [List<u8>]) {
   var out = copy "start".bytes
-  refusal = write_or_refuse(map, edit out)
+  refusal = refusal_from(() => map.write_to(edit out))
   expect refusal == model.first_unwritable()
   expect out == if refusal is none { concat(["start", model.written()]) } else { concat(["start"]) }
   expect map.fields().map(field => Line { name: field.name, value: field.value }) == model.lines
@@ -159,7 +155,7 @@ test "the map agrees with a plain list through a long run of calls" (seed: u64) 
 const letters: List<u8> = List.filled_by(70_100, n => u8('A' + n * n % 53 % 26))
 
 // Returns letters, mostly a few and seldom very many. One time in `rarity`, there's an odd byte.
-fn any_bytes(edit rng: random.Rng, usual_size: Size, rarity: Int) -> List<u8> {
+fn any_letters(edit rng: random.Rng, usual_size: Size, rarity: Int) -> List<u8> {
   size = match rng.below(400) {
     0 => rng.between(65_530, 65_540)
     1..=10 => rng.between(250, 260)
@@ -180,11 +176,11 @@ fn any_bytes(edit rng: random.Rng, usual_size: Size, rarity: Int) -> List<u8> {
 test "the map agrees with a plain list on fields of any size, with any bytes" (seed: u64) {
   var rng = random.new(seed), map = HeaderMap.new(), model = Model {}
   rarity = [5, 50, 5000][rng.below(3)]
-  names = List.filled_by(rng.between(1, 60), _ => any_bytes(edit rng, 40, rarity))
+  names = List.filled_by(rng.between(1, 60), _ => any_letters(edit rng, 40, rarity))
   for percent_appended in [95, 40, 5, 70] {
     for _ in 0..rng.below(8) {
       for _ in 0..10 {
-        value = any_bytes(edit rng, 150, rarity)
+        value = any_letters(edit rng, 150, rarity)
         call_both(edit map, edit model, call_with(edit rng, names, value, percent_appended))
       }
 

@@ -1,17 +1,14 @@
 import headermap { HeaderMap, ReadOptions, Reader, Reason, Refusal, max_fields }
-import ./helpers { listing, map_of, padded_map_of, values_of, written }
+import ./helpers { listing, map_of, padded_map_of, refusal_from, values_of, written }
 
 const usual = ReadOptions { max_bytes: 8192, max_fields: 100 }
 
 // Reads one piece into an empty map, which a refusal has to leave empty.
 fn refusal_with(options: ReadOptions, piece: Str) -> Refusal? {
   var reader = Reader.new(options), map = HeaderMap.new()
-  _ = reader.read(piece, edit map) catch refusal {
-    expect map.is_empty()
-    return refusal
-  }
-
-  none
+  refusal = refusal_from(() => reader.read(piece, edit map))
+  expect refusal is none or map.is_empty()
+  refusal
 }
 
 fn refusal_of(piece: Str) -> Refusal? { refusal_with(usual, piece) }

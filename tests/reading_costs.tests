@@ -12,7 +12,7 @@ const unlimited = ReadOptions {
 type Shape = long_name | long_value | long_blanks | folds | blank_folds | tiny_fields
 
 // Returns a block of about this many bytes, without its empty line.
-fn lines_of(shape: Shape, size: Size) -> Text {
+fn unended_block(shape: Shape, size: Size) -> Text {
   match shape {
     :long_name => "{"n".repeat(size)}:\r\n"
     :long_value => "A:{"v".repeat(size)}\r\n"
@@ -32,7 +32,7 @@ fn feed(edit reader: Reader, edit map: HeaderMap, bytes: [u8], piece_size: Size)
 // This takes a second or so. If each piece or fold went back over those before it, that would be
 // trillions of bytes, and the test would run out of time.
 test "megabytes of any shape can come a byte at a time, or all at once" {
-  lines = lines_of(each(Shape.all), 4_000_000)
+  lines = unended_block(each(Shape.all), 4_000_000)
   var reader = Reader.new(unlimited), map = HeaderMap.new()
   feed(edit reader, edit map, lines, each(1, lines.size))
   expect map.is_empty()
@@ -41,7 +41,7 @@ test "megabytes of any shape can come a byte at a time, or all at once" {
 // A field of four bytes takes 25, and a list that doubles asks for up to four times what it holds.
 test "what a read allocates follows its bytes, and not its limits" {
   shape = each(Shape.all)
-  lines = lines_of(shape, each(1, 100, 100_000))
+  lines = unended_block(shape, each(1, 100, 100_000))
   piece_size = each(1, 1000)
   allocated = sim.bytes_allocated(() => {
     var reader = Reader.new(unlimited), map = HeaderMap.new()
@@ -70,7 +70,7 @@ fn read_again(edit reader: Reader, edit map: HeaderMap, lines: [u8]) {
 }
 
 test "a restarted reader takes no new memory for a block like the last" {
-  lines = lines_of(each(Shape.all), each(100, 4 * max_fields))
+  lines = unended_block(each(Shape.all), each(100, 4 * max_fields))
   var reader = Reader.new(unlimited), map = HeaderMap.new()
   read_again(edit reader, edit map, lines)
   expect sim.bytes_allocated(() => read_again(edit reader, edit map, lines)) == 0

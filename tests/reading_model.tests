@@ -3,14 +3,14 @@
 
 import headermap { HeaderMap, Progress, ReadOptions, Reader, Reason, Refusal }
 import random
-import ./helpers { padded_map_of }
+import ./helpers { padded_map_of, refusal_from }
 
-data Line { name: List<u8>, value: List<u8> }
+data PlainField { name: List<u8>, value: List<u8> }
 
 // A field's value has a part for each of its lines.
 data Folded { name: List<u8>, parts: List<List<u8>> }
 
-type Outcome = unfinished | block(Size, List<Line>) | refused(Refusal)
+type Outcome = unfinished | block(Size, List<PlainField>) | refused(Refusal)
 
 fn is_blank(byte: u8) -> Bool { byte == ' ' or byte == '\t' }
 
@@ -20,9 +20,9 @@ fn trimmed(bytes: [u8]) -> List<u8> {
   bytes[first..last + 1]
 }
 
-fn Folded.joined(self) -> Line {
+fn Folded.joined(self) -> PlainField {
   parts = @parts.map(part => trimmed(part)).filter(part => not part.is_empty())
-  Line { name: @name, value: parts.join(" ".bytes) }
+  PlainField { name: @name, value: parts.join(" ".bytes) }
 }
 
 // The line includes its LF. These maps are never full.
@@ -66,34 +66,29 @@ fn read_plainly(input: [u8], options: ReadOptions) -> Outcome {
   :refused(Refusal { reason: :too_long, line: number })
 }
 
-fn lines_of(map: HeaderMap) -> List<Line> {
-  map.fields().map(field => Line { name: field.name, value: field.value })
+fn fields_of(map: HeaderMap) -> List<PlainField> {
+  map.fields().map(field => PlainField { name: field.name, value: field.value })
 }
 
 // Gives the reader each piece, and checks its answer and the map every time.
 fn expect_same(edit reader: Reader, edit map: HeaderMap, options: ReadOptions, pieces: [[u8]]) {
-  before = lines_of(map)
+  before = fields_of(map)
   var input = List<u8>()
   for piece in pieces {
     start = input.size
     input.extend(piece)
     match read_plainly(input, options) {
-      :unfinished => expect reader.read(piece, edit map) == :more and lines_of(map) == before
-      :block(size, lines) => {
+      :unfinished => expect reader.read(piece, edit map) == :more and fields_of(map) == before
+      :block(size, fields) => {
         expect reader.read(piece, edit map) == :done(max(size - start, 0))
-        expect lines_of(map) == before + lines
+        expect fields_of(map) == before + fields
       }
       :refused(Refusal { reason, line }) => {
-        expect refusal_of(edit reader, piece, edit map) == Refusal { reason, line }
-        expect lines_of(map) == before
+        expect refusal_from(() => reader.read(piece, edit map)) == Refusal { reason, line }
+        expect fields_of(map) == before
       }
     }
   }
-}
-
-fn refusal_of(edit reader: Reader, piece: [u8], edit map: HeaderMap) -> Refusal? {
-  _ = reader.read(piece, edit map) catch refusal { return refusal }
-  none
 }
 
 fn expect_round_trip(map: HeaderMap) {
@@ -102,13 +97,13 @@ fn expect_round_trip(map: HeaderMap) {
   out.extend("\r\n")
   var reader = Reader.new(ReadOptions { max_bytes: out.size, max_fields: map.size() })
   expect reader.read(out, edit again) == :done(out.size)
-  expect lines_of(again) == lines_of(map)
+  expect fields_of(again) == fields_of(map)
 }
 
 const value_bytes: [u8] = "ab:  \t\t\u{b}\u{c}\u{7f}é"
 const odd_bytes: [u8] = "\r\n\0 \t:é\u{7f}!~"
 
-fn any_bytes(edit rng: random.Rng, choices: [u8], size: Size) -> List<u8> {
+fn bytes_among(edit rng: random.Rng, choices: [u8], size: Size) -> List<u8> {
   List.filled_by(size, _ => choices[rng.below(choices.size)])
 }
 
@@ -117,16 +112,16 @@ fn any_input(edit rng: random.Rng) -> List<u8> {
   var input = List<u8>()
   for _ in 0..rng.below(7) {
     if rng.below(5) == 0 {
-      input.extend(any_bytes(edit rng, " \t", 1))
+      input.extend(bytes_among(edit rng, " \t", 1))
     } else {
-      input.extend(concat([any_bytes(edit rng, "aAb!~", rng.between(1, 3)), ":"]))
+      input.extend(concat([bytes_among(edit rng, "aAb!~", rng.between(1, 3)), ":"]))
     }
 
-    input.extend(any_bytes(edit rng, value_bytes, rng.below([2, 6, 70][rng.below(3)])))
+    input.extend(bytes_among(edit rng, value_bytes, rng.below([2, 6, 70][rng.below(3)])))
     input.extend("\r\n")
   }
 
-  input.extend(concat(["\r\n", any_bytes(edit rng, odd_bytes, 3)]))
+  input.extend(concat(["\r\n", bytes_among(edit rng, odd_bytes, 3)]))
   for _ in 0..[0, 0, 1, 2][rng.below(4)] {
     at = rng.below(input.size)
     if rng.below(3) == 0 {
