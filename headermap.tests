@@ -1,8 +1,7 @@
-// These look inside the map, at costs that its answers don't show.
+// These watch when the map sweeps, which takes its private fields. A test that doesn't need those
+// goes in tests/, and any test of how much memory is used goes in tests/memory.tests.
 
-import sim
-
-test "endless changes don't use up memory" {
+test "sweeps keep up with endless changes" {
   var map = HeaderMap.new()
   size = each(1, 12, 200)
   removes = each(false, true)
@@ -26,29 +25,4 @@ test "removing thousands of fields one at a time takes only a few sweeps" {
   }
 
   expect map.store.entries.is_empty() and sweeps <= 13
-}
-
-fn fill(edit map: HeaderMap, names: [Text], value: Str) {
-  map.clear()
-  for name in names { map.append(name, value) }
-}
-
-test "a cleared map takes no new memory for a message like the last" {
-  names = List.filled_by(each(12, 40, 2000), n => "Field-{n}")
-  var map = HeaderMap.new()
-  fill(edit map, names, "value")
-  for _ in 0..3 {
-    expect sim.bytes_allocated(() => fill(edit map, names, "value")) == 0
-  }
-}
-
-test "a huge message's memory is given back after a small one" {
-  (count, value_size) = each((2000, 0), (1, 100_000))
-  var map = HeaderMap.new()
-  fill(edit map, List.filled_by(count, n => "{n}"), "x".repeat(value_size))
-  fill(edit map, ["Host"], "h")
-  expect map.is_bloated()
-
-  map.clear()
-  expect map.store.buffer.bytes.is_empty() and not map.is_bloated()
 }

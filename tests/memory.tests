@@ -19,6 +19,32 @@ fn is_freed_by_clear(edit map: HeaderMap) -> Bool {
   sim.bytes_allocated(() => map.append("Host", "h")) > 0
 }
 
+fn refill(edit map: HeaderMap, names: [Text], value: Str) {
+  map.clear()
+  for name in names { map.append(name, value) }
+}
+
+test "a cleared map takes no new memory for a message like the last" {
+  names = List.filled_by(each(12, 40, 2000), n => "Field-{n}")
+  var map = HeaderMap.new()
+  refill(edit map, names, "value")
+  for _ in 0..3 {
+    expect sim.bytes_allocated(() => refill(edit map, names, "value")) == 0
+  }
+}
+
+test "a huge message's memory is given back after a small one, and the next one's is kept" {
+  (count, value_size) = each((2000, 0), (1, 100_000))
+  var map = HeaderMap.new()
+  refill(edit map, List.filled_by(count, n => "{n}"), "x".repeat(value_size))
+  refill(edit map, ["Host"], "h")
+  map.clear()
+  expect memory_of(map) == 0
+
+  map.append("Host", "h")
+  expect not is_freed_by_clear(edit map)
+}
+
 test "the memory of many tiny fields is given back after a small message" {
   var map = HeaderMap.new()
   for _ in 0..880 { map.append("a", "") }
