@@ -157,14 +157,14 @@ These are rough times for a lookup. To take your own, run `stet build bench/coll
 | 100,000 bytes | 10 µs | 450 µs | 45 |
 
 ## What's proved
-The claims in headermap.stet compare the map with a plain list of fields, which internal/model.stet defines. They hold for any bytes, after any calls, and whatever seeds are drawn. But they assume that a `keep` that you give to `retain` changes nothing. A map's answers after one that keeps state are only tested.
+The claims in headermap.stet compare the map with a plain list of fields, which internal/proofs/model.stet defines. They hold for any bytes, after any calls, and whatever seeds are drawn. But they assume that a `keep` that you give to `retain` changes nothing. A map's answers after one that keeps state are only tested.
 
 - **Lookups.** `get`, `has` and `get_all` give exactly the values of the fields with that name, in order, with or without an index. Two names match exactly when they differ only in the case of A to Z.
 - **Changes.** `append`, `set`, `remove`, `retain` and `clear` do to the fields just what the table of calls says. `fields()` gives them back byte for byte and in order, and `size()` and `is_empty()` count them.
 - **Refusals.** `append` is refused exactly when the map is full, and `set` when it's full and the name is new. The map is then as it was.
 - **What's written.** `write_to` adds exactly one `Name: value` line for each field, so no byte of a removed field or an earlier message is in `out`.
 - **Safe output.** `write_to` fails exactly when a field breaks the rules in the table of calls. It then names the first such field, and `out` is as it was. What it does write has one CR and one LF for each field, and no NUL.
-- **Folding.** `write_folded_to` adds exactly the lines that "Folding long lines" describes, at any width. internal/fold_rules.stet defines them.
+- **Folding.** `write_folded_to` adds exactly the lines that "Folding long lines" describes, at any width. internal/proofs/fold_rules.stet defines them.
 - **Only folds are added.** Drop each CR LF that has a space after it, and what `write_folded_to` wrote is exactly what `write_to` writes. It's refused exactly when `write_to` is, for the same fault, and `out` is then as it was.
 - **The index's size.** It depends only on the number of fields, counting removed ones until a sweep or a `retain` drops them, so colliding names can't grow it. Adding a field only grows it if it would otherwise be over a quarter full. `remove`, `retain` and a `set` of a name that's there never grow it.
 - **Probes.** Every name in the index is within 16 probes of where its search starts. A lookup goes along those 16 at most twice and compares at most 17 names, or 48 if there's no index.
@@ -172,7 +172,7 @@ The claims in headermap.stet compare the map with a plain list of fields, which 
 - **No panics** in lookups, `append`, `set`, `remove`, `retain`, `clear`, either write or going through the fields, unless memory runs out or your own function or provider panics.
 - **No endless loops** in lookups, either write or going through the fields.
 
-The claims in reader.stet compare a `Reader` with a plain one that takes a byte at a time, which internal/reader_rules.stet defines. They hold for any bytes and any limits.
+The claims in reader.stet compare a `Reader` with a plain one that takes a byte at a time, which internal/proofs/reader_rules.stet defines. They hold for any bytes and any limits.
 
 - **Answers.** Each piece gets just the answer that "Reading a block" gives, with the right count of bytes, or the right reason and line. After a restart it answers as a new reader would, though the last block's bytes aren't wiped from its memory.
 - **Cuts.** However the bytes are cut into pieces, a read into the same map gives the same fields and the same end of the block, or the same refusal.

@@ -4,17 +4,22 @@
 
 pub module
 
-part reader, internal/reader_rules, internal/proofs/reader, internal/proofs/reader_folds
+part reader
+part internal/proofs/reader_rules
+part internal/proofs/lemmas/reader
+part internal/proofs/lemmas/reader_folds
 
 import ./index { Index, is_sized_for, max_positions }
-import ./internal/fold_rules { folded, folded_field, folded_text, line_size, moves_first_word }
 import ./internal/folds
 import ./internal/lines
-import ./internal/model {
+import ./internal/names
+import ./internal/proofs/fold_rules {
+  folded, folded_field, folded_text, line_size, moves_first_word,
+}
+import ./internal/proofs/model {
   Record, are_removed_between, is_first, is_writable_name, live, values_of, with_name,
   with_only_value, without_name, written,
 }
-import ./internal/names
 import ./internal/store { Store, max_scanned }
 
 // The most fields that a map can hold. It's half of what a sixteen-bit slot can refer to, which

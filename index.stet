@@ -6,10 +6,10 @@
 // Users can't import this. It's beside headermap.stet so that a function with a `proved require`
 // can be `internal`. If one were `pub`, every user would have to prove the whole index again.
 
-part internal/index_rules, internal/proofs/index
+part internal/proofs/index_rules, internal/proofs/lemmas/index
 
-import ./internal/model { Line, Record, is_first }
 import ./internal/names { Seed }
+import ./internal/proofs/model { Line, Record, is_first }
 import ./internal/store { Store }
 
 // A slot holds this, or else the position of the last field that has some name.

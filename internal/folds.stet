@@ -1,7 +1,7 @@
 // Writes a field as lines that keep within a width, where its value has spaces to fold at.
 
-import ./fold_rules { folded_field, folded_text, is_place, line_size }
-import ./model { Line }
+import ./proofs/fold_rules { folded_field, folded_text, is_place, line_size }
+import ./proofs/model { Line }
 
 // Mail allows a line this many bytes, and then its CR LF.
 const max_mail_line = 998

@@ -2,7 +2,7 @@
 
 import masks
 import ./buffer { max_ordinary_name, max_ordinary_value, window }
-import ./model { Line, is_writable_name, is_writable_value, live, written }
+import ./proofs/model { Line, is_writable_name, is_writable_value, live, written }
 import ./store { Store }
 
 const name_bytes = ascii_set_where(byte => '!' <= byte <= '~' and byte != ':')

@@ -1,6 +1,6 @@
 // Compares and hashes header names without regard to ASCII case, eight or more bytes at a time.
 
-part proofs/names
+part proofs/lemmas/names
 
 import masks
 

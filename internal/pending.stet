@@ -1,6 +1,6 @@
 // Holds the fields of a block that's still arriving, so that the map needn't see them yet.
 
-import ./model { Line, with_last_continued }
+import ./proofs/model { Line, with_last_continued }
 
 // Where a field is in `bytes`. Its name ends where its value starts.
 data Span { start: Size, value_start: Size, end: Size }

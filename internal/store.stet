@@ -3,12 +3,12 @@
 // A removed field's bytes stay where they are until the next sweep, so that removing one doesn't
 // move the rest.
 
-part proofs/store
+part proofs/lemmas/store
 
 import masks
 import ./buffer { Buffer, max_ordinary_value }
-import ./model { Line, Record, is_first, live }
 import ./names
+import ./proofs/model { Line, Record, is_first, live }
 
 // Up to this many fields can be scanned, which is more than almost any honest message has.
 pub const max_scanned = 48

@@ -1,132 +1,102 @@
-// Lemmas that turn facts about a store's positions into facts about its list of fields.
+// The plain list of fields that the claims compare a map with. Only proofs use it, so it takes no
+// time or memory.
 
-part of model
+part lemmas/model
 
-pub proof fn live_step(records: [Record], at: Int) {
-  require 0 <= at < records.size
+import ../names { key }
 
-  claim live(records[..at + 1]) == live(records[..at]) + records[at].lines()
-  claim live(records[at..]) == records[at].lines() + live(records[at + 1..])
+pub data Line { name: List<u8>, value: List<u8> }
+
+// What a store has at one position. A removed field keeps it until the store gives new ones.
+pub data Record { line: Line, is_removed: Bool = false }
+
+pub spec fn Record.lines(self) -> List<Line> {
+  if @is_removed { [] } else { [@line] }
 }
 
-pub proof fn live_join(a: [Record], b: [Record]) {
-  claim live(a + b) == live(a) + live(b)
-
-  if b.size > 0 { live_join(a, b[..b.size - 1]) }
+pub spec fn Record.byte_count(self) -> Int {
+  if @is_removed { 0 } else { @line.name.size + @line.value.size }
 }
 
-proof fn values_join(a: [Line], b: [Line], name: [u8]) {
-  claim values_of(a + b, name) == values_of(a, name) + values_of(b, name)
+// The fields that haven't been removed, in order.
+pub spec fn live(records: [Record]) -> List<Line> {
+  claim result.size == records.size - records.count(record => record.is_removed)
+
+  last = records.last() else return []
+  live(records[..records.size - 1]) + last.lines()
 }
 
-pub proof fn none_is_named(records: [Record], name: [u8]) {
-  require every at in 0..records.size { not records[at].is_named(name) }
+pub spec fn Line.is_named(self, name: [u8]) -> Bool { key(@name) == key(name) }
 
-  claim every line in live(records) { not line.is_named(name) }
-  claim values_of(live(records), name).size == 0
+pub spec fn Record.is_named(self, name: [u8]) -> Bool { not @is_removed and @line.is_named(name) }
 
-  if records.size > 0 { none_is_named(records[..records.size - 1], name) }
+pub spec fn values_of(lines: [Line], name: [u8]) -> List<List<u8>> {
+  lines.filter(line => line.is_named(name)).map(line => line.value)
 }
 
-pub proof fn first_value(found: Size?, records: [Record], name: [u8], start: Int) {
-  require start <= records.size, is_first(found, records, name, start)
+pub spec fn with_name(lines: [Line], name: [u8]) -> List<Line> {
+  lines.filter(line => line.is_named(name))
+}
 
-  claim if found is some(at) {
-    values_of(live(records[start..]), name)
-      == [records[at].line.value] + values_of(live(records[at + 1..]), name)
-  } else {
-    values_of(live(records[start..]), name).size == 0
-  }
+pub spec fn without_name(lines: [Line], name: [u8]) -> List<Line> {
+  lines.filter(line => not line.is_named(name))
+}
 
+// The name's first field gets this value and its others go. If it has none, one is added.
+pub spec fn with_only_value(lines: [Line], name: [u8], value: [u8]) -> List<Line> {
+  first = lines.find_where(line => line.is_named(name)) else return lines + [Line { name, value }]
+  lines[..first]
+    + [Line { name: lines[first].name, value }]
+    + without_name(lines[first + 1..], name)
+}
+
+// Says whether `found` is the position of the first field with this name, from `start` on.
+pub spec fn is_first(found: Size?, records: [Record], name: [u8], start: Int) -> Bool {
   end = found else records.size
-  none_is_named(records[start..end], name)
-  if found is some(at) {
-    prove records[start..] == records[start..at] + records[at..]
-    live_join(records[start..at], records[at..])
-    live_step(records, at)
-    values_join(live(records[start..at]), live(records[at..]), name)
-    values_join([records[at].line], live(records[at + 1..]), name)
-  }
+  0 <= start
+    and (found is none or (start <= end < records.size and records[end].is_named(name)))
+    and every at in start..end { not records[at].is_named(name) }
 }
 
-pub proof fn name_is_removed(before: [Record], after: [Record], name: [u8]) {
-  require are_removed_between(before, after, name, 0, before.size)
-
-  claim live(after) == without_name(live(before), name)
-  claim live(before).size - live(after).size == values_of(live(before), name).size
-
-  if before.size > 0 {
-    name_is_removed(before[..before.size - 1], after[..after.size - 1], name)
-  }
-}
-
-proof fn live_around(records: [Record], at: Int) {
-  require 0 <= at < records.size, not records[at].is_removed
-
-  claim live(records) == live(records[..at]) + [records[at].line] + live(records[at + 1..])
-}
-
-proof fn first_is_set(earlier: [Line], first: Line, later: [Line], name: [u8], value: [u8]) {
-  require first.is_named(name), every line in earlier { not line.is_named(name) }
-
-  claim with_only_value(earlier + [first] + later, name, value)
-    == earlier + [Line { name: first.name, value }] + without_name(later, name)
-}
-
-pub proof fn name_is_set(
+// Says whether the only change is that this name's fields from `start` up to `end` are removed.
+pub spec fn are_removed_between(
   before: [Record],
-  without_repeats: [Record],
   after: [Record],
-  first: Size,
   name: [u8],
-  value: [u8],
-) {
-  require is_first(first, before, name, 0)
-  require are_removed_between(before, without_repeats, name, first + 1, before.size)
-  require after == without_repeats.with_item_at(first, Record {
-    line: Line { name: before[first].line.name, value },
-  })
-
-  claim live(after) == with_only_value(live(before), name, value)
-
-  live_around(before, first)
-  live_around(after, first)
-  prove every at in 0..first { after[at] == before[at] }
-  none_is_named(before[..first], name)
-  name_is_removed(before[first + 1..], after[first + 1..], name)
-  first_is_set(live(before[..first]), before[first].line, live(before[first + 1..]), name, value)
-}
-
-proof fn removal_spares(lines: [Line], name: [u8], other: [u8]) {
-  require key(name) != key(other)
-
-  claim with_name(without_name(lines, name), other) == with_name(lines, other)
-
-  if lines.size > 0 { removal_spares(lines[..lines.size - 1], name, other) }
-}
-
-pub proof fn changes_spare(lines: [Line], name: [u8], value: [u8], other: [u8]) {
-  require max(name.size, value.size) <= Size.max_items(), not name.equals_no_case_ascii(other)
-
-  claim with_name(lines + [Line { name, value }], other) == with_name(lines, other)
-  claim with_name(without_name(lines, name), other) == with_name(lines, other)
-  claim with_name(with_only_value(lines, name, value), other) == with_name(lines, other)
-
-  if lines.find_where(line => line.is_named(name)) is some(first) {
-    removal_spares(lines[first + 1..], name, other)
-    prove lines == lines[..first] + [lines[first]] + lines[first + 1..]
+  start: Int,
+  end: Int,
+) -> Bool {
+  after.size == before.size and every at in 0..before.size {
+    after[at].line == before[at].line
+      and after[at].is_removed
+        == (before[at].is_removed or (start <= at < end and before[at].is_named(name)))
   }
 }
 
-pub proof fn written_size(records: [Record]) {
-  claim written(live(records)).size
-    == records.sum(record => record.byte_count()) + 4 * live(records).size
-
-  if records.size > 0 { written_size(records[..records.size - 1]) }
+pub spec fn is_writable_name(name: [u8]) -> Bool {
+  name.size > 0 and every byte in name { 33 <= byte <= 126 and byte != ':' }
 }
 
-pub proof fn written_so_far_fits(records: [Record], at: Int) {
-  require 0 <= at <= records.size
+pub spec fn is_writable_value(value: [u8]) -> Bool {
+  every byte in value { byte != '\r' and byte != '\n' and byte != 0 }
+}
 
-  claim written(live(records[..at])).size <= written(live(records)).size
+pub spec fn Line.is_writable(self) -> Bool { is_writable_name(@name) and is_writable_value(@value) }
+
+pub spec fn Line.written(self) -> List<u8> { @name + ": ".bytes + @value + "\r\n".bytes }
+
+pub spec fn written(lines: [Line]) -> List<u8> { lines.flat_map(line => line.written()) }
+
+// A folded value's parts are joined by one space, and those that are empty are left out.
+pub spec fn joined(value: [u8], more: [u8]) -> List<u8> {
+  if value.size == 0 or more.size == 0 { value + more } else { value + [' '] + more }
+}
+
+pub spec fn with_last_continued(lines: [Line], more: [u8]) -> List<Line> {
+  last = lines.last() else return []
+  value = joined(last.value, more)
+
+  // No real value is this long, but a proof's lists have no limit.
+  if value.size > Size.max_items() { return lines }
+  lines[..lines.size - 1] + [Line { name: last.name, value }]
 }

@@ -1,7 +1,7 @@
 // Says what must never happen to someone who reads a block, through the real calls. This file is
 // only here for its proofs.
 
-import ../headermap { HeaderMap, Limit, ReadOptions, Reader, Reading, Refusal, max_fields }
+import ../../headermap { HeaderMap, Limit, ReadOptions, Reader, Reading, Refusal, max_fields }
 
 // What a caller knows after some pieces. `size` adds up the bytes that belonged to the block.
 type Outcome = unfinished | done(Int) | refused(Refusal)

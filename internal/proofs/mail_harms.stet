@@ -1,9 +1,9 @@
 // Says what must never happen to someone who relays mail, through the real calls. This file is only
 // here for its proofs.
 
-part proofs/mail
+part lemmas/mail
 
-import ../headermap { HeaderMap, Limit, Line, ReadOptions, Reader, Reading, max_fields }
+import ../../headermap { HeaderMap, Limit, Line, ReadOptions, Reader, Reading, max_fields }
 import ./fold_rules {
   folded, folded_field, folded_text, is_in_word, is_place, line_size, moves_first_word,
 }

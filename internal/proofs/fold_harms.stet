@@ -1,7 +1,7 @@
 // Says what must never happen to someone who gives a width, through the real calls. This file is
 // only here for its proofs.
 
-import ../headermap { HeaderMap, Limit, Line, Unwritable }
+import ../../headermap { HeaderMap, Limit, Line, Unwritable }
 import ./fold_rules { folded, folded_field, folded_text, line_size, moves_first_word }
 import ./model { is_writable_value, written }
 

@@ -1,7 +1,7 @@
 // Says what must never happen to someone who uses the map, without the words that its own claims
 // are written in. This file is only here for its proofs.
 
-import ../headermap { HeaderMap, Line }
+import ../../headermap { HeaderMap, Line }
 import ./model
 
 // Nobody can slip in a header. The output has one CR and one LF for each field, and no NUL.
