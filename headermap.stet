@@ -6,6 +6,7 @@ pub module
 
 part reader
 part internal/proofs/reader_rules
+part internal/proofs/lemmas/map
 part internal/proofs/lemmas/reader
 part internal/proofs/lemmas/reader_folds
 
@@ -66,15 +67,6 @@ pub spec fn HeaderMap.has_long_probe(self, name: [u8]) -> Bool {
   @index.has_long_probe(@store.records, name)
 }
 
-// However a name got in, and however the index has grown or been swept since, it's within 16
-// probes.
-pub proof fn every_name_has_a_short_probe(map: HeaderMap, name: [u8]) {
-  claim if map.has_long_probe(name) { values_of(map.contents(), name).size == 0 } by {
-    map.index.has_short_probes(map.store.records, name)
-    model.none_is_named(map.store.records, name)
-  }
-}
-
 // A field as claims see it.
 pub type Line = model.Line
 
@@ -83,21 +75,6 @@ pub type Line = model.Line
 pub spec fn HeaderMap.contents(self) -> List<Line> { live(@store.records) }
 
 pub spec fn HeaderMap.fields_named(self, name: [u8]) -> List<Line> { with_name(@contents(), name) }
-
-// An `append`, a `remove` or a `set` of this name would leave every other name's fields alone.
-pub proof fn HeaderMap.spares_other_names(self, name: [u8], value: [u8]) {
-  require max(name.size, value.size) <= Size.max_items()
-
-  claim every other: List<u8> {
-    if not name.equals_no_case_ascii(other) {
-      with_name(@contents() + [Line { name, value }], other) == @fields_named(other)
-        and with_name(without_name(@contents(), name), other) == @fields_named(other)
-        and with_name(with_only_value(@contents(), name, value), other) == @fields_named(other)
-    }
-  } by {
-    model.changes_spare(@contents(), name, value, other)
-  }
-}
 
 pub data Full {}
 

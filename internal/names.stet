@@ -139,19 +139,6 @@ inline fn difference(a: u32, b: u32) -> u32 {
   (a ^ b) & ~(letters >> 2)
 }
 
-// However a name is capitalized, it has the same tag and the same hashes.
-pub proof fn case_is_ignored(a: [u8], b: [u8]) {
-  require a.size <= Size.max_items(), key(a) == key(b)
-
-  claim tag(a) == tag(b) by { tags_match(a, b) }
-
-  claim quick_hash(a) == quick_hash(b) by { quick_hashes_match(a, b) }
-
-  claim every seed: Seed { seeded_hash(seed, a) == seeded_hash(seed, b) } by {
-    seeded_hashes_match(seed, a, b)
-  }
-}
-
 // A byte that tells most names apart, and takes no loop to work out. It leans on the end of the
 // name, since so many begin alike.
 pub inline fn tag(name: [u8]) -> u8 {

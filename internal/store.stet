@@ -85,19 +85,6 @@ spec fn holds(bytes: [u8], span: Span, line: Line) -> Bool {
     and line.value == bytes[span.start + span.name_size..span.end()]
 }
 
-// Code that reads the buffer for itself can find a field from its entry.
-pub proof fn Store.entry_is_exact(self, at: Int) {
-  require 0 <= at < @entries.size, @entries[at].name_size != oversized
-
-  spec entry = @entries[at]
-  spec line = @records[at].line
-
-  claim entry.start + buffer.window <= @buffer.bytes.size
-  claim line.name.size == entry.name_size and appears_at(@buffer.bytes, line.name, entry.start)
-  claim line.value.size == entry.value_size
-    and appears_at(@buffer.bytes, line.value, entry.start + entry.name_size)
-}
-
 pub fn Store.new() -> Store { Store {} }
 
 // Returns the number of fields that haven't been removed.

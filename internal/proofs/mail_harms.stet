@@ -4,10 +4,6 @@
 part lemmas/mail
 
 import ../../headermap { HeaderMap, Limit, Line, ReadOptions, Reader, Reading, max_fields }
-import ./fold_rules {
-  folded, folded_field, folded_text, is_in_word, is_place, line_size, moves_first_word,
-}
-import ./model { is_writable_value }
 
 // How many bytes follow the last LF.
 spec fn last_line_size(bytes: [u8]) -> Int {

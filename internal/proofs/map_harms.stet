@@ -1,8 +1,9 @@
 // Says what must never happen to someone who uses the map, without the words that its own claims
 // are written in. This file is only here for its proofs.
 
-import ../../headermap { HeaderMap, Line }
-import ./model
+part lemmas/written_lines
+
+import ../../headermap { HeaderMap }
 
 // Nobody can slip in a header. The output has one CR and one LF for each field, and no NUL.
 pub fn write_alone(map: HeaderMap) -> List<u8> {
@@ -18,19 +19,6 @@ spec fn has_lines(bytes: [u8], count: Int) -> Bool {
   bytes.count(byte => byte == '\r') == count
     and bytes.count(byte => byte == '\n') == count
     and bytes.count(byte => byte == 0) == 0
-}
-
-proof fn each_field_is_one_line(lines: [Line]) {
-  require every line in lines { line.is_writable() }
-
-  claim has_lines(model.written(lines), lines.size)
-
-  if lines.last() is some(last) {
-    each_field_is_one_line(lines[..lines.size - 1])
-    prove has_lines(last.name, 0) and has_lines(last.value, 0)
-    prove has_lines(last.written(), 1)
-    prove model.written(lines) == model.written(lines[..lines.size - 1]) + last.written()
-  }
 }
 
 // Nothing of an earlier message gets into the next one, though its bytes are still in the buffer.

@@ -2,6 +2,11 @@
 
 part of mail_harms
 
+import ../fold_rules {
+  folded, folded_field, folded_text, is_in_word, is_place, line_size, moves_first_word,
+}
+import ../model { is_writable_value }
+
 spec fn has_place_near(text: [u8], start: Int) -> Bool {
   any at in start..start + 998 { is_place(text, at) }
 }

@@ -4,6 +4,19 @@
 
 part of names
 
+// However a name is capitalized, it has the same tag and the same hashes.
+pub proof fn case_is_ignored(a: [u8], b: [u8]) {
+  require a.size <= Size.max_items(), key(a) == key(b)
+
+  claim tag(a) == tag(b) by { tags_match(a, b) }
+
+  claim quick_hash(a) == quick_hash(b) by { quick_hashes_match(a, b) }
+
+  claim every seed: Seed { seeded_hash(seed, a) == seeded_hash(seed, b) } by {
+    seeded_hashes_match(seed, a, b)
+  }
+}
+
 proof fn keys_go_by_bytes(a: [u8], b: [u8]) {
   claim (key(a) == key(b)) == (a.size == b.size and match_between(a, b, 0, a.size))
 }

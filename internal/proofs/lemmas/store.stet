@@ -1,6 +1,19 @@
-// Lemmas about the tags and masks of a scan.
+// Lemmas about entries, and about the tags and masks of a scan.
 
 part of store
+
+// Code that reads the buffer for itself can find a field from its entry.
+pub proof fn Store.entry_is_exact(self, at: Int) {
+  require 0 <= at < @entries.size, @entries[at].name_size != oversized
+
+  spec entry = @entries[at]
+  spec line = @records[at].line
+
+  claim entry.start + buffer.window <= @buffer.bytes.size
+  claim line.name.size == entry.name_size and appears_at(@buffer.bytes, line.name, entry.start)
+  claim line.value.size == entry.value_size
+    and appears_at(@buffer.bytes, line.value, entry.start + entry.name_size)
+}
 
 proof fn Store.tags_match(self, name: [u8]) {
   require @entries.size <= max_scanned
