@@ -5,22 +5,14 @@
 pub module
 
 part reader
-part internal/proofs/reader_rules
-part internal/proofs/lemmas/map
-part internal/proofs/lemmas/reader
+part internal/proofs/map_rules, internal/proofs/reader_rules
+part internal/proofs/lemmas/map, internal/proofs/lemmas/reader
 part internal/proofs/lemmas/reader_folds
 
 import ./index { Index, is_sized_for, max_positions }
 import ./internal/folds
 import ./internal/lines
 import ./internal/names
-import ./internal/proofs/fold_rules {
-  folded, folded_field, folded_text, line_size, moves_first_word,
-}
-import ./internal/proofs/model {
-  Record, are_removed_between, is_first, is_writable_name, live, values_of, with_name,
-  with_only_value, without_name, written,
-}
 import ./internal/store { Store, max_scanned }
 
 // The most fields that a map can hold. It's half of what a sixteen-bit slot can refer to, which
@@ -44,37 +36,6 @@ pub type HeaderMap { store: Store, index: Index, largest_footprint: Int = 0 }
   claim every pub method {
     if (old self).has_spare_slots() { @index_slots() <= (old self).index_slots() }
   }
-
-// The number of fields decides the index's size exactly, so their names have no say in it.
-spec fn are_in_step(store: Store, index: Index) -> Bool {
-  index.is_right(store.records)
-    and if is_indexed(store) {
-      index.field_count() == store.entries.size
-        and is_sized_for(index.slot_count(), store.entries.size)
-    } else {
-      index.field_count() == 0 and index.slot_count() == 0
-    }
-}
-
-// Says whether there are four slots for each field and one more, counting any that wait to be
-// swept.
-pub spec fn HeaderMap.has_spare_slots(self) -> Bool {
-  4 * (@store.entries.size + 1) <= @index_slots()
-}
-
-// Says whether other names have all 16 of the slots where this one may go.
-pub spec fn HeaderMap.has_long_probe(self, name: [u8]) -> Bool {
-  @index.has_long_probe(@store.records, name)
-}
-
-// A field as claims see it.
-pub type Line = model.Line
-
-// The map's fields as a plain list, in order and as they were spelled. The claims below say what
-// each call does in terms of this.
-pub spec fn HeaderMap.contents(self) -> List<Line> { live(@store.records) }
-
-pub spec fn HeaderMap.fields_named(self, name: [u8]) -> List<Line> { with_name(@contents(), name) }
 
 pub data Full {}
 
@@ -263,11 +224,6 @@ fn HeaderMap.is_bloated(self) -> Bool { @largest_footprint > max(always_kept, 4 
 
 fn HeaderMap.footprint(self) -> Int { @store.footprint() + @index.footprint() }
 
-// The most names that a lookup compares, whatever they collide with.
-pub spec fn HeaderMap.max_comparisons(self) -> Int {
-  if @index_slots() == 0 { 48 } else { 17 }
-}
-
 pub simd fn HeaderMap.has(self, name: [u8]) -> Bool {
   claim result == (values_of(@contents(), name).size > 0)
   claim names.are_same.calls.size <= @max_comparisons()
@@ -306,18 +262,6 @@ pub type Values { map: read HeaderMap, position: Size?, name: ProofOnly<List<u8>
     at < @map.store.records.size and @map.store.records[at].is_named(@name)
   }
 
-pub spec fn Values.remaining(self) -> List<List<u8>> {
-  values_from(@map.store.records, @name, @position)
-}
-
-spec fn values_from(records: [Record], name: [u8], position: Size?) -> List<List<u8>> {
-  if position is some(at) and at < records.size {
-    [records[at].line.value] + values_of(live(records[at + 1..]), name)
-  } else {
-    []
-  }
-}
-
 pub Values is Iterator {
   fn next(edit self) -> [u8]? {
     claim names.are_same.calls.size <= (old @map).max_comparisons()
@@ -347,8 +291,6 @@ pub data Field { name: [u8], value: [u8] }
 
 pub type Fields { store: read Store, position: Size }
   claim @position <= @store.entries.size
-
-pub spec fn Fields.remaining(self) -> List<Line> { live(@store.records[@position..]) }
 
 pub Fields is Iterator {
   fn next(edit self) -> Field? {
@@ -421,17 +363,6 @@ pub fn HeaderMap.write_folded_to(self, edit out: List<u8>, width: Limit) fails U
 
   if @first_unwritable() is some(fault) { fail fault }
   for Field { name, value } in @fields() { folds.write(edit out, name, value, width) }
-}
-
-spec fn is_first_fault(fault: Unwritable, contents: [Line]) -> Bool {
-  before = match fault {
-    :bad_name(count) | :bad_value(count) => count
-  }
-
-  before < contents.size
-    and (every at in 0..before { contents[at].is_writable() })
-    and not contents[before].is_writable()
-    and (fault is :bad_value(_)) == is_writable_name(contents[before].name)
 }
 
 fn HeaderMap.first_unwritable(self) -> Unwritable? {

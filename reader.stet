@@ -55,19 +55,6 @@ pub type Reader {
     and 2 * (@line_number - 1) + @unfinished.size <= @options.max_bytes - @bytes_left
   claim (@line_number == 1) == (@fields.lines.size == 0)
 
-// The plain reader that's in the same state. The claims below say what each call does in terms of
-// this.
-pub spec fn Reader.reading(self) -> Reading {
-  Reading {
-    options: @options,
-    taken: @options.max_bytes - @bytes_left,
-    fields: @fields.lines,
-    unfinished: @unfinished,
-    line_number: @line_number,
-    status: @status,
-  }
-}
-
 // Returns a reader that expects a block's first line, and has allocated nothing yet.
 pub fn Reader.new(options: ReadOptions) -> Reader {
   claim result.reading() == Reading { options }

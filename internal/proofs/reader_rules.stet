@@ -13,6 +13,18 @@ pub spec data Reading {
   status: Status = :open,
 }
 
+// The plain reader that's in the same state. Each call's claims say what it does in terms of this.
+pub spec fn Reader.reading(self) -> Reading {
+  Reading {
+    options: @options,
+    taken: @options.max_bytes - @bytes_left,
+    fields: @fields.lines,
+    unfinished: @unfinished,
+    line_number: @line_number,
+    status: @status,
+  }
+}
+
 const spaces_and_tabs = ascii_set(" \t")
 
 spec fn trimmed(bytes: [u8]) -> [u8] { bytes.trim_chars(spaces_and_tabs) }

@@ -2,6 +2,8 @@
 
 part of headermap
 
+import ../fold_rules { folded_field, folded_text, line_size, moves_first_word }
+
 // Says whether the reader is at the start of a line, and has just these fields.
 spec fn Reading.is_between_lines(self, fields: [Line], taken: Int) -> Bool {
   @status is :open and @unfinished.size == 0 and @fields == fields and @taken == taken
