@@ -1,23 +1,27 @@
 // A map for message headers. Names match whatever their ASCII case, but keep their spelling and
 // their order, and a repeated field keeps all its values. If names collide suspiciously often, the
 // map switches to a hash with a random seed.
+//
+// This file has the map, its lookups and its changes. The rest of its calls are in the parts.
 
 pub module
 
-part reader
+part iterators, reader, writer, internal/upkeep
 part internal/proofs/map_rules, internal/proofs/reader_rules
 part internal/proofs/lemmas/map, internal/proofs/lemmas/reader
 part internal/proofs/lemmas/reader_folds
 
 import ./index { Index, is_sized_for, max_positions }
-import ./internal/folds
-import ./internal/lines
 import ./internal/names
 import ./internal/store { Store, max_scanned }
 
 // The most fields that a map can hold. It's half of what a sixteen-bit slot can refer to, which
 // leaves room for removed fields to be swept out in batches.
 pub const max_fields = 1 << 15
+
+// A limit that the caller chooses: a line's width, or a block's most bytes or fields. It may be 0,
+// and unlike a Size it may be as large as any Int.
+pub type Limit = Int where it >= 0
 
 // A map may always keep this many bytes for its next message.
 const always_kept = 8192
@@ -69,6 +73,38 @@ pub fn HeaderMap.is_seeded(self) -> Bool { @index.is_seeded() }
 
 // Returns the number of two-byte slots in the index, which is 0 while the list is short.
 pub fn HeaderMap.index_slots(self) -> Size { @index.slot_count() }
+
+pub simd fn HeaderMap.has(self, name: [u8]) -> Bool {
+  claim result == (values_of(@contents(), name).size > 0)
+  claim names.are_same.calls.size <= @max_comparisons()
+  claim never panics
+  claim terminates
+
+  @find_first(name) is not none
+}
+
+// Returns the first value of the fields with this name.
+pub simd fn HeaderMap.get(self, name: [u8]) -> [u8]? {
+  from self
+
+  claim result == values_of(@contents(), name).first()
+  claim names.are_same.calls.size <= @max_comparisons()
+  claim never panics
+  claim terminates
+
+  @store.value(try @find_first(name))
+}
+
+inline fn HeaderMap.find_first(self, name: [u8]) -> Size? {
+  claim is_first(result, @store.records, name, 0)
+  claim names.are_same.calls.size <= @max_comparisons()
+  claim never panics
+  claim values_from(@store.records, name, result) == values_of(@contents(), name)
+
+  first = if is_indexed(@store) { @index.find_first(@store, name) } else { @store.scan(name) }
+  proof model.first_value(first, @store.records, name, 0)
+  first
+}
 
 // Adds a field at the end, and keeps any others of that name.
 pub simd fn HeaderMap.append(edit self, name: [u8], value: [u8]) fails Full uses Random {
@@ -223,241 +259,3 @@ pub fn HeaderMap.clear(edit self) {
 fn HeaderMap.is_bloated(self) -> Bool { @largest_footprint > max(always_kept, 4 * @footprint()) }
 
 fn HeaderMap.footprint(self) -> Int { @store.footprint() + @index.footprint() }
-
-pub simd fn HeaderMap.has(self, name: [u8]) -> Bool {
-  claim result == (values_of(@contents(), name).size > 0)
-  claim names.are_same.calls.size <= @max_comparisons()
-  claim never panics
-  claim terminates
-
-  @find_first(name) is not none
-}
-
-// Returns the first value of the fields with this name.
-pub simd fn HeaderMap.get(self, name: [u8]) -> [u8]? {
-  from self
-
-  claim result == values_of(@contents(), name).first()
-  claim names.are_same.calls.size <= @max_comparisons()
-  claim never panics
-  claim terminates
-
-  @store.value(try @find_first(name))
-}
-
-// Returns every value of the fields with this name, in order.
-pub simd fn HeaderMap.get_all(self, name: [u8]) -> Values {
-  from self
-
-  claim result.remaining() == values_of(@contents(), name)
-  claim names.are_same.calls.size <= @max_comparisons()
-  claim never panics
-  claim terminates
-
-  Values { map: self, position: @find_first(name), name: proof_only(name) }
-}
-
-pub type Values { map: read HeaderMap, position: Size?, name: ProofOnly<List<u8>> }
-  claim if @position is some(at) {
-    at < @map.store.records.size and @map.store.records[at].is_named(@name)
-  }
-
-pub Values is Iterator {
-  fn next(edit self) -> [u8]? {
-    claim names.are_same.calls.size <= (old @map).max_comparisons()
-    claim never panics
-    claim terminates
-    claim if result is some(value) {
-      (old self).remaining() == [value] + @remaining()
-    } else {
-      (old self).remaining().size == 0 and @remaining().size == 0
-    }
-
-    position = try @position
-    @position = find_next(@map.store, @map.index, position)
-    proof model.first_value(@position, @map.store.records, @name, position + 1)
-    @map.store.value(position)
-  }
-}
-
-// Returns every field, in order and as it was spelled.
-pub fn HeaderMap.fields(self) -> Fields {
-  claim result.remaining() == @contents()
-
-  Fields { store: @store, position: 0 }
-}
-
-pub data Field { name: [u8], value: [u8] }
-
-pub type Fields { store: read Store, position: Size }
-  claim @position <= @store.entries.size
-
-pub Fields is Iterator {
-  fn next(edit self) -> Field? {
-    claim never panics
-    claim terminates
-    claim if result is some(field) {
-      (old self).remaining() == [Line { name: field.name, value: field.value }] + @remaining()
-    } else {
-      (old self).remaining().size == 0 and @remaining().size == 0
-    }
-
-    for position in @position..@store.entries.size {
-      invariant live(@store.records[position..]) == (old self).remaining()
-
-      proof model.live_step(@store.records, position)
-      if @store.is_removed(position) { continue }
-      @position = position + 1
-      return field_at(@store, position)
-    }
-
-    none
-  }
-}
-
-inline fn field_at(store: Store, position: Int) -> Field {
-  Field { name: store.name(position), value: store.value(position) }
-}
-
-// Each case holds the number of fields that come before the one at fault.
-pub type Unwritable = bad_name(Size) | bad_value(Size)
-
-Unwritable is Shown {
-  fn text(self) -> Text {
-    match self {
-      :bad_name(before) => "header {before + 1} needs a name of visible ASCII, with no colon"
-      :bad_value(before) => "header {before + 1} has a CR, LF or NUL in its value"
-    }
-  }
-}
-
-// Adds a "Name: value" line to `out` for each field, ending in CR LF. The blank line after them is
-// up to you. It fails if a field could be read as something else, such as two headers.
-pub fn HeaderMap.write_to(self, edit out: List<u8>) fails Unwritable {
-  claim if fails { out == old out }
-  claim succeeds == every line in @contents() { line.is_writable() }
-  claim if succeeds { out == old out + written(@contents()) }
-  claim if fails fault { is_first_fault(fault, @contents()) }
-  claim never panics
-  claim terminates
-
-  start = out.size
-  is_surely_safe = lines.write(edit out, @store)
-  if not is_surely_safe and @first_unwritable() is some(fault) {
-    out.truncate(start)
-    fail fault
-  }
-}
-
-// Does what `write_to` does, but folds a field that's longer than `width` bytes, as mail wants. A
-// CR LF goes in before a space that's alone between two words, and each line takes as much as it
-// can. One that can't be folded within the width runs over. The first word only leaves the name's
-// line to keep both within the 998 bytes that mail allows.
-pub fn HeaderMap.write_folded_to(self, edit out: List<u8>, width: Limit) fails Unwritable {
-  claim if fails { out == old out }
-  claim succeeds == every line in @contents() { line.is_writable() }
-  claim if succeeds { out == old out + folded(@contents(), width) }
-  claim if fails fault { is_first_fault(fault, @contents()) }
-  claim never panics
-  claim terminates
-
-  if @first_unwritable() is some(fault) { fail fault }
-  for Field { name, value } in @fields() { folds.write(edit out, name, value, width) }
-}
-
-fn HeaderMap.first_unwritable(self) -> Unwritable? {
-  claim if result is some(fault) {
-    is_first_fault(fault, @contents())
-  } else {
-    every line in @contents() { line.is_writable() }
-  }
-
-  var before: Size = 0
-  for Field { name, value } in @fields() {
-    if not lines.is_safe_name(name) { return :bad_name(before) }
-    if not lines.is_safe_value(value) { return :bad_value(before) }
-    before += 1
-  }
-
-  none
-}
-
-inline fn HeaderMap.find_first(self, name: [u8]) -> Size? {
-  claim is_first(result, @store.records, name, 0)
-  claim names.are_same.calls.size <= @max_comparisons()
-  claim never panics
-  claim values_from(@store.records, name, result) == values_of(@contents(), name)
-
-  first = if is_indexed(@store) { @index.find_first(@store, name) } else { @store.scan(name) }
-  proof model.first_value(first, @store.records, name, 0)
-  first
-}
-
-// This and the helpers below take a map's parts, since they're called while those are out of step.
-fn is_indexed(store: Store) -> Bool { store.entries.size > max_scanned }
-
-// Returns the position of the next field that has the same name as this one.
-inline fn find_next(store: Store, index: Index, position: Size) -> Size? {
-  proved require position < store.entries.size,
-    not is_indexed(store) or position < index.field_count()
-
-  if is_indexed(store) { return index.find_next(position) }
-  store.scan_after(position)
-}
-
-// Removes the field at this position and the later ones of its name, and returns how many.
-simd fn remove_from(edit store: Store, index: Index, first: Size) -> Size {
-  spec before = old store.records
-
-  proved require are_in_step(store, index), first < before.size, not before[first].is_removed
-  claim never panics
-  claim terminates
-  claim are_removed_between(before, store.records, before[first].line.name, first, before.size)
-  claim result == (old store).field_count() - store.field_count()
-
-  var next: Size? = first, removed: Size = 0
-  while next is some(position) {
-    spec name = before[first].line.name
-
-    invariant if next is some(at) { first <= at < before.size and before[at].is_named(name) }
-    invariant are_removed_between(before, store.records, name, first, next else before.size)
-    invariant removed == (old store).field_count() - store.field_count()
-    decreases before.size - (next else before.size)
-
-    next = find_next(store, index, position)
-    prove is_first(next, before, name, position + 1)
-    store.remove(position)
-    removed += 1
-  }
-
-  removed
-}
-
-// This copies every value, so it has to wait until enough changes have been made to pay for that.
-fn sweep(edit store: Store, edit index: Index) {
-  proved require store.is_wasteful() or store.entries.size == max_positions
-  proved require store.entries.size <= max_positions
-  claim live(store.records) == live(old store.records)
-  claim store.entries.size == (old store).field_count()
-  claim are_in_step(store, index)
-  claim never panics
-  claim if (old index).is_seeded() { index.is_seeded() }
-  claim index.has_seed_of(old index)
-    or (last Random.bytes returned drawn and index.is_seeded_by(drawn))
-
-  store.sweep()
-  reindex(store, edit index)
-}
-
-// Builds the index again, for fields that have new positions.
-fn reindex(store: Store, edit index: Index) {
-  proved require store.entries.size <= max_positions
-  claim are_in_step(store, index)
-  claim never panics
-  claim if (old index).is_seeded() { index.is_seeded() }
-  claim index.has_seed_of(old index)
-    or (last Random.bytes returned drawn and index.is_seeded_by(drawn))
-
-  index.forget_fields()
-  if is_indexed(store) { index.catch_up(store) }
-}

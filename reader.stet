@@ -7,8 +7,6 @@ import ./internal/pending { Pending }
 
 const blanks = ascii_set(" \t")
 
-pub type Limit = Int where it >= 0
-
 // The limits are for one block, and `max_bytes` counts its empty line too. A fold is a line that
 // starts with a space or a tab, and continues the field above it, as in mail.
 pub data ReadOptions { max_bytes: Limit, max_fields: Limit, allows_folds: Bool = false }
