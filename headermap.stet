@@ -139,7 +139,7 @@ simd fn HeaderMap.append_slowly(edit self, name: [u8], value: [u8]) fails Full u
   spec before = @store.records
   @store.push(name, value)
   proof @index.ignores_values(before, @store.records)
-  proof @index.ignores_next_field(before, Record { line: Line { name, value } }, name)
+  proof @index.ignores_next_field(before, Record { field: Line { name, value } }, name)
   if is_indexed(@store) { @index.add_last(@store, name) }
 }
 
@@ -208,7 +208,7 @@ pub simd fn HeaderMap.remove(edit self, name: [u8]) -> ignorable Size uses Rando
 pub fn HeaderMap.retain(edit self, keep: fn(Field) -> Bool) uses Random {
   claim never panics
   claim @contents()
-    == (old self).contents().filter(line => keep(Field { name: line.name, value: line.value }))
+    == (old self).contents().filter(field => keep(Field { name: field.name, value: field.value }))
   claim @index_slots() <= (old self).index_slots()
 
   size_before = @size()
@@ -219,7 +219,8 @@ pub fn HeaderMap.retain(edit self, keep: fn(Field) -> Bool) uses Random {
     invariant every at in position..before.size { @store.records[at] == before[at] }
     invariant @store.field_count() < size_before or @store.records == before
     invariant live(@store.records[..position])
-      == live(before[..position]).filter(line => keep(Field { name: line.name, value: line.value }))
+      == live(before[..position])
+        .filter(field => keep(Field { name: field.name, value: field.value }))
 
     spec done = @store.records[..position]
     proof model.live_step(before, position)

@@ -73,7 +73,7 @@ internal fn Index.find_next(self, position: Size) -> Size? {
 // just been stored in pieces are slow to read.
 internal inline fn Index.add_last(edit self, store: Store, name: [u8]) {
   proved require store.records.last() is some(last)
-    and last == Record { line: Line { ..last.line, name } }
+    and last == Record { field: Line { ..last.field, name } }
   proved require @is_right(store.records), store.entries.size <= max_positions
   claim never panics
   claim @is_right(store.records) and @field_count() == store.entries.size
@@ -134,10 +134,10 @@ internal fn Index.forget_repeats(edit self, store: Store, first: Size) {
   }))
 
   proved require every at in 0..store.records.size {
-    at == first or not store.records[at].is_named(store.records[first].line.name)
+    at == first or not store.records[at].is_named(store.records[first].field.name)
   }
 
-  proved require not @has_long_probe(store.records, store.records[first].line.name)
+  proved require not @has_long_probe(store.records, store.records[first].field.name)
   proved require @slot_count() > 0
   claim never panics
   claim @is_right(store.records) and @field_count() == store.entries.size
@@ -200,7 +200,7 @@ fn Index.reseed(edit self, store: Store) {
     @seed = Seed { low: random.load_le64(0), high: random.load_le64(8) }
     for position in 0..@links.size {
       invariant every at in 0..position {
-        @links[at].hash == hash_of(@seed, store.records[at].line.name)
+        @links[at].hash == hash_of(@seed, store.records[at].field.name)
       }
 
       @links[position].hash = @hash(store.name(position))
@@ -283,7 +283,7 @@ fn Index.grow(edit self, store: Store) -> Bool {
     if not is_last or store.is_removed(position) { continue }
     slot = probe(@slots, link.hash, _ => false) else return false
     proof is_not_moved_yet(@slots, @seed, @links, store.records, position)
-    prove slot_of(@slots, @seed, store.records, store.records[position].line.name) == slot
+    prove slot_of(@slots, @seed, store.records, store.records[position].field.name) == slot
     proof slot_is_taken(@slots, @seed, store.records, position, slot)
     @slots[slot] = u16(position)
   }
@@ -301,7 +301,7 @@ fn Index.grow(edit self, store: Store) -> Bool {
 inline fn Index.place(edit self, store: Store, position: Size, name: [u8], hash: u32) -> Bool {
   proved require @has_hashes(store.records), @has_placed(store.records, position)
   proved require position < min(@links.size, max_positions), not store.records[position].is_removed
-  proved require name == store.records[position].line.name, hash == hash_of(@seed, name)
+  proved require name == store.records[position].field.name, hash == hash_of(@seed, name)
   proved require @slots.size > 0
   claim never panics
   claim result == (slot_of(old @slots, @seed, store.records, name) is not none)

@@ -51,7 +51,7 @@ pub type Reader {
   // A line that isn't the last has at least two bytes, so the count of lines can't overflow.
   claim 1 <= @line_number
     and 2 * (@line_number - 1) + @unfinished.size <= @options.max_bytes - @bytes_left
-  claim (@line_number == 1) == (@fields.lines.size == 0)
+  claim (@line_number == 1) == (@fields.contents.size == 0)
 
 // Returns a reader that expects a block's first line, and has allocated nothing yet.
 pub fn Reader.new(options: ReadOptions) -> Reader {
@@ -121,7 +121,7 @@ fn Reader.take_lines(edit self, piece: [u8], room: Int) -> Size {
   spec before = (old self).reading()
 
   claim @reading() == before.after(piece, room) and result == @reading().taken - before.taken
-  claim if @status is :accepted and before.status is :open { @fields.lines.size <= room }
+  claim if @status is :accepted and before.status is :open { @fields.contents.size <= room }
   claim never panics
   claim terminates
 
@@ -150,7 +150,7 @@ inline fn Reader.take_line(edit self, bytes: [u8], room: Int) -> Size {
 
   claim 0 < result <= bytes.size and result == @reading().taken - before.taken
   claim @reading() == before.after(bytes[..result], room)
-  claim if @status is :accepted { @fields.lines.size <= room }
+  claim if @status is :accepted { @fields.contents.size <= room }
   claim never panics
 
   end = bytes.find('\n') else {
@@ -176,10 +176,10 @@ inline fn Reader.take_line(edit self, bytes: [u8], room: Int) -> Size {
 // Judges a line, which comes without its LF, and keeps what it says. The order of the tests decides
 // which reason a line with several faults gets.
 fn add_line(edit fields: Pending, line: [u8], options: ReadOptions, room: Int) -> Status {
-  claim result == status_after(line, options, old fields.lines.size, room)
-  claim fields.lines
-    == if result is :open { with_line(old fields.lines, line) } else { old fields.lines }
-  claim if result is :open { fields.lines.size > 0 }
+  claim result == status_after(line, options, old fields.contents.size, room)
+  claim fields.contents
+    == if result is :open { with_line(old fields.contents, line) } else { old fields.contents }
+  claim if result is :open { fields.contents.size > 0 }
   claim never panics
 
   if line.find('\r') != line.size - 1 { return :refused(:bad_line_end) }
@@ -206,11 +206,11 @@ fn add_line(edit fields: Pending, line: [u8], options: ReadOptions, room: Int) -
 fn append_all(edit map: HeaderMap, fields: Pending) {
   require map.size() + fields.size() <= max_fields
 
-  claim map.contents() == (old map).contents() + fields.lines
+  claim map.contents() == (old map).contents() + fields.contents
   claim never panics
 
   for position in 0..fields.size() {
-    invariant map.contents() == (old map).contents() + fields.lines[..position]
+    invariant map.contents() == (old map).contents() + fields.contents[..position]
 
     map.append(fields.name(position), fields.value(position)) catch _ {
       panic("a block is only accepted if the map has room for it")

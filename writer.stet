@@ -21,7 +21,7 @@ Unwritable is Shown {
 // up to you. It fails if a field could be read as something else, such as two headers.
 pub fn HeaderMap.write_to(self, edit out: List<u8>) fails Unwritable {
   claim if fails { out == old out }
-  claim succeeds == every line in @contents() { line.is_writable() }
+  claim succeeds == every field in @contents() { field.is_writable() }
   claim if succeeds { out == old out + written(@contents()) }
   claim if fails fault { is_first_fault(fault, @contents()) }
   claim never panics
@@ -41,7 +41,7 @@ pub fn HeaderMap.write_to(self, edit out: List<u8>) fails Unwritable {
 // line to keep both within the 998 bytes that mail allows.
 pub fn HeaderMap.write_folded_to(self, edit out: List<u8>, width: Limit) fails Unwritable {
   claim if fails { out == old out }
-  claim succeeds == every line in @contents() { line.is_writable() }
+  claim succeeds == every field in @contents() { field.is_writable() }
   claim if succeeds { out == old out + folded(@contents(), width) }
   claim if fails fault { is_first_fault(fault, @contents()) }
   claim never panics
@@ -55,7 +55,7 @@ fn HeaderMap.first_unwritable(self) -> Unwritable? {
   claim if result is some(fault) {
     is_first_fault(fault, @contents())
   } else {
-    every line in @contents() { line.is_writable() }
+    every field in @contents() { field.is_writable() }
   }
 
   var before: Size = 0

@@ -11,8 +11,8 @@ pub const max_ordinary_value = 128
 pub const window = max_ordinary_name + max_ordinary_value
 
 // What spare bytes hold at first, and what's copied in place of a piece that's too large.
-const blank: u8 = ' '
-const blanks: [u8] = "                                "
+const filler: u8 = ' '
+const filler_piece: [u8] = "                                "
 
 // Spare bytes are added this many at a time, which is enough for an ordinary message.
 const growth = 1536
@@ -58,7 +58,7 @@ pub inline fn Buffer.add(edit self, name: [u8], value: [u8]) {
   claim old @size + window <= @bytes.size
 
   if is_ordinary(name.size, value.size) {
-    if not @has_room() { @bytes.grow_by(growth, blank) }
+    if not @has_room() { @bytes.grow_by(growth, filler) }
     @add_ordinary(name, value)
   } else {
     @add_bytes(name)
@@ -80,7 +80,7 @@ pub inline fn Buffer.add_again(edit self, name_start: Size, name_size: Size, val
     copy_value(edit @bytes[@size + name_size..], value)
     @size += name_size + value.size
   } else {
-    if @size + name_size > @bytes.size { @bytes.grow_by(name_size, blank) }
+    if @size + name_size > @bytes.size { @bytes.grow_by(name_size, filler) }
     @bytes.copy_items(name_start, @size, name_size)
     @size += name_size
     @add_bytes(value)
@@ -97,7 +97,7 @@ pub fn Buffer.overwrite(edit self, start: Size, bytes: [u8]) {
   @bytes[start..start + bytes.size].copy_from(bytes)
 }
 
-// Leaves a window's worth of spare bytes. What doesn't fit is only written once, and not as blanks
+// Leaves a window's worth of spare bytes. What doesn't fit is only written once, and not as filler
 // first.
 fn Buffer.add_bytes(edit self, more: [u8]) {
   claim @used() == (old self).used() + more
@@ -110,7 +110,7 @@ fn Buffer.add_bytes(edit self, more: [u8]) {
     @bytes.truncate(@size)
     @bytes.reserve(max(more.size + spare_after_large, growth))
     @bytes.extend(more)
-    @bytes.grow_by(spare_after_large, blank)
+    @bytes.grow_by(spare_after_large, filler)
   }
 
   @size = end
@@ -121,15 +121,15 @@ pub fn Buffer.clear(edit self) {
   for at in 0..prefetch_distance by 64 { @bytes.prefetch(at) }
 }
 
-// Each size of piece is copied in turn, from the largest down. Blanks stand in for a source that's
+// Each size of piece is copied in turn, from the largest down. Filler stands in for a source that's
 // smaller than the piece, and the smaller pieces then write over them.
 inline fn copy_name(edit to: [u8], name: [u8]) {
   require 0 < name.size <= max_ordinary_name <= to.size
 
   claim appears_at(to, name, 0)
 
-  copy_ends(edit to, or_blanks(name, 16), 16)
-  copy_quarters(edit to, or_blanks(name, 4), 4)
+  copy_ends(edit to, or_filler(name, 16), 16)
+  copy_quarters(edit to, or_filler(name, 4), 4)
   copy_three_bytes(edit to, name)
 }
 
@@ -140,11 +140,11 @@ inline fn copy_value(edit to: [u8], value: [u8]) {
   claim appears_at(to, value, 0)
 
   if value.size < 4 {
-    return copy_three_bytes(edit to, if value.is_empty() { blanks } else { value })
+    return copy_three_bytes(edit to, if value.is_empty() { filler_piece } else { value })
   }
 
-  copy_quarters(edit to, or_blanks(value, 32), 32)
-  copy_ends(edit to, or_blanks(value, 16), 16)
+  copy_quarters(edit to, or_filler(value, 32), 32)
+  copy_ends(edit to, or_filler(value, 16), 16)
   copy_quarters(edit to, value, 4)
 }
 
@@ -181,13 +181,13 @@ inline fn copy_three_bytes(edit to: [u8], source: [u8]) {
 }
 
 // The size is a power of two. If this compared the sizes, the compiler would make it a branch.
-inline fn or_blanks(source: [u8], size: Int) -> [u8] {
+inline fn or_filler(source: [u8], size: Int) -> [u8] {
   from source
 
   proved require size is 4 | 16 | 32
   claim if source.size >= size { result == source }
 
-  if (source.size & -size) != 0 { source } else { blanks[..size] }
+  if (source.size & -size) != 0 { source } else { filler_piece[..size] }
 }
 
 inline fn copy_piece(edit to: [u8], source: [u8], at: Int, size: Int) {

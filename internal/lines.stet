@@ -36,7 +36,7 @@ pub simd fn write(edit out: List<u8>, store: Store) -> Bool {
   claim never panics
   claim out == old out + written(live(store.records))
   claim if result {
-    every line in live(store.records) { line.is_writable() }
+    every each in live(store.records) { each.is_writable() }
   }
 
   if store.entries.is_empty() { return true }
@@ -54,10 +54,10 @@ pub simd fn write(edit out: List<u8>, store: Store) -> Bool {
     invariant 0 <= at <= out.size
       and out[..at] == old out + written(live(store.records[..position]))
     invariant if faults == 0 and are_above_cr(lowest) {
-      every line in live(store.records[..position]) { line.is_writable() }
+      every each in live(store.records[..position]) { each.is_writable() }
     }
 
-    spec given = store.records[position].line
+    spec given = store.records[position].field
     spec done = out[..at]
     proof model.live_step(store.records, position)
     proof model.written_so_far_fits(store.records, position)

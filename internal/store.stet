@@ -47,10 +47,10 @@ pub type Store {
   }
   claim @removed_count == @records.count(record => record.is_removed)
   claim every at in 0..@entries.size {
-    holds(@buffer.used(), span_at(@entries, @oversized_spans, at), @records[at].line)
+    holds(@buffer.used(), span_at(@entries, @oversized_spans, at), @records[at].field)
   }
   claim every at in 0..min(@entries.size, max_scanned) {
-    @tags[at] == names.tag(@records[at].line.name)
+    @tags[at] == names.tag(@records[at].field.name)
   }
   claim @buffer.size - @wasted_bytes == @records.sum(record => record.byte_count())
   // A whole window can be read from the start of any field.
@@ -79,10 +79,10 @@ spec fn Span.end(self) -> Int { @start + @name_size + @value_size }
 
 spec fn are_apart(a: Span, b: Span) -> Bool { a.end() <= b.start or b.end() <= a.start }
 
-spec fn holds(bytes: [u8], span: Span, line: Line) -> Bool {
+spec fn holds(bytes: [u8], span: Span, field: Line) -> Bool {
   span.end() <= bytes.size
-    and line.name == bytes[span.start..span.start + span.name_size]
-    and line.value == bytes[span.start + span.name_size..span.end()]
+    and field.name == bytes[span.start..span.start + span.name_size]
+    and field.value == bytes[span.start + span.name_size..span.end()]
 }
 
 pub fn Store.new() -> Store { Store {} }
@@ -105,7 +105,7 @@ pub fn Store.byte_count(self) -> Size {
 pub inline fn Store.is_removed(self, position: Int) -> Bool { @entries[position].is_removed }
 
 pub inline fn Store.name(self, position: Int) -> [u8] {
-  claim 0 <= position < @records.size and result == @records[position].line.name
+  claim 0 <= position < @records.size and result == @records[position].field.name
 
   entry = @entries[position]
   if entry.name_size == oversized {
@@ -118,7 +118,7 @@ pub inline fn Store.name(self, position: Int) -> [u8] {
 }
 
 pub inline fn Store.value(self, position: Int) -> [u8] {
-  claim 0 <= position < @records.size and result == @records[position].line.value
+  claim 0 <= position < @records.size and result == @records[position].field.value
 
   entry = @entries[position]
   if entry.name_size == oversized {
@@ -163,20 +163,20 @@ pub inline fn Store.is_ready_for(self, name_size: Size, value_size: Size) -> Boo
 pub inline fn Store.push_quickly(edit self, name: [u8], value: [u8]) {
   require @is_ready_for(name.size, value.size)
 
-  claim @records == old @records + [Record { line: Line { name, value } }]
+  claim @records == old @records + [Record { field: Line { name, value } }]
 
   entry = Entry { start: u32(@buffer.size), value_size: u16(value.size), name_size: u8(name.size) }
   @tags[@entries.size] = names.tag(name)
   @entries.push(entry)
   @buffer.add_ordinary(name, value)
-  @records = proof_only(@records + [Record { line: Line { name, value } }])
+  @records = proof_only(@records + [Record { field: Line { name, value } }])
   prove every at in 0..old @entries.size {
     span_at(@entries, @oversized_spans, at) == span_at(old @entries, old @oversized_spans, at)
   }
 }
 
 pub inline fn Store.push(edit self, name: [u8], value: [u8]) {
-  claim @records == old @records + [Record { line: Line { name, value } }]
+  claim @records == old @records + [Record { field: Line { name, value } }]
 
   position = @entries.size
   span = Span { start: @buffer.size, name_size: name.size, value_size: value.size }
@@ -184,7 +184,7 @@ pub inline fn Store.push(edit self, name: [u8], value: [u8]) {
   if position < max_scanned { @tags[position] = names.tag(name) }
   @buffer.add(name, value)
   @entries.push(entry_for(edit @oversized_spans, position, span))
-  @records = proof_only(@records + [Record { line: Line { name, value } }])
+  @records = proof_only(@records + [Record { field: Line { name, value } }])
   prove every at in 0..old @entries.size {
     span_at(@entries, @oversized_spans, at) == span_at(old @entries, old @oversized_spans, at)
   }
@@ -207,10 +207,10 @@ pub inline fn Store.scan(self, name: [u8]) -> Size? {
 pub inline fn Store.scan_after(self, position: Size) -> Size? {
   require position < @entries.size <= max_scanned
 
-  claim is_first(result, @records, @records[position].line.name, position + 1)
+  claim is_first(result, @records, @records[position].field.name, position + 1)
 
   later = @tagged(@tags[position]) & (~u64(1) <<% position)
-  proof @tags_match(@records[position].line.name)
+  proof @tags_match(@records[position].field.name)
   proof later_bits(@tagged(@tags[position]), position)
   if later == 0 { none } else { @search(@name(position), later) }
 }
@@ -247,7 +247,7 @@ inline fn Store.is_named(self, position: Int, name: [u8]) -> Bool {
 
 // This is true of a removed field too.
 pub inline fn Store.has_name(self, position: Int, name: [u8]) -> Bool {
-  claim 0 <= position < @records.size and result == @records[position].line.is_named(name)
+  claim 0 <= position < @records.size and result == @records[position].field.is_named(name)
 
   names.are_same(name, @name(position))
 }
@@ -299,7 +299,7 @@ pub inline fn Store.replace_value(edit self, position: Size, value: [u8]) {
   require not @is_removed(position)
 
   claim @records == (old @records).with_item_at(position, Record {
-    line: Line { name: (old @records)[position].line.name, value },
+    field: Line { name: (old @records)[position].field.name, value },
   })
 
   before = @span(position)
@@ -316,7 +316,7 @@ pub inline fn Store.replace_value(edit self, position: Size, value: [u8]) {
   @entries[position] = entry_for(edit @oversized_spans, position, span)
   @records = proof_only(
     @records.with_item_at(position, Record {
-      line: Line { name: @records[position].line.name, value },
+      field: Line { name: @records[position].field.name, value },
     })
   )
   prove every at in 0..@entries.size {
@@ -324,7 +324,7 @@ pub inline fn Store.replace_value(edit self, position: Size, value: [u8]) {
       == if at == position { span } else { span_at(old @entries, old @oversized_spans, at) }
   }
 
-  prove holds(@buffer.used(), span, @records[position].line)
+  prove holds(@buffer.used(), span, @records[position].field)
 }
 
 pub fn Store.remove(edit self, position: Size) {
@@ -401,7 +401,7 @@ pub fn Store.renumber(edit self) {
     }
 
     invariant every at in 0..min(entries.size, max_scanned) {
-      tags[at] == names.tag(kept[at].line.name)
+      tags[at] == names.tag(kept[at].field.name)
     }
 
     if @is_removed(position) { continue }

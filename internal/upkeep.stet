@@ -23,12 +23,12 @@ simd fn remove_from(edit store: Store, index: Index, first: Size) -> Size {
   proved require are_in_step(store, index), first < before.size, not before[first].is_removed
   claim never panics
   claim terminates
-  claim are_removed_between(before, store.records, before[first].line.name, first, before.size)
+  claim are_removed_between(before, store.records, before[first].field.name, first, before.size)
   claim result == (old store).field_count() - store.field_count()
 
   var next: Size? = first, removed: Size = 0
   while next is some(position) {
-    spec name = before[first].line.name
+    spec name = before[first].field.name
 
     invariant if next is some(at) { first <= at < before.size and before[at].is_named(name) }
     invariant are_removed_between(before, store.records, name, first, next else before.size)

@@ -6,36 +6,36 @@ import ../bench/traffic { Traffic }
 import ./attacks { names_for_slot }
 import ./helpers { refusal_from }
 
-data Line { name: List<u8>, value: List<u8> }
+data PlainField { name: List<u8>, value: List<u8> }
 
-type Model { lines: List<Line> = [] }
+type Model { fields: List<PlainField> = [] }
 
-fn is_named(line: Line, name: [u8]) -> Bool { line.name.equals_no_case_ascii(name) }
+fn is_named(field: PlainField, name: [u8]) -> Bool { field.name.equals_no_case_ascii(name) }
 
 fn Model.values(self, name: [u8]) -> List<List<u8>> {
-  @lines.filter(line => is_named(line, name)).map(line => line.value)
+  @fields.filter(field => is_named(field, name)).map(field => field.value)
 }
 
-fn Model.remove(edit self, name: [u8]) { @lines.retain(line => not is_named(line, name)) }
+fn Model.remove(edit self, name: [u8]) { @fields.retain(field => not is_named(field, name)) }
 
 fn Model.set(edit self, name: [u8], value: [u8]) {
-  first = @lines.find_where(line => is_named(line, name)) else {
-    @lines.push(Line { name, value })
+  first = @fields.find_where(field => is_named(field, name)) else {
+    @fields.push(PlainField { name, value })
     return
   }
 
-  spelling = @lines[first].name
+  spelling = @fields[first].name
   @remove(name)
-  @lines.insert(first, Line { name: spelling, value })
+  @fields.insert(first, PlainField { name: spelling, value })
 }
 
 fn Model.first_unwritable(self) -> Unwritable? {
-  for before, line in @lines {
-    if line.name.is_empty() or line.name.any(byte => byte < 33 or byte > 126 or byte == ':') {
+  for before, field in @fields {
+    if field.name.is_empty() or field.name.any(byte => byte < 33 or byte > 126 or byte == ':') {
       return :bad_name(before)
     }
 
-    if line.value.has('\r') or line.value.has('\n') or line.value.has(0) {
+    if field.value.has('\r') or field.value.has('\n') or field.value.has(0) {
       return :bad_value(before)
     }
   }
@@ -44,12 +44,12 @@ fn Model.first_unwritable(self) -> Unwritable? {
 }
 
 fn Model.written(self) -> List<u8> {
-  @lines.flat_map(line => concat([line.name, ": ", line.value, "\r\n"]))
+  @fields.flat_map(field => concat([field.name, ": ", field.value, "\r\n"]))
 }
 
 type Call =
-  | append(Line)
-  | set(Line)
+  | append(PlainField)
+  | set(PlainField)
   | remove(List<u8>)
   | drop_values_of_size(Size)
   | drop_every(Size)
@@ -62,13 +62,13 @@ fn is_next_kept(edit asked: Int, period: Size) -> Bool {
 
 fn call_both(edit map: HeaderMap, edit model: Model, call: Call) {
   match call {
-    :append(line) => {
-      map.append(line.name, line.value)
-      model.lines.push(line)
+    :append(field) => {
+      map.append(field.name, field.value)
+      model.fields.push(field)
     }
-    :set(line) => {
-      map.set(line.name, line.value)
-      model.set(line.name, line.value)
+    :set(field) => {
+      map.set(field.name, field.value)
+      model.set(field.name, field.value)
     }
     :remove(name) => {
       expect map.remove(name) == model.values(name).size
@@ -76,18 +76,18 @@ fn call_both(edit map: HeaderMap, edit model: Model, call: Call) {
     }
     :drop_values_of_size(size) => {
       map.retain(field => field.value.size != size)
-      model.lines.retain(line => line.value.size != size)
+      model.fields.retain(field => field.value.size != size)
     }
     // The proof of `retain` leaves out a function that keeps state, as this one does.
     :drop_every(period) => {
       var asked_by_map = 0, asked_by_model = 0
       map.retain(_ => is_next_kept(edit asked_by_map, period))
-      model.lines.retain(_ => is_next_kept(edit asked_by_model, period))
+      model.fields.retain(_ => is_next_kept(edit asked_by_model, period))
       expect asked_by_map == asked_by_model
     }
     :clear => {
       map.clear()
-      model.lines.clear()
+      model.fields.clear()
     }
   }
 }
@@ -97,8 +97,9 @@ fn expect_same(map: HeaderMap, model: Model, names: [List<u8>]) {
   refusal = refusal_from(() => map.write_to(edit out))
   expect refusal == model.first_unwritable()
   expect out == if refusal is none { concat(["start", model.written()]) } else { concat(["start"]) }
-  expect map.fields().map(field => Line { name: field.name, value: field.value }) == model.lines
-  expect map.size() == model.lines.size
+  expect map.fields().map(field => PlainField { name: field.name, value: field.value })
+    == model.fields
+  expect map.size() == model.fields.size
   for name in names {
     values = model.values(name)
     expect map.get_all(name).map(value => value.list()) == values
@@ -123,18 +124,18 @@ fn any_call(edit rng: random.Rng, names: [List<u8>], percent_appended: Int) -> C
 
 fn call_with(edit rng: random.Rng, names: [List<u8>], value: [u8], percent_appended: Int) -> Call {
   name = names[rng.below(names.size)]
-  line = Line {
+  field = PlainField {
     name: if rng.below(2) == 0 { name.lower_ascii() } else { name.upper_ascii() },
     value,
   }
 
-  if rng.below(100) < percent_appended { return :append(line) }
+  if rng.below(100) < percent_appended { return :append(field) }
   match rng.below(100) {
     0 => :clear
-    1..=5 => :drop_values_of_size(line.value.size)
+    1..=5 => :drop_values_of_size(field.value.size)
     6..=10 => :drop_every(rng.between(2, 20))
-    11..=55 => :set(line)
-    else => :remove(line.name)
+    11..=55 => :set(field)
+    else => :remove(field.name)
   }
 }
 
@@ -196,26 +197,26 @@ test "the map agrees with a plain list on every small size of name and value" {
   var map = HeaderMap.new(), model = Model {}
   name = copy letters[..name_size]
   for value_size in 0..=140 {
-    line = Line { name, value: letters[value_size..2 * value_size] }
+    field = PlainField { name, value: letters[value_size..2 * value_size] }
     for call in [
       Call.clear,
-      :append(line),
-      :append(line),
-      :set(Line { name, value: letters[..9] }),
+      :append(field),
+      :append(field),
+      :set(PlainField { name, value: letters[..9] }),
     ] {
       call_both(edit map, edit model, call)
     }
 
-    call_both(edit map, edit model, :set(line))
-    call_both(edit map, edit model, :append(line))
+    call_both(edit map, edit model, :set(field))
+    call_both(edit map, edit model, :append(field))
     expect_same(map, model, [name.lower_ascii()])
   }
 }
 
 fn name_in(load: Traffic, name: u16) -> List<u8> { load.names[name].bytes.list() }
 
-fn line_in(load: Traffic, line: traffic.Line) -> Line {
-  Line { name: name_in(load, line.name), value: load.value(line) }
+fn field_in(load: Traffic, field: traffic.Line) -> PlainField {
+  PlainField { name: name_in(load, field.name), value: load.value(field) }
 }
 
 test "the map agrees with a plain list on a proxy's messages" (seed: u64) {
@@ -223,15 +224,15 @@ test "the map agrees with a plain list on a proxy's messages" (seed: u64) {
   load = traffic.sample(edit rng, 10)
   for message in load.messages {
     call_both(edit map, edit model, :clear)
-    for line in message.lines {
-      call_both(edit map, edit model, :append(line_in(load, line)))
+    for field in message.lines {
+      call_both(edit map, edit model, :append(field_in(load, field)))
     }
 
     for name in message.removed {
       call_both(edit map, edit model, :remove(name_in(load, name)))
     }
 
-    for line in message.set { call_both(edit map, edit model, :set(line_in(load, line))) }
+    for field in message.set { call_both(edit map, edit model, :set(field_in(load, field))) }
     expect_same(map, model, (message.wanted + [message.listed]).map(name => name_in(load, name)))
   }
 }

@@ -30,7 +30,7 @@ spec fn slot_at(hash: u32, slot_count: Int, passed: Int) -> Int {
 spec fn has_other_name(slots: [u16], records: [Record], name: [u8], slot: Int) -> Bool {
   0 <= slot < slots.size
     and slots[slot] != vacant
-    and not (slots[slot] < records.size and records[slots[slot]].line.is_named(name))
+    and not (slots[slot] < records.size and records[slots[slot]].field.is_named(name))
 }
 
 // How many other names a search passes, if it has passed this many already.
@@ -71,13 +71,13 @@ pub spec fn Index.has_long_probe(self, records: [Record], name: [u8]) -> Bool {
 
 spec fn Index.has_hashes(self, records: [Record]) -> Bool {
   @links.size <= records.size
-    and every at in 0..@links.size { @links[at].hash == hash_of(@seed, records[at].line.name) }
+    and every at in 0..@links.size { @links[at].hash == hash_of(@seed, records[at].field.name) }
 }
 
 // A search for this field's name ends at the field, or at a later one of that name.
 spec fn is_reachable(slots: [u16], seed: Seed?, records: [Record], at: Int) -> Bool {
   0 <= at < records.size
-    and slot_of(slots, seed, records, records[at].line.name) is some(slot)
+    and slot_of(slots, seed, records, records[at].field.name) is some(slot)
     and 0 <= slot < slots.size
     and slots[slot] != vacant
     and at <= slots[slot] < records.size
@@ -98,9 +98,9 @@ spec fn is_next_in_ring(records: [Record], count: Int, at: Int, next: Int) -> Bo
   0 <= at < count
     and 0 <= next < count
     and count <= records.size
-    and records[next].is_named(records[at].line.name)
+    and records[next].is_named(records[at].field.name)
     and every other in 0..count {
-      if records[other].is_named(records[at].line.name) {
+      if records[other].is_named(records[at].field.name) {
         if next > at { other <= at or other >= next } else { next <= other <= at }
       }
     }

@@ -34,7 +34,7 @@ pub fn write_next_message(edit map: HeaderMap, name: [u8], value: [u8]) -> List<
 
 // A header that a proxy strips can't get through in another case.
 pub fn strip(edit map: HeaderMap, name: [u8]) {
-  claim every line in map.contents() { not line.name.equals_no_case_ascii(name) }
+  claim every field in map.contents() { not field.name.equals_no_case_ascii(name) }
 
   map.remove(name)
 }

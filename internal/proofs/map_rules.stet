@@ -9,7 +9,7 @@ import ./model {
   with_only_value, without_name, written,
 }
 
-// A field as claims see it.
+// A whole field as claims see it, which owns its name and value.
 pub type Line = model.Line
 
 // The map's fields as a plain list, in order and as they were spelled. Each call's claims say what
@@ -24,7 +24,7 @@ pub spec fn Values.remaining(self) -> List<List<u8>> {
 
 spec fn values_from(records: [Record], name: [u8], position: Size?) -> List<List<u8>> {
   if position is some(at) and at < records.size {
-    [records[at].line.value] + values_of(live(records[at + 1..]), name)
+    [records[at].field.value] + values_of(live(records[at + 1..]), name)
   } else {
     []
   }

@@ -5,17 +5,19 @@ part lemmas/model
 
 import ../names { key }
 
+// A whole field, however many lines of text it's read from or written as. Importers know it by this
+// name. Everywhere else, a "line" is a line of text.
 pub data Line { name: List<u8>, value: List<u8> }
 
 // What a store has at one position. A removed field keeps it until the store gives new ones.
-pub data Record { line: Line, is_removed: Bool = false }
+pub data Record { field: Line, is_removed: Bool = false }
 
-pub spec fn Record.lines(self) -> List<Line> {
-  if @is_removed { [] } else { [@line] }
+pub spec fn Record.fields(self) -> List<Line> {
+  if @is_removed { [] } else { [@field] }
 }
 
 pub spec fn Record.byte_count(self) -> Int {
-  if @is_removed { 0 } else { @line.name.size + @line.value.size }
+  if @is_removed { 0 } else { @field.name.size + @field.value.size }
 }
 
 // The fields that haven't been removed, in order.
@@ -23,31 +25,32 @@ pub spec fn live(records: [Record]) -> List<Line> {
   claim result.size == records.size - records.count(record => record.is_removed)
 
   last = records.last() else return []
-  live(records[..records.size - 1]) + last.lines()
+  live(records[..records.size - 1]) + last.fields()
 }
 
 pub spec fn Line.is_named(self, name: [u8]) -> Bool { key(@name) == key(name) }
 
-pub spec fn Record.is_named(self, name: [u8]) -> Bool { not @is_removed and @line.is_named(name) }
+pub spec fn Record.is_named(self, name: [u8]) -> Bool { not @is_removed and @field.is_named(name) }
 
-pub spec fn values_of(lines: [Line], name: [u8]) -> List<List<u8>> {
-  lines.filter(line => line.is_named(name)).map(line => line.value)
+pub spec fn values_of(fields: [Line], name: [u8]) -> List<List<u8>> {
+  fields.filter(field => field.is_named(name)).map(field => field.value)
 }
 
-pub spec fn with_name(lines: [Line], name: [u8]) -> List<Line> {
-  lines.filter(line => line.is_named(name))
+pub spec fn with_name(fields: [Line], name: [u8]) -> List<Line> {
+  fields.filter(field => field.is_named(name))
 }
 
-pub spec fn without_name(lines: [Line], name: [u8]) -> List<Line> {
-  lines.filter(line => not line.is_named(name))
+pub spec fn without_name(fields: [Line], name: [u8]) -> List<Line> {
+  fields.filter(field => not field.is_named(name))
 }
 
 // The name's first field gets this value and its others go. If it has none, one is added.
-pub spec fn with_only_value(lines: [Line], name: [u8], value: [u8]) -> List<Line> {
-  first = lines.find_where(line => line.is_named(name)) else return lines + [Line { name, value }]
-  lines[..first]
-    + [Line { name: lines[first].name, value }]
-    + without_name(lines[first + 1..], name)
+pub spec fn with_only_value(fields: [Line], name: [u8], value: [u8]) -> List<Line> {
+  first =
+    fields.find_where(field => field.is_named(name)) else return fields + [Line { name, value }]
+  fields[..first]
+    + [Line { name: fields[first].name, value }]
+    + without_name(fields[first + 1..], name)
 }
 
 // Says whether `found` is the position of the first field with this name, from `start` on.
@@ -67,7 +70,7 @@ pub spec fn are_removed_between(
   end: Int,
 ) -> Bool {
   after.size == before.size and every at in 0..before.size {
-    after[at].line == before[at].line
+    after[at].field == before[at].field
       and after[at].is_removed
         == (before[at].is_removed or (start <= at < end and before[at].is_named(name)))
   }
@@ -85,18 +88,18 @@ pub spec fn Line.is_writable(self) -> Bool { is_writable_name(@name) and is_writ
 
 pub spec fn Line.written(self) -> List<u8> { @name + ": ".bytes + @value + "\r\n".bytes }
 
-pub spec fn written(lines: [Line]) -> List<u8> { lines.flat_map(line => line.written()) }
+pub spec fn written(fields: [Line]) -> List<u8> { fields.flat_map(field => field.written()) }
 
 // A folded value's parts are joined by one space, and those that are empty are left out.
 pub spec fn joined(value: [u8], more: [u8]) -> List<u8> {
   if value.size == 0 or more.size == 0 { value + more } else { value + [' '] + more }
 }
 
-pub spec fn with_last_continued(lines: [Line], more: [u8]) -> List<Line> {
-  last = lines.last() else return []
+pub spec fn with_last_continued(fields: [Line], more: [u8]) -> List<Line> {
+  last = fields.last() else return []
   value = joined(last.value, more)
 
   // No real value is this long, but a proof's lists have no limit.
-  if value.size > Size.max_items() { return lines }
-  lines[..lines.size - 1] + [Line { name: last.name, value }]
+  if value.size > Size.max_items() { return fields }
+  fields[..fields.size - 1] + [Line { name: last.name, value }]
 }

@@ -18,7 +18,7 @@ pub spec fn Reader.reading(self) -> Reading {
   Reading {
     options: @options,
     taken: @options.max_bytes - @bytes_left,
-    fields: @fields.lines,
+    fields: @fields.contents,
     unfinished: @unfinished,
     line_number: @line_number,
     status: @status,

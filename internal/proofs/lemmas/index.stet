@@ -4,11 +4,11 @@ part of index
 
 proof fn Index.hashes_match(self, records: [Record], name: [u8]) {
   claim every at in 0..@links.size {
-    if @has_hashes(records) and records[at].line.is_named(name) {
+    if @has_hashes(records) and records[at].field.is_named(name) {
       @links[at].hash == hash_of(@seed, name)
     }
   } by {
-    same_hash(@seed, records[at].line.name, name)
+    same_hash(@seed, records[at].field.name, name)
   }
 }
 
@@ -49,11 +49,11 @@ proof fn same_search(
 
 proof fn matching_names_share_a_slot(slots: [u16], seed: Seed?, records: [Record], name: [u8]) {
   claim every at in 0..records.size {
-    if records[at].line.is_named(name) {
-      slot_of(slots, seed, records, records[at].line.name) == slot_of(slots, seed, records, name)
+    if records[at].field.is_named(name) {
+      slot_of(slots, seed, records, records[at].field.name) == slot_of(slots, seed, records, name)
     }
   } by {
-    same_search(slots, records, name, slots, records, records[at].line.name, seed)
+    same_search(slots, records, name, slots, records, records[at].field.name, seed)
   }
 }
 
@@ -76,23 +76,24 @@ proof fn slot_has_last(slots: [u16], seed: Seed?, records: [Record], count: Int,
 // Putting a field in its name's slot makes it reachable, and hides no earlier field or other name.
 proof fn slot_is_taken(slots: [u16], seed: Seed?, records: [Record], position: Int, slot: Int) {
   require 0 <= position < min(records.size, max_positions), not records[position].is_removed
-  require 0 <= slot < slots.size, slot_of(slots, seed, records, records[position].line.name) == slot
+  require 0 <= slot < slots.size,
+    slot_of(slots, seed, records, records[position].field.name) == slot
 
   claim every at in 0..records.size {
     if at == position
         or (is_reachable(slots, seed, records, at)
-          and (at < position or not records[at].line.is_named(records[position].line.name))) {
+          and (at < position or not records[at].field.is_named(records[position].field.name))) {
       is_reachable(slots.with_item_at(slot, u16(position)), seed, records, at)
     }
   } by {
-    name = records[at].line.name
+    name = records[at].field.name
     same_search(slots, records, name, slots.with_item_at(slot, u16(position)), records, name, seed)
   }
 }
 
 proof fn ring_begins(links: [Link], new_links: [Link], records: [Record], position: Int) {
   require has_rings(links, records, position), position < min(new_links.size, records.size)
-  require every at in 0..position { not records[at].is_named(records[position].line.name) }
+  require every at in 0..position { not records[at].is_named(records[position].field.name) }
   require every at in 0..position { new_links[at].next == links[at].next }
   require new_links[position].next == position
 
@@ -102,8 +103,8 @@ proof fn ring_begins(links: [Link], new_links: [Link], records: [Record], positi
 proof fn ring_gains(links: [Link], new_links: [Link], records: [Record], position: Int, last: Int) {
   require has_rings(links, records, position),
     0 <= last < position < min(new_links.size, records.size)
-  require not records[position].is_removed, records[last].is_named(records[position].line.name)
-  require every at in last + 1..position { not records[at].is_named(records[position].line.name) }
+  require not records[position].is_removed, records[last].is_named(records[position].field.name)
+  require every at in last + 1..position { not records[at].is_named(records[position].field.name) }
   require every at in 0..position { at == last or new_links[at].next == links[at].next }
   require new_links[last].next == position, new_links[position].next == links[last].next
 
@@ -135,7 +136,7 @@ proof fn is_not_moved_yet(
   require ends_ring(links, records, position)
 
   claim every slot in 0..slots.size {
-    slots[slot] == vacant or has_other_name(slots, records, records[position].line.name, slot)
+    slots[slot] == vacant or has_other_name(slots, records, records[position].field.name, slot)
   }
 }
 
@@ -148,18 +149,18 @@ proof fn ring_leads_to_last(slots: [u16], seed: Seed?, links: [Link], records: [
 
   if links[at].next > at {
     ring_leads_to_last(slots, seed, links, records, links[at].next)
-    matching_names_share_a_slot(slots, seed, records, records[at].line.name)
+    matching_names_share_a_slot(slots, seed, records, records[at].field.name)
   }
 }
 
 // A search only reads the names of the fields that are in slots.
 proof fn same_searches(index: Index, records: [Record], new_records: [Record]) {
   require index.is_right(records), index.links.size <= new_records.size
-  require every at in 0..index.links.size { new_records[at].line.name == records[at].line.name }
+  require every at in 0..index.links.size { new_records[at].field.name == records[at].field.name }
 
   claim every at in 0..index.links.size {
-    slot_of(index.slots, index.seed, new_records, new_records[at].line.name)
-      == slot_of(index.slots, index.seed, records, records[at].line.name)
+    slot_of(index.slots, index.seed, new_records, new_records[at].field.name)
+      == slot_of(index.slots, index.seed, records, records[at].field.name)
   }
 }
 
@@ -167,7 +168,7 @@ proof fn same_searches(index: Index, records: [Record], new_records: [Record]) {
 pub proof fn Index.ignores_values(self, records: [Record], new_records: [Record]) {
   require @is_right(records), @field_count() <= new_records.size
   require every at in 0..@field_count() {
-    new_records[at].line.name == records[at].line.name
+    new_records[at].field.name == records[at].field.name
       and new_records[at].is_removed == records[at].is_removed
   }
 
@@ -197,10 +198,10 @@ pub proof fn Index.keeps_short_probe(self, records: [Record], new_records: [Reco
   require @is_right(records), 0 <= at < @field_count() <= new_records.size
   require not records[at].is_removed
   require every other in 0..@field_count() {
-    new_records[other].line.name == records[other].line.name
+    new_records[other].field.name == records[other].field.name
   }
 
-  claim not @has_long_probe(new_records, new_records[at].line.name)
+  claim not @has_long_probe(new_records, new_records[at].field.name)
 
   same_searches(self, records, new_records)
 }
@@ -209,7 +210,7 @@ pub proof fn Index.keeps_short_probe(self, records: [Record], new_records: [Reco
 pub proof fn Index.ignores_removal(self, records: [Record], new_records: [Record], name: [u8]) {
   require @is_right(records), @field_count() <= new_records.size
   require every at in 0..@field_count() {
-    new_records[at].line.name == records[at].line.name
+    new_records[at].field.name == records[at].field.name
       and new_records[at].is_removed == (records[at].is_removed or records[at].is_named(name))
   }
 
@@ -230,12 +231,12 @@ proof fn ring_is_restored(
   require index.is_right(records), 0 <= first < index.links.size, 0 <= slot < index.slots.size
   require records.size == new_records.size, records[first].is_removed
   require every at in 0..records.size {
-    new_records[at].line.name == records[at].line.name
+    new_records[at].field.name == records[at].field.name
       and new_records[at].is_removed == (at != first and records[at].is_removed)
   }
 
-  require every at in 0..records.size { not records[at].is_named(records[first].line.name) }
-  require slot_of(index.slots, index.seed, new_records, new_records[first].line.name) == slot
+  require every at in 0..records.size { not records[at].is_named(records[first].field.name) }
+  require slot_of(index.slots, index.seed, new_records, new_records[first].field.name) == slot
   require new_index.seed == index.seed,
     new_index.slots == index.slots.with_item_at(slot, u16(first))
   require new_index.links

@@ -5,8 +5,8 @@ part of model
 pub proof fn live_step(records: [Record], at: Int) {
   require 0 <= at < records.size
 
-  claim live(records[..at + 1]) == live(records[..at]) + records[at].lines()
-  claim live(records[at..]) == records[at].lines() + live(records[at + 1..])
+  claim live(records[..at + 1]) == live(records[..at]) + records[at].fields()
+  claim live(records[at..]) == records[at].fields() + live(records[at + 1..])
 }
 
 pub proof fn live_join(a: [Record], b: [Record]) {
@@ -22,7 +22,7 @@ proof fn values_join(a: [Line], b: [Line], name: [u8]) {
 pub proof fn none_is_named(records: [Record], name: [u8]) {
   require every at in 0..records.size { not records[at].is_named(name) }
 
-  claim every line in live(records) { not line.is_named(name) }
+  claim every field in live(records) { not field.is_named(name) }
   claim values_of(live(records), name).size == 0
 
   if records.size > 0 { none_is_named(records[..records.size - 1], name) }
@@ -33,7 +33,7 @@ pub proof fn first_value(found: Size?, records: [Record], name: [u8], start: Int
 
   claim if found is some(at) {
     values_of(live(records[start..]), name)
-      == [records[at].line.value] + values_of(live(records[at + 1..]), name)
+      == [records[at].field.value] + values_of(live(records[at + 1..]), name)
   } else {
     values_of(live(records[start..]), name).size == 0
   }
@@ -45,7 +45,7 @@ pub proof fn first_value(found: Size?, records: [Record], name: [u8], start: Int
     live_join(records[start..at], records[at..])
     live_step(records, at)
     values_join(live(records[start..at]), live(records[at..]), name)
-    values_join([records[at].line], live(records[at + 1..]), name)
+    values_join([records[at].field], live(records[at + 1..]), name)
   }
 }
 
@@ -63,11 +63,11 @@ pub proof fn name_is_removed(before: [Record], after: [Record], name: [u8]) {
 proof fn live_around(records: [Record], at: Int) {
   require 0 <= at < records.size, not records[at].is_removed
 
-  claim live(records) == live(records[..at]) + [records[at].line] + live(records[at + 1..])
+  claim live(records) == live(records[..at]) + [records[at].field] + live(records[at + 1..])
 }
 
 proof fn first_is_set(earlier: [Line], first: Line, later: [Line], name: [u8], value: [u8]) {
-  require first.is_named(name), every line in earlier { not line.is_named(name) }
+  require first.is_named(name), every field in earlier { not field.is_named(name) }
 
   claim with_only_value(earlier + [first] + later, name, value)
     == earlier + [Line { name: first.name, value }] + without_name(later, name)
@@ -84,7 +84,7 @@ pub proof fn name_is_set(
   require is_first(first, before, name, 0)
   require are_removed_between(before, without_repeats, name, first + 1, before.size)
   require after == without_repeats.with_item_at(first, Record {
-    line: Line { name: before[first].line.name, value },
+    field: Line { name: before[first].field.name, value },
   })
 
   claim live(after) == with_only_value(live(before), name, value)
@@ -94,27 +94,27 @@ pub proof fn name_is_set(
   prove every at in 0..first { after[at] == before[at] }
   none_is_named(before[..first], name)
   name_is_removed(before[first + 1..], after[first + 1..], name)
-  first_is_set(live(before[..first]), before[first].line, live(before[first + 1..]), name, value)
+  first_is_set(live(before[..first]), before[first].field, live(before[first + 1..]), name, value)
 }
 
-proof fn removal_spares(lines: [Line], name: [u8], other: [u8]) {
+proof fn removal_spares(fields: [Line], name: [u8], other: [u8]) {
   require key(name) != key(other)
 
-  claim with_name(without_name(lines, name), other) == with_name(lines, other)
+  claim with_name(without_name(fields, name), other) == with_name(fields, other)
 
-  if lines.size > 0 { removal_spares(lines[..lines.size - 1], name, other) }
+  if fields.size > 0 { removal_spares(fields[..fields.size - 1], name, other) }
 }
 
-pub proof fn changes_spare(lines: [Line], name: [u8], value: [u8], other: [u8]) {
+pub proof fn changes_spare(fields: [Line], name: [u8], value: [u8], other: [u8]) {
   require max(name.size, value.size) <= Size.max_items(), not name.equals_no_case_ascii(other)
 
-  claim with_name(lines + [Line { name, value }], other) == with_name(lines, other)
-  claim with_name(without_name(lines, name), other) == with_name(lines, other)
-  claim with_name(with_only_value(lines, name, value), other) == with_name(lines, other)
+  claim with_name(fields + [Line { name, value }], other) == with_name(fields, other)
+  claim with_name(without_name(fields, name), other) == with_name(fields, other)
+  claim with_name(with_only_value(fields, name, value), other) == with_name(fields, other)
 
-  if lines.find_where(line => line.is_named(name)) is some(first) {
-    removal_spares(lines[first + 1..], name, other)
-    prove lines == lines[..first] + [lines[first]] + lines[first + 1..]
+  if fields.find_where(field => field.is_named(name)) is some(first) {
+    removal_spares(fields[first + 1..], name, other)
+    prove fields == fields[..first] + [fields[first]] + fields[first + 1..]
   }
 }
 

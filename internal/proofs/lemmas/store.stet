@@ -7,12 +7,12 @@ pub proof fn Store.entry_is_exact(self, at: Int) {
   require 0 <= at < @entries.size, @entries[at].name_size != oversized
 
   spec entry = @entries[at]
-  spec line = @records[at].line
+  spec field = @records[at].field
 
   claim entry.start + buffer.window <= @buffer.bytes.size
-  claim line.name.size == entry.name_size and appears_at(@buffer.bytes, line.name, entry.start)
-  claim line.value.size == entry.value_size
-    and appears_at(@buffer.bytes, line.value, entry.start + entry.name_size)
+  claim field.name.size == entry.name_size and appears_at(@buffer.bytes, field.name, entry.start)
+  claim field.value.size == entry.value_size
+    and appears_at(@buffer.bytes, field.value, entry.start + entry.name_size)
 }
 
 proof fn Store.tags_match(self, name: [u8]) {
@@ -21,7 +21,7 @@ proof fn Store.tags_match(self, name: [u8]) {
   claim every at in 0..@entries.size {
     if @records[at].is_named(name) { @tags[at] == names.tag(name) }
   } by {
-    names.case_is_ignored(@records[at].line.name, name)
+    names.case_is_ignored(@records[at].field.name, name)
   }
 }
 

@@ -4,15 +4,15 @@ part of map_harms
 
 import ../model { Line }
 
-proof fn each_field_is_one_line(lines: [Line]) {
-  require every line in lines { line.is_writable() }
+proof fn each_field_is_one_line(fields: [Line]) {
+  require every field in fields { field.is_writable() }
 
-  claim has_lines(model.written(lines), lines.size)
+  claim has_lines(model.written(fields), fields.size)
 
-  if lines.last() is some(last) {
-    each_field_is_one_line(lines[..lines.size - 1])
+  if fields.last() is some(last) {
+    each_field_is_one_line(fields[..fields.size - 1])
     prove has_lines(last.name, 0) and has_lines(last.value, 0)
     prove has_lines(last.written(), 1)
-    prove model.written(lines) == model.written(lines[..lines.size - 1]) + last.written()
+    prove model.written(fields) == model.written(fields[..fields.size - 1]) + last.written()
   }
 }
