@@ -3,31 +3,19 @@
 // A removed field's bytes stay where they are until the next sweep, so that removing one doesn't
 // move the rest.
 
-part proofs/lemmas/store
+part entries, scan, proofs/lemmas/store
 
-import masks
 import ./buffer { Buffer, max_ordinary_value }
 import ./names
 import ./proofs/model { Line, Record, is_first, live }
 
-// Up to this many fields can be scanned, which is more than almost any honest message has.
-pub const max_scanned = 48
-
-// Where a field is in the buffer. Its value comes straight after its name.
-data Span { start: Size, name_size: Size, value_size: Size }
-
-// A Span in a third of the memory. The name of a removed field can still be read.
-pub data Entry { start: u32, value_size: u16, name_size: u8, is_removed: Bool = false }
-
-// What an Entry and a Span take in memory.
-const entry_bytes = 8
-const span_bytes = 24
-
-// An Entry has this for its name's size if its Span doesn't fit in it.
-const oversized: u8 = 0xff
-
 // Leftovers of up to this many bytes aren't worth a sweep.
 const ignored_waste = 4096
+
+// Most messages have no more fields than this, so their entries take one allocation.
+const usual_field_count = 24
+
+const entries_per_cache_line = 64 / entry_bytes
 
 // A field's position is its place in `entries`, and in `oversized_spans` if it needs that.
 pub type Store {
@@ -66,14 +54,6 @@ pub type Store {
       )
     }
   }
-
-spec fn span_at(entries: [Entry], oversized_spans: [Span], at: Int) -> Span {
-  require 0 <= at < entries.size
-
-  entry = entries[at]
-  if entry.name_size == oversized and at < oversized_spans.size { return oversized_spans[at] }
-  Span { start: entry.start, name_size: entry.name_size, value_size: entry.value_size }
-}
 
 spec fn Span.end(self) -> Int { @start + @name_size + @value_size }
 
@@ -130,26 +110,15 @@ pub inline fn Store.value(self, position: Int) -> [u8] {
   @buffer.bytes[start..start + entry.value_size]
 }
 
+// This is true of a removed field too.
+pub inline fn Store.has_name(self, position: Int, name: [u8]) -> Bool {
+  claim 0 <= position < @records.size and result == @records[position].field.is_named(name)
+
+  names.are_same(name, @name(position))
+}
+
 inline fn Store.span(self, position: Int) -> Span {
   span_for(@oversized_spans, position, @entries[position])
-}
-
-// Undoes `entry_for`.
-inline fn span_for(oversized_spans: List<Span>, position: Int, entry: Entry) -> Span {
-  if entry.name_size == oversized { return oversized_spans[position] }
-
-  Span { start: entry.start, name_size: entry.name_size, value_size: entry.value_size }
-}
-
-// Returns the entry to keep at this position.
-inline fn entry_for(edit oversized_spans: List<Span>, position: Size, span: Span) -> Entry {
-  if span.start > 0xffff_ffff or span.name_size >= oversized or span.value_size > 0xffff {
-    oversized_spans.grow_to(position + 1, span)
-    oversized_spans[position] = span
-    return Entry { start: 0, value_size: 0, name_size: oversized }
-  }
-
-  Entry { start: u32(span.start), value_size: u16(span.value_size), name_size: u8(span.name_size) }
 }
 
 // Says whether `push_quickly` can add a field of these sizes.
@@ -180,7 +149,7 @@ pub inline fn Store.push(edit self, name: [u8], value: [u8]) {
 
   position = @entries.size
   span = Span { start: @buffer.size, name_size: name.size, value_size: value.size }
-  if position == 0 { @entries.reserve(24) }
+  if position == 0 { @entries.reserve(usual_field_count) }
   if position < max_scanned { @tags[position] = names.tag(name) }
   @buffer.add(name, value)
   @entries.push(entry_for(edit @oversized_spans, position, span))
@@ -190,107 +159,6 @@ pub inline fn Store.push(edit self, name: [u8], value: [u8]) {
   }
 
   prove span_at(@entries, @oversized_spans, position) == span
-}
-
-// Returns the position of the first field with this name. It compares all the tags at once, and
-// then only the names whose tags match.
-pub inline fn Store.scan(self, name: [u8]) -> Size? {
-  require @entries.size <= max_scanned
-
-  claim is_first(result, @records, name, 0)
-
-  proof @tags_match(name)
-  @first_named(name, @tagged(names.tag(name)))
-}
-
-// Returns the position of the next field that has the same name as this one.
-pub inline fn Store.scan_after(self, position: Size) -> Size? {
-  require position < @entries.size <= max_scanned
-
-  claim is_first(result, @records, @records[position].field.name, position + 1)
-
-  later = @tagged(@tags[position]) & (~u64(1) <<% position)
-  proof @tags_match(@records[position].field.name)
-  proof later_bits(@tagged(@tags[position]), position)
-  if later == 0 { none } else { @search(@name(position), later) }
-}
-
-// Says whether `found` is the first of these positions that has this name.
-spec fn Store.is_first_among(self, found: Size?, name: [u8], positions: u64) -> Bool {
-  end = found else @records.size
-  (found is none
-      or (end < @records.size and has_bit(positions, end) and @records[end].is_named(name)))
-    and every at in 0..end {
-      not has_bit(positions, at) or not @records[at].is_named(name)
-    }
-}
-
-// The first of these positions is nearly always the one, so the loop is kept out of the way.
-inline fn Store.first_named(self, name: [u8], positions: u64) -> Size? {
-  proved require every at in @records.size..64 { not has_bit(positions, at) }
-  claim @is_first_among(result, name, positions)
-
-  if positions == 0 { return none }
-  position = masks.first_set_bit(positions)
-  if @is_named(position, name) {
-    position
-  } else {
-    @search(name, masks.clear_first_set_bit(positions))
-  }
-}
-
-inline fn Store.is_named(self, position: Int, name: [u8]) -> Bool {
-  claim 0 <= position < @records.size and result == @records[position].is_named(name)
-
-  not @is_removed(position) and @has_name(position, name)
-}
-
-// This is true of a removed field too.
-pub inline fn Store.has_name(self, position: Int, name: [u8]) -> Bool {
-  claim 0 <= position < @records.size and result == @records[position].field.is_named(name)
-
-  names.are_same(name, @name(position))
-}
-
-fn Store.search(self, name: [u8], positions: u64) -> Size? {
-  proved require every at in @records.size..64 { not has_bit(positions, at) }
-  claim @is_first_among(result, name, positions)
-  claim names.are_same.calls.size <= max(@records.size - masks.first_set_bit(positions), 0)
-  claim never panics
-
-  var candidates = positions
-  spec var done = 0
-  while candidates != 0 {
-    invariant 0 <= done <= @records.size
-    invariant names.are_same.calls.size <= max(done - masks.first_set_bit(positions), 0)
-    invariant every at in 0..64 {
-      has_bit(candidates, at) == (at >= done and has_bit(positions, at))
-    }
-
-    invariant every at in 0..done {
-      not has_bit(positions, at) or not @records[at].is_named(name)
-    }
-
-    position = masks.first_set_bit(candidates)
-    if @is_named(position, name) { return position }
-    candidates = masks.clear_first_set_bit(candidates)
-    spec done = position + 1
-  }
-
-  none
-}
-
-// Returns a bit for each position that has this tag.
-inline fn Store.tagged(self, tag: u8) -> u64 {
-  require @entries.size <= max_scanned
-
-  claim every at in 0..64 {
-    has_bit(result, at) == (at < @entries.size and @tags[at] == tag)
-  }
-
-  early = masks.bitmask_x32(k => @tags[k] == tag)
-  late = masks.bitmask_x16(k => @tags[32 + k] == tag)
-  (u64(early) | (u64(late) << 32)) & ((u64(1) << @entries.size) - 1)
 }
 
 // Gives a field a new value. Its position stays the same, but its bytes usually move to the end of
@@ -428,8 +296,11 @@ pub fn Store.clear(edit self) {
 
   @removed_count = 0
   @buffer.clear()
+
+  // A server has too many maps for the cache, and the next message is about to write its entries.
+  // Two cache lines hold the first sixteen.
   @entries.prefetch(0)
-  @entries.prefetch(8)
+  @entries.prefetch(entries_per_cache_line)
   @entries.clear()
   @oversized_spans.clear()
   @wasted_bytes = 0
