@@ -15,6 +15,13 @@ const span_bytes = 24
 // An Entry has this for its name's size if its Span doesn't fit in it.
 const oversized: u8 = 0xff
 
+inline fn Entry.is_oversized(self) -> Bool { @name_size == oversized }
+
+// This means nothing for an entry that's oversized.
+inline fn Entry.span(self) -> Span {
+  Span { start: @start, name_size: @name_size, value_size: @value_size }
+}
+
 // Returns the entry to keep at this position.
 inline fn entry_for(edit oversized_spans: List<Span>, position: Size, span: Span) -> Entry {
   if span.start > 0xffff_ffff or span.name_size >= oversized or span.value_size > 0xffff {
@@ -28,9 +35,7 @@ inline fn entry_for(edit oversized_spans: List<Span>, position: Size, span: Span
 
 // Undoes `entry_for`.
 inline fn span_for(oversized_spans: List<Span>, position: Int, entry: Entry) -> Span {
-  if entry.name_size == oversized { return oversized_spans[position] }
-
-  Span { start: entry.start, name_size: entry.name_size, value_size: entry.value_size }
+  if entry.is_oversized() { oversized_spans[position] } else { entry.span() }
 }
 
 // What `span_for` has to return. The claims use their own copy, so that a slip can't change both.
