@@ -7,6 +7,11 @@ import masks
 // Up to this many fields can be scanned, which is more than almost any honest message has.
 pub const max_scanned = 48
 
+// Records the tag of a field that has been given this position, if a scan could reach it there.
+inline fn keep_tag(edit tags: [u8], position: Size, name: [u8]) {
+  if position < max_scanned { tags[position] = names.tag(name) }
+}
+
 // Returns the position of the first field with this name. It compares all the tags at once, and
 // then only the names whose tags match.
 pub inline fn Store.scan(self, name: [u8]) -> Size? {

@@ -136,7 +136,7 @@ pub inline fn Store.push_quickly(edit self, name: [u8], value: [u8]) {
   claim @records == old @records + [Record { field: Line { name, value } }]
 
   entry = Entry { start: u32(@buffer.size), value_size: u16(value.size), name_size: u8(name.size) }
-  @tags[@entries.size] = names.tag(name)
+  keep_tag(edit @tags, @entries.size, name)
   @entries.push(entry)
   @buffer.add_ordinary(name, value)
   @records = proof_only(@records + [Record { field: Line { name, value } }])
@@ -151,7 +151,7 @@ pub inline fn Store.push(edit self, name: [u8], value: [u8]) {
   position = @entries.size
   span = Span { start: @buffer.size, name_size: name.size, value_size: value.size }
   if position == 0 { @entries.reserve(usual_field_count) }
-  if position < max_scanned { @tags[position] = names.tag(name) }
+  keep_tag(edit @tags, position, name)
   @buffer.add(name, value)
   @entries.push(entry_for(edit @oversized_spans, position, span))
   @records = proof_only(@records + [Record { field: Line { name, value } }])
@@ -274,7 +274,9 @@ pub fn Store.renumber(edit self) {
     }
 
     if @is_removed(position) { continue }
-    if entries.size < max_scanned { tags[entries.size] = names.tag(@name(position)) }
+
+    // Testing this first saves fetching the rest of a long list's names.
+    if entries.size < max_scanned { keep_tag(edit tags, entries.size, @name(position)) }
     entries.push(entry_for(edit oversized_spans, entries.size, @span(position)))
     spec kept = kept + [@records[position]]
     spec sources = sources + [position]
