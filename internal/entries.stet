@@ -3,7 +3,7 @@
 part of store
 
 // Where a field is in the buffer. Its value comes straight after its name.
-data Span { start: Size, name_size: Size, value_size: Size }
+pub data Span { start: Size, name_size: Size, value_size: Size }
 
 // A Span in a third of the memory. The name of a removed field can still be read.
 pub data Entry { start: u32, value_size: u16, name_size: u8, is_removed: Bool = false }
@@ -17,9 +17,17 @@ const oversized: u8 = 0xff
 
 inline fn Entry.is_oversized(self) -> Bool { @name_size == oversized }
 
-// This means nothing for an entry that's oversized.
+// This isn't where an oversized entry's field is.
 inline fn Entry.span(self) -> Span {
   Span { start: @start, name_size: @name_size, value_size: @value_size }
+}
+
+// Returns where a field of ordinary sizes is, or none for any other. An oversized entry needs no
+// test of its own, since `oversized` is too large for an ordinary name.
+pub inline fn Entry.ordinary_span(self) -> Span? {
+  claim if result is some(span) { not @is_oversized() and span == @span() }
+
+  if buffer.is_ordinary(@name_size, @value_size) { @span() } else { none }
 }
 
 // Returns the entry to keep at this position.

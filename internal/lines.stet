@@ -3,7 +3,7 @@
 import masks
 import ./buffer { max_ordinary_name, max_ordinary_value, window }
 import ./proofs/model { Line, is_writable_name, is_writable_value, live, written }
-import ./store { Store }
+import ./store { Span, Store }
 
 const name_bytes = ascii_set_where(byte => '!' <= byte <= '~' and byte != ':')
 const line_enders = ascii_set("\r\n\0")
@@ -48,6 +48,9 @@ pub simd fn write(edit out: List<u8>, store: Store) -> Bool {
 
   out.reserve(end - at)
   out.grow_to(min(end, at + growth), 0)
+
+  // This takes the buffer and the entries once. Asking the store for each field would load them
+  // again after every line, which takes about 6% more instructions.
   bytes = store.buffer.bytes[..]
   var lowest = [u8(0xff); 32], faults: u64 = 0
   for position, entry in store.entries {
@@ -64,9 +67,7 @@ pub simd fn write(edit out: List<u8>, store: Store) -> Bool {
     prove written(live(store.records[..position + 1]))
       == written(live(store.records[..position]))
         + if entry.is_removed { [] } else { given.written() }
-    name_size = Int(entry.name_size)
-    value_size = Int(entry.value_size)
-    if not buffer.is_ordinary(name_size, value_size) {
+    Span { start, name_size, value_size } = entry.ordinary_span() else {
       if entry.is_removed { continue }
       name = store.name(position)
       value = store.value(position)
@@ -79,7 +80,7 @@ pub simd fn write(edit out: List<u8>, store: Store) -> Bool {
 
     // A whole window is copied, so that nothing depends on the sizes. What isn't wanted, including
     // all of a removed field, is written over by the next line.
-    field = bytes[entry.start..Int(entry.start) + window]
+    field = bytes[start..start + window]
     proof store.entry_is_exact(position)
     prove field[..name_size] == given.name
       and field[name_size..name_size + value_size] == given.value
