@@ -1,6 +1,6 @@
 // Writes a field as lines that keep within a width, where its value has spaces to fold at.
 
-import ./proofs/fold_rules { folded_field, folded_text, is_place, line_size }
+import ./proofs/fold_rules { folded_field, folded_text, is_place, line_size, moves_first_word }
 import ./proofs/model { Line }
 
 // Mail allows a line this many bytes, and then its CR LF.
@@ -14,71 +14,94 @@ pub fn write(edit out: List<u8>, name: [u8], value: [u8], width: Int) {
   claim never panics
   claim terminates
 
-  var rest = value, room = width - name.size - ": ".size
-  var end = line_end(rest, room)
-  out.extend(name)
-  if should_fold_at_colon(name, value[..end], width) {
-    out.extend(":\r\n ")
-    room = width - " ".size
-    end = line_end(rest, room)
-  } else {
-    out.extend(": ")
-  }
-
+  var rest = value, room = width - write_name(edit out, name, value, width)
   loop {
-    invariant end == line_size(rest, room)
     invariant out + folded_text(rest, room, width)
       == old out + folded_field(Line { name, value }, width)
     decreases rest.size
 
+    end = line_end(rest, room)
     out.extend(rest[..end])
     out.extend("\r\n")
     if end == rest.size { return }
     rest = rest[end..]
     room = width
-    end = line_end(rest, room)
   }
 }
 
-// Says whether a name and the text that would share its line are too long for mail together, but
-// not apart. As at any fold, a word has to come straight after the space.
-inline fn should_fold_at_colon(name: [u8], text: [u8], width: Int) -> Bool {
-  name.size + ": ".size + text.size > max(width, max_mail_line)
-    and name.size + ":".size <= max_mail_line
-    and " ".size + text.size <= max_mail_line
-    and text.size > 0
-    and text[0] is not ' ' | '\t'
+// Adds all that comes before a field's value, and returns how much of that is on the value's line.
+inline fn write_name(edit out: List<u8>, name: [u8], value: [u8], width: Int) -> Int {
+  out.extend(name)
+  if should_fold_at_colon(name, value, width) {
+    out.extend(":\r\n ")
+    " ".size
+  } else {
+    out.extend(": ")
+    name.size + ": ".size
+  }
+}
+
+// Says whether a name and its value's first word are too long for mail together, but not apart. As
+// at any fold, a word has to come straight after the space.
+inline fn should_fold_at_colon(name: [u8], value: [u8], width: Int) -> Bool {
+  require width >= 0
+
+  claim result == moves_first_word(Line { name, value }, width)
+
+  room_beside = max(width, max_mail_line) - name.size - ": ".size
+  room_below = max_mail_line - " ".size
+  if value.size <= max(room_beside, 0) or name.size + ":".size > max_mail_line { return false }
+
+  // The word has to end between the two rooms. That's only a few bytes, so they're tried first.
+  (value.size <= room_below or has_place(value, room_beside + 1, room_below + 1))
+    and not has_place(value, 0, room_beside + 1)
+    and not is_blank(value[0])
+}
+
+// Says whether there's a place to fold from `start` up to `end`. It skips to the first space, so
+// that a long word isn't gone through a byte at a time both here and in `line_end`.
+fn has_place(text: [u8], start: Size, end: Size) -> Bool {
+  claim result == any at in start..end { is_place(text, at) }
+
+  start < end and next_place(text, start + text[start..end].find_or_end(' '), end) is not none
 }
 
 // Returns how much of this text goes on a line that has room for so many bytes. A long name can
 // make that less than 0.
 //
 // What the search backward passes over has no place to fold, so the next line takes all of it. No
-// byte is searched more than twice, whatever the width, apart from a first word that's moved.
+// byte is searched more than twice here, whatever the width.
 fn line_end(text: [u8], room: Int) -> Size {
   claim result == line_size(text, room)
 
   if text.size <= room { return text.size }
 
   first_too_far = max(room + 1, 0)
-  for at in reverse 0..first_too_far {
+  for at in reverse 1..min(first_too_far, text.size - 1) {
     if can_fold_at(text, at) { return at }
   }
 
-  for at in first_too_far..text.size {
+  next_place(text, first_too_far, text.size) else text.size
+}
+
+// Returns the first place to fold from `start` up to `end`.
+inline fn next_place(text: [u8], start: Size, end: Size) -> Size? {
+  for at in max(start, 1)..min(end, text.size - 1) {
     if can_fold_at(text, at) { return at }
   }
 
-  text.size
+  none
 }
 
 // The space has to be alone between two words. A reader turns a fold and all the blanks around it
 // into one space, and some take a line of blanks for the end of the headers.
 inline fn can_fold_at(text: [u8], at: Int) -> Bool {
+  require 0 < at < text.size - 1
+
   claim result == is_place(text, at)
 
-  0 < at < text.size - 1
-    and text[at] == ' '
-    and text[at - 1] is not ' ' | '\t'
-    and text[at + 1] is not ' ' | '\t'
+  text[at] == ' ' and not is_blank(text[at - 1]) and not is_blank(text[at + 1])
 }
+
+// The reader has a set for this, but two comparisons are faster here.
+inline fn is_blank(byte: u8) -> Bool { byte is ' ' | '\t' }
