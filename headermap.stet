@@ -9,7 +9,7 @@ pub module
 part iterators, reader, writer, internal/upkeep
 part internal/proofs/map_rules, internal/proofs/reader_rules
 part internal/proofs/lemmas/map, internal/proofs/lemmas/reader
-part internal/proofs/lemmas/reader_folds
+part internal/proofs/lemmas/read_back
 
 import ./index { Index, is_sized_for, max_positions }
 import ./internal/names

@@ -3,7 +3,8 @@
 
 import ../../headermap { HeaderMap, Limit, ReadOptions, Reader, Reading, Refusal, max_fields }
 
-// What a caller knows after some pieces. `size` adds up the bytes that belonged to the block.
+// What a caller knows after some pieces. `done` holds how many of all their bytes belonged to the
+// block.
 type Outcome = unfinished | done(Int) | refused(Refusal)
 
 // Nobody can change what a block means by where they cut it.
@@ -65,38 +66,15 @@ spec fn shows(outcome: Outcome, reading: Reading) -> Bool {
   }
 }
 
-// Whatever was read can be written, and the next hop reads the same fields from that, whether or
-// not it allows folds.
+// Whatever was read can be written, and the next hop reads the same fields from that. It only has
+// to allow folds if they were written with a width.
 pub fn fields_read_back(
   options: ReadOptions,
   input: [u8],
+  width: Limit?,
   next_hop: ReadOptions,
 ) -> ProofOnly<Bool> {
-  claim result
-
-  var reader = Reader.new(options), map = HeaderMap.new()
-  proof Reading { options }.reads_clean_fields(input, max_fields)
-  _ = reader.read(input, edit map) catch _ { return proof_only(true) }
-
-  var out = List<u8>()
-  map.write_to(edit out) catch _ { return proof_only(false) }
-  out.extend("\r\n")
-  if out.size > next_hop.max_bytes or map.size() > next_hop.max_fields { return proof_only(true) }
-
-  var next_reader = Reader.new(next_hop), next_map = HeaderMap.new()
-  proof Reading { options: next_hop }.reads_block(map.contents(), max_fields)
-  progress = next_reader.read(out, edit next_map) catch _ { return proof_only(false) }
-  proof_only(progress == :done(out.size) and next_map.contents() == map.contents())
-}
-
-// No width changes a value that was read, for a next hop that allows folds.
-pub fn folded_fields_read_back(
-  options: ReadOptions,
-  input: [u8],
-  width: Limit,
-  next_hop: ReadOptions,
-) -> ProofOnly<Bool> {
-  require next_hop.allows_folds
+  require width is none or next_hop.allows_folds
 
   claim result
 
@@ -105,12 +83,22 @@ pub fn folded_fields_read_back(
   _ = reader.read(input, edit map) catch _ { return proof_only(true) }
 
   var out = List<u8>()
-  map.write_folded_to(edit out, width) catch _ { return proof_only(false) }
+  if width is some(limit) {
+    map.write_folded_to(edit out, limit) catch _ { return proof_only(false) }
+  } else {
+    map.write_to(edit out) catch _ { return proof_only(false) }
+  }
+
   out.extend("\r\n")
   if out.size > next_hop.max_bytes or map.size() > next_hop.max_fields { return proof_only(true) }
 
   var next_reader = Reader.new(next_hop), next_map = HeaderMap.new()
-  proof Reading { options: next_hop }.reads_folded_block(map.contents(), width, max_fields)
+  proof if width is some(limit) {
+    Reading { options: next_hop }.reads_folded_block(map.contents(), limit, max_fields)
+  } else {
+    Reading { options: next_hop }.reads_block(map.contents(), max_fields)
+  }
+
   progress = next_reader.read(out, edit next_map) catch _ { return proof_only(false) }
   proof_only(progress == :done(out.size) and next_map.contents() == map.contents())
 }

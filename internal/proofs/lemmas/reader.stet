@@ -59,53 +59,3 @@ pub proof fn Reading.reads_clean_fields(self, bytes: [u8], room: Int) {
     }
   }
 }
-
-proof fn Reading.reads_field(self, field: Line, room: Int) {
-  require is_clean(field), field.written().size <= Size.max_items()
-  require @status is :open, @unfinished.size == 0
-  require @taken + field.written().size <= @options.max_bytes, @fields.size < @options.max_fields
-
-  claim @after(field.written(), room) == Reading {
-    ..self,
-    taken: @taken + field.written().size,
-    fields: @fields + [field],
-    line_number: @line_number + 1,
-  }
-
-  text = field.name + ": ".bytes + field.value
-  line = text + ['\r']
-  @waits_for_lf(line, room)
-  prove trimmed([' '] + field.value) == field.value
-  prove status_after(line, @options, @fields.size, room) is :open
-  prove with_line(@fields, line) == @fields + [field]
-}
-
-proof fn Reading.reads_fields(self, fields: [Line], room: Int) {
-  require self == Reading { options: @options }, every field in fields { is_clean(field) }
-  require written(fields).size <= min(@options.max_bytes, Size.max_items())
-  require fields.size <= @options.max_fields
-
-  claim @after(written(fields), room)
-    == Reading { ..self, taken: written(fields).size, fields, line_number: fields.size + 1 }
-
-  if fields.last() is some(last) {
-    earlier = fields[..fields.size - 1]
-    @reads_fields(earlier, room)
-    @after(written(earlier), room).reads_field(last, room)
-    @ignores_cut(written(earlier), last.written(), room)
-  }
-}
-
-pub proof fn Reading.reads_block(self, fields: [Line], room: Int) {
-  spec block = written(fields) + "\r\n".bytes
-  spec end = @after(block, room)
-
-  require self == Reading { options: @options }, every field in fields { is_clean(field) }
-  require block.size <= min(@options.max_bytes, Size.max_items())
-  require fields.size <= min(@options.max_fields, room)
-
-  claim end.is_accepted() and end.fields == fields and end.taken == block.size
-
-  @reads_fields(fields, room)
-  prove block[..block.size - 1] == written(fields) + ['\r']
-}

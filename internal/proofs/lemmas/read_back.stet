@@ -1,4 +1,4 @@
-// Lemmas that take the plain reader over fields that were written with a width.
+// Lemmas that take the plain reader over fields that were written, with or without a width.
 
 part of headermap
 
@@ -7,6 +7,26 @@ import ../fold_rules { folded_field, folded_text, line_size, moves_first_word }
 // Says whether the reader is at the start of a line, and has just these fields.
 spec fn Reading.is_between_lines(self, fields: [Line], taken: Int) -> Bool {
   @status is :open and @unfinished.size == 0 and @fields == fields and @taken == taken
+}
+
+proof fn Reading.reads_field(self, field: Line, room: Int) {
+  require is_clean(field), field.written().size <= Size.max_items()
+  require @status is :open, @unfinished.size == 0
+  require @taken + field.written().size <= @options.max_bytes, @fields.size < @options.max_fields
+
+  claim @after(field.written(), room) == Reading {
+    ..self,
+    taken: @taken + field.written().size,
+    fields: @fields + [field],
+    line_number: @line_number + 1,
+  }
+
+  text = field.name + ": ".bytes + field.value
+  line = text + ['\r']
+  @waits_for_lf(line, room)
+  prove trimmed([' '] + field.value) == field.value
+  prove status_after(line, @options, @fields.size, room) is :open
+  prove with_line(@fields, line) == @fields + [field]
 }
 
 // Says whether this is what's left of a clean value, from a place to fold on.
@@ -83,6 +103,8 @@ proof fn Reading.reads_lone_name(self, name: [u8], room: Int) {
   @waits_for_lf(line, room)
 }
 
+// This is `reads_fold` for a value that's still empty. One lemma for both was only proved on some
+// runs.
 proof fn Reading.reads_first_words(self, earlier: [Line], field: Line, room: Int) {
   spec bytes = [' '] + field.value + "\r\n".bytes
 
@@ -113,29 +135,6 @@ proof fn Reading.reads_field_below(self, field: Line, room: Int) {
   @ignores_cut(above, text + "\r\n".bytes, room)
 }
 
-proof fn Reading.reads_moved_value(self, field: Line, width: Int, room: Int) {
-  spec bytes = field.name + ":\r\n ".bytes + folded_text(field.value, width - 1, width)
-
-  require @options.allows_folds, @is_between_lines(@fields, @taken)
-  require is_clean(field), field.value.size > 0, @fields.size < @options.max_fields
-  require @taken + bytes.size <= @options.max_bytes, bytes.size <= Size.max_items()
-
-  claim @after(bytes, room).is_between_lines(@fields + [field], @taken + bytes.size)
-
-  size = line_size(field.value, width - 1)
-  if size == field.value.size {
-    @reads_field_below(field, room)
-  } else {
-    first = Line { name: field.name, value: field.value[..size] }
-    rest = field.value[size..]
-
-    // The name and the first line of the value are a field, which the other lines then continue.
-    @reads_field_below(first, room)
-    @after(written_below(first), room).reads_folds(@fields, first, rest, width, room)
-    @ignores_cut(written_below(first), folded_text(rest, width, width), room)
-  }
-}
-
 proof fn Reading.reads_folded_field(self, field: Line, width: Int, room: Int) {
   spec bytes = folded_field(field, width)
 
@@ -145,24 +144,32 @@ proof fn Reading.reads_folded_field(self, field: Line, width: Int, room: Int) {
 
   claim @after(bytes, room).is_between_lines(@fields + [field], @taken + bytes.size)
 
-  size = line_size(field.value, width - field.name.size - 2)
-  if moves_first_word(field, width) {
-    @reads_moved_value(field, width, room)
-  } else if size == field.value.size {
-    @reads_field(field, room)
-  } else {
-    first = Line { name: field.name, value: field.value[..size] }
+  is_moved = moves_first_word(field, width)
+  size = line_size(field.value, width - if is_moved { 1 } else { field.name.size + 2 })
+
+  // The name and the first line of the value are a field, which any other lines then continue.
+  first = Line { name: field.name, value: field.value[..size] }
+  start = if is_moved { written_below(first) } else { first.written() }
+  if is_moved { @reads_field_below(first, room) } else { @reads_field(first, room) }
+  if size < field.value.size {
     rest = field.value[size..]
-    @reads_field(first, room)
-    @after(first.written(), room).reads_folds(@fields, first, rest, width, room)
-    @ignores_cut(first.written(), folded_text(rest, width, width), room)
+    prove bytes == start + folded_text(rest, width, width)
+    @after(start, room).reads_folds(@fields, first, rest, width, room)
+    @ignores_cut(start, folded_text(rest, width, width), room)
+  } else {
+    prove bytes == start and first == field
   }
 }
 
-proof fn Reading.reads_folded_fields(self, fields: [Line], width: Int, room: Int) {
-  spec bytes = folded(fields, width)
+// What `write_folded_to` adds if there's a width, and what `write_to` adds if there's none.
+spec fn output_of(fields: [Line], width: Int?) -> List<u8> {
+  if width is some(limit) { folded(fields, limit) } else { written(fields) }
+}
 
-  require self == Reading { options: @options }, @options.allows_folds
+proof fn Reading.reads_fields(self, fields: [Line], width: Int?, room: Int) {
+  spec bytes = output_of(fields, width)
+
+  require self == Reading { options: @options }, width is none or @options.allows_folds
   require every field in fields { is_clean(field) }
   require bytes.size <= min(@options.max_bytes, Size.max_items()),
     fields.size <= @options.max_fields
@@ -171,10 +178,31 @@ proof fn Reading.reads_folded_fields(self, fields: [Line], width: Int, room: Int
 
   if fields.last() is some(last) {
     earlier = fields[..fields.size - 1]
-    @reads_folded_fields(earlier, width, room)
-    @after(folded(earlier, width), room).reads_folded_field(last, width, room)
-    @ignores_cut(folded(earlier, width), folded_field(last, width), room)
+    done = output_of(earlier, width)
+    @reads_fields(earlier, width, room)
+    if width is some(limit) {
+      @after(done, room).reads_folded_field(last, limit, room)
+      @ignores_cut(done, folded_field(last, limit), room)
+    } else {
+      @after(done, room).reads_field(last, room)
+      @ignores_cut(done, last.written(), room)
+    }
   }
+}
+
+// This and `reads_folded_block` are both public, so each keeps its own statement.
+pub proof fn Reading.reads_block(self, fields: [Line], room: Int) {
+  spec block = written(fields) + "\r\n".bytes
+  spec end = @after(block, room)
+
+  require self == Reading { options: @options }, every field in fields { is_clean(field) }
+  require block.size <= min(@options.max_bytes, Size.max_items())
+  require fields.size <= min(@options.max_fields, room)
+
+  claim end.is_accepted() and end.fields == fields and end.taken == block.size
+
+  @reads_fields(fields, none, room)
+  prove block[..block.size - 1] == written(fields) + ['\r']
 }
 
 pub proof fn Reading.reads_folded_block(self, fields: [Line], width: Int, room: Int) {
@@ -188,5 +216,5 @@ pub proof fn Reading.reads_folded_block(self, fields: [Line], width: Int, room: 
 
   claim end.is_accepted() and end.fields == fields and end.taken == block.size
 
-  @reads_folded_fields(fields, width, room)
+  @reads_fields(fields, width, room)
 }
