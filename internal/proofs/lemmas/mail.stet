@@ -2,9 +2,7 @@
 
 part of mail_harms
 
-import ../fold_rules {
-  folded, folded_field, folded_text, is_in_word, is_place, line_size, moves_first_word,
-}
+import ../fold_rules { folded, folded_field, folded_text, is_place, line_size, moves_first_word }
 import ../model { is_writable_value }
 
 spec fn has_place_near(text: [u8], start: Int) -> Bool {
@@ -19,10 +17,6 @@ spec fn has_short_words(text: [u8], first: Int) -> Bool {
 // The name fits on a line with its colon, and each word fits on one with its space.
 spec fn has_short_parts(field: Line) -> Bool {
   field.name.size <= 997 and has_short_words(field.value, 0)
-}
-
-spec fn has_words_at_ends(text: [u8]) -> Bool {
-  text.size == 0 or (is_in_word(text[0]) and is_in_word(text[text.size - 1]))
 }
 
 // Each part of a value came on a legal line, and the space that joins two parts is a place to fold.
@@ -53,15 +47,15 @@ proof fn text_is_added(done: [u8], text: [u8]) {
   if text.size > 0 { text_is_added(done, text[..text.size - 1]) }
 }
 
-// Says whether these are whole lines, and all legal.
-spec fn are_legal_lines(bytes: [u8]) -> Bool {
+// Says whether a new line could start here. `has_legal_lines` also allows an unfinished last line.
+spec fn is_legal_and_complete(bytes: [u8]) -> Bool {
   has_legal_lines(bytes) and last_line_size(bytes) == 0
 }
 
 proof fn line_is_added(done: [u8], text: [u8]) {
-  require are_legal_lines(done), text.size <= 998, every byte in text { byte != '\n' }
+  require is_legal_and_complete(done), text.size <= 998, every byte in text { byte != '\n' }
 
-  claim are_legal_lines(done + text + "\r\n".bytes)
+  claim is_legal_and_complete(done + text + "\r\n".bytes)
 
   text_is_added(done, text + ['\r'])
 }
@@ -79,11 +73,11 @@ proof fn rest_has_short_words(text: [u8], first: Int, size: Int) {
 proof fn text_is_legal(done: [u8], start: [u8], text: [u8], first: Int, width: Int) {
   spec room = width - start.size
 
-  require are_legal_lines(done), width <= 998, start.size + line_size(text, room) <= 998
+  require is_legal_and_complete(done), width <= 998, start.size + line_size(text, room) <= 998
   require has_short_words(text, first), first <= 1, is_writable_value(start + text)
   decreases text.size
 
-  claim are_legal_lines(done + start + folded_text(text, room, width))
+  claim is_legal_and_complete(done + start + folded_text(text, room, width))
 
   size = line_size(text, room)
   line = start + text[..size]
@@ -95,10 +89,10 @@ proof fn text_is_legal(done: [u8], start: [u8], text: [u8], first: Int, width: I
 }
 
 proof fn field_is_legal(done: [u8], field: Line, width: Int) {
-  require are_legal_lines(done), width <= 998, field.is_writable()
-  require has_short_parts(field), has_words_at_ends(field.value), not is_exception(field)
+  require is_legal_and_complete(done), width <= 998
+  require headermap.is_clean(field), has_short_parts(field), not is_exception(field)
 
-  claim are_legal_lines(done + folded_field(field, width))
+  claim is_legal_and_complete(done + folded_field(field, width))
 
   if moves_first_word(field, width) {
     line_is_added(done, field.name + [':'])
@@ -110,16 +104,14 @@ proof fn field_is_legal(done: [u8], field: Line, width: Int) {
 
 proof fn fields_are_legal(fields: [Line], width: Int) {
   require width <= 998
-  require every field in fields {
-    field.is_writable() and has_short_parts(field) and has_words_at_ends(field.value)
-  }
+  require every field in fields { headermap.is_clean(field) and has_short_parts(field) }
 
-  claim are_legal_lines(folded(fields, width)) or any field in fields { is_exception(field) }
+  claim is_legal_and_complete(folded(fields, width)) or any field in fields { is_exception(field) }
 
   if fields.last() is some(last) and not is_exception(last) {
     earlier = fields[..fields.size - 1]
     fields_are_legal(earlier, width)
-    if are_legal_lines(folded(earlier, width)) {
+    if is_legal_and_complete(folded(earlier, width)) {
       field_is_legal(folded(earlier, width), last, width)
     }
   }

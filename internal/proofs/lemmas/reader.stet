@@ -33,7 +33,9 @@ spec fn has_no_outer_blanks(value: [u8]) -> Bool {
 }
 
 // A field that can be written, and that trimming wouldn't change.
-spec fn is_clean(field: Line) -> Bool { field.is_writable() and has_no_outer_blanks(field.value) }
+internal spec fn is_clean(field: Line) -> Bool {
+  field.is_writable() and has_no_outer_blanks(field.value)
+}
 
 proof fn line_adds_clean_field(fields: [Line], line: [u8], options: ReadOptions, room: Int) {
   require every field in fields { is_clean(field) }
