@@ -1,4 +1,8 @@
 // Does what a proxy does to a request's headers before passing it on.
+//
+// It also proves that its changes leave a request's framing alone. The `spec`, `claim`, `invariant`
+// and `proof` lines are for that, and never run. Keep them in your copy, and `stet prove` will
+// refuse a change that could touch the framing.
 
 import headermap { HeaderMap, ReadOptions, Reader }
 
@@ -49,6 +53,8 @@ fn remove_hop_headers(edit headers: HeaderMap) {
   for name in listed {
     invariant have_same_framing(headers, old headers)
 
+    // The prover has to be told that a change to one name leaves the others alone, so each change
+    // has a line like this before it. A removal has no value, so any will do.
     proof headers.spares_other_names(name, "")
     if not is_framing(name) { headers.remove(name) }
   }
@@ -63,8 +69,14 @@ fn prepare_for_next_hop(edit headers: HeaderMap) {
   claim have_same_framing(headers, old headers)
 
   remove_hop_headers(edit headers)
+
+  // Don't copy this 9, which only suits the request above, with its 10. A real proxy counts down:
+  // it passes on one less than what came, and doesn't forward a request that came with 0. Otherwise
+  // a request could go around a loop of proxies forever.
   proof headers.spares_other_names("max-forwards", "9")
   headers.set("max-forwards", "9")
+
+  // For a `set` or an `append`, the proof needs the same name and value as the call.
   proof headers.spares_other_names("Via", "1.1 demo")
   headers.append("Via", "1.1 demo")
 }
