@@ -1,7 +1,7 @@
 # headermap
-A map for message headers, as in HTTP, mail or SIP. Names match whatever their case, but are written back with their original spelling and order. A repeated field keeps all its values. It can read a block of headers as it arrives, and fold long lines for mail. It's quick for a dozen fields, and stays quick for thousands that were chosen to collide.
+This package is a map for message headers, as in HTTP, mail or SIP. Names match whatever their case, but are written back with their original spelling and order, and a repeated field keeps all its values. It can read a block of headers as it arrives, and fold long lines for mail. It's quick for a dozen fields, and stays quick for thousands that were chosen to collide.
 
-Add it with `stet add DIR me/headermap`, where DIR is this folder. Then put an indented `may use Random` below its entry in your package.stet. It only draws random bytes when names collide.
+Add it to your program with `stet add DIR me/headermap`, where DIR is this folder. Then put an indented `may use Random` below its entry in your package.stet. The package draws a seed when names collide, so that nobody can hard-code one. Save this as src/main.stet, and run it with `stet run src/main.stet`.
 
     import me/headermap { HeaderMap }
 
@@ -21,55 +21,64 @@ Add it with `stet add DIR me/headermap`, where DIR is this folder. Then put an i
       Console.print(out.utf8_lossy())
     }
 
-Names and values are bytes, and you can pass text for either. What you read back borrows from the map. demo/main.stet reads a request's headers and forwards them, as a proxy would. It drops Connection and the names that Connection lists, but never Host, Content-Length or Transfer-Encoding.
+For a longer example, run `stet run demo/main.stet` in this folder. That sample proxy reads a request's headers and forwards them, without Connection and the names that it lists.
+
+Names and values are bytes of any size, and you can pass text for either. What you get back borrows from the map, which takes about 2 KB once it has a field.
 
 | Call | What it does |
 |-|-|
 | `append(name, value)` | Adds a field at the end. It fails with `Full` if the map has `max_fields`, which is 32,768. |
 | `set(name, value)` | Makes this the name's only value, in its first field's place and spelling, or else appends it. |
 | `get(name)`, `has(name)` | Returns the name's first value, or says whether it has one. |
-| `get_all(name)` | Goes through the name's values in order. |
-| `fields()` | Goes through every field in order, each with its `name` and `value`. |
+| `get_all(name)`, `fields()` | Goes through the name's values, or every field, in order. |
 | `remove(name)` | Removes all the name's fields, and returns how many there were. |
 | `retain(keep)` | Removes each field for which `keep` returns false. |
-| `write_to(edit out)` | Adds a `Name: value` line for each field. It fails with `Unwritable` if a value has a CR, LF or NUL, or if a name is empty, has a colon or isn't all visible ASCII. |
-| `write_folded_to(edit out, width)` | Does the same, but folds a field that's longer than `width` bytes. |
-| `clear()` | Empties the map, and keeps its memory for the next message. What a huge message took is given back once a much smaller one has been cleared. |
+| `write_to(edit out)` | Adds `Name: value` and CR LF for each field. It fails with `Unwritable` if a value has a CR, LF or NUL, or if a name is empty, has a colon or isn't all visible ASCII. |
+| `write_folded_to(edit out, width)` | Does the same, but [folds long lines](#folding-long-lines). |
+| `clear()` | Empties the map, and usually keeps its memory for the next message. |
 | `size()`, `is_empty()` | Counts the fields, including repeats. |
 | `is_seeded()`, `index_slots()` | Says whether collisions have forced a new hash, and how large the index is. |
 
-The map doesn't limit the size of a name or a value, but a `Reader` limits a block's bytes.
+Before you take input from strangers, read [the reader's limits](#the-readers-limits) and [what chosen names can cost](#what-chosen-names-can-cost).
 
-## Folding long lines
-Mail wants lines of 78 bytes, so you can give a width when you write. It's any number of bytes from 0 up, and counts all of a line but its CR LF. What `out` already holds doesn't count.
+## What's proved
+These hold for any bytes, limits and seeds, after any calls. They assume that a `keep` that you give to `retain` changes nothing.
 
-    import me/headermap { HeaderMap }
+- **Lookups and changes treat the fields as the table says.** A lookup gives exactly the values of the fields with that name, and two names match exactly when they differ only in the case of A to Z. A change is refused just when it would add a field to a full map, which then stays as it was.
+- **Nobody can slip in a header.** `write_to` adds exactly one line for each field, with nothing of a removed field or an earlier message. It fails just when the table says, names the first field at fault, and leaves `out` as it was.
+- **Folding only adds folds.** The lines are exactly those described below. Drop each CR LF that has a space after it, and you have what `write_to` writes. Both writes are refused for the same faults.
+- **The reader answers as described below,** however the bytes are cut into pieces. Only the piece that completes an accepted block changes your map, and it adds just that block's fields. After a restart it answers as a new reader would, though the last block's bytes aren't wiped from its memory.
+- **What you read can be written and read back.** Add an empty line, and a reader with high enough limits gets the same fields. If you wrote with a width, that reader has to allow folds.
+- **Legal mail stays legal.** If no line of a block is over 998 bytes, none is when you write its fields with a width of 998 or less. That leaves out any block that has a name of 997 bytes with an empty value.
+- **Colliding names can't grow the index.** Its size depends only on the number of fields, counting removed ones that it still holds. Only adding a field can grow it, and only if it would be over a quarter full.
+- **A long probe reseeds.** Every name in the index is within 16 probes of where its search starts. A lookup goes along those at most twice, and compares at most 17 names, or 48 if there's no index. Unless the index is due to grow or be swept, an `append` that succeeds reseeds exactly when other names have all 16 of its slots. A new map has no seed. A seed is 16 newly drawn bytes, which stay until another draw or `clear`.
+- **Lookups, changes, writes and reads don't panic,** unless memory runs out or your own function or Random provider panics. Lookups, writes and going through the fields always come to an end.
+- **The sample proxy keeps a request's framing.** Its changes leave Host, Content-Length and Transfer-Encoding just as they were read, whatever Connection lists.
 
-    fn main() {
-      var headers = HeaderMap.new()
-      headers.append("Subject", "one two three four five six")
+## What's only tested
+- The seeded hash is SipHash-1-3, and agrees with std's and Rust's. That nobody can make it collide without the seed is taken on trust.
+- Changes and reads come to an end. Each may draw seeds until one fits, so a fake Random that always gives the same bytes can keep it going forever.
+- Honest names don't cause a reseed, while `set`, a sweep or a read reseeds when it meets a long probe.
+- `retain` works with a `keep` that keeps state.
+- Endless changes don't use up memory, thousands of them take only a few sweeps, and dropping small fields doesn't copy the large values beside them.
+- A cleared map or a restarted reader takes no new memory to append or read a message like the last, unless the map draws a seed, sweeps or makes a new index in `retain`. A map gives back a huge message's memory after a small one.
+- The time that reading or folding takes grows in proportion to the bytes and pieces, and high limits cost no memory.
+- A block that has a name of 997 bytes with an empty value keeps its other lines legal.
+- The sample proxy does drop the other names that Connection lists.
 
-      // Writes "Subject: one two\r\n three four five six\r\n".
-      var out = List<u8>()
-      headers.write_folded_to(edit out, 20)
-      Console.print(out.utf8_lossy())
-    }
+## The reader's limits
+- It takes control bytes in a value, apart from CR, LF and NUL. HTTP forbids all of those but the tab, so a server has to test for them.
+- It takes names that HTTP forbids, such as `Content-Length"(`, since it follows mail's rule for a name.
+- It refuses the blanks before a colon that SIP allows, as in `Subject : hi`.
+- It doesn't keep the blanks around a fold, so mail isn't relayed byte for byte. That can change quoted text, or break a signature.
 
-A field that fits is written as `write_to` writes it. In a longer one, CR LF goes in before a space, and each line takes as much as it can. No word is split. To read the output back, use `allows_folds: true`.
+## What chosen names can cost
+The map scans up to 48 fields by a one-byte tag, and gives a longer list an index. So 48 names can share a tag, or 16 a hash, with no reseed, and a lookup then compares your name with all of them. Each comparison may read all of your name, so the worst cost grows in proportion to its size, however long the stored names are. Take care if a client chooses that name too.
 
-Within a value, only a space that's alone between two words is a place to fold. A run of spaces or tabs would be read back as one space, and a space at the value's end would make a line of only a blank. A line that can't be folded within the width runs over to the next place, or to the value's end. That isn't a failure, even past the 998 bytes that mail allows.
-
-The first word stays on the name's line, unless all of these hold:
-- That line would be over both the width and 998 bytes.
-- Cutting it after the colon gives two lines of 998 bytes at most.
-- The value isn't empty, and doesn't start with a space or a tab.
-
-CR LF then goes in before the space that follows the colon, and the second line takes as much as it can, like any other. So if you read a block with no line over 998 bytes, a width of 998 or less writes none. The only exception is a name of 997 bytes with an empty value, whose line has 999.
-
-Time grows in proportion to the bytes written. At a width of 78, a dozen short fields take about 25 ns each, and a long value takes under 1 ns a byte. To take your own times, run `stet build bench/folding.stet -o tmp/folding && tmp/folding`.
+The worst lookup takes up to about 48 times as long as an honest one that finds its name, and comes closer to that as the name gets longer. An honest scan for a missing name usually compares none, so against that the ratio has no limit. The number of comparisons is proved, but their cost is only [measured](#timings).
 
 ## Reading a block
-Give a `Reader` each piece of input once, starting at the first header line. A piece can have any size. Your map doesn't change until the block is accepted, and its fields are then appended, so trailers can follow headers.
+Give a `Reader` each piece of input once, starting at the first header line. A piece can have any size. When the block is accepted, its fields are appended to your map, so trailers can follow headers.
 
     import me/headermap { HeaderMap, ReadOptions, Reader }
 
@@ -90,7 +99,7 @@ Give a `Reader` each piece of input once, starting at the first header line. A p
       }
     }
 
-`read` returns `:more`, or `:done(taken)` with how many of this piece's bytes belong to the block, including its empty line. The rest are yours, and it never looks at them. If your input ends while it still wants more, the block was cut short. A read that has ended answers each further piece with `:done(0)` or the same refusal. `restart()` gets it ready for the next block, with the same options and memory.
+`read` returns `:more`, or `:done(taken)` with how many of this piece's bytes belong to the block, including its empty line. It never looks at the rest. If your input ends while it wants more, the block was cut short. A read that has ended answers each further piece with `:done(0)` or the same refusal, until `restart()` gets it ready for the next block with the same options. A reader holds the block's names and values, 24 bytes for each field, and any line that came in several pieces.
 
 A name is what comes before a line's first colon, and its value is the rest, less the spaces and tabs at both ends. A line that starts with a space or a tab is a fold. With `allows_folds: true`, as for mail, it continues the block's previous field. The parts are trimmed, and those that aren't empty are joined by one space.
 
@@ -106,48 +115,56 @@ A name is what comes before a line's first colon, and its value is the rest, les
 | `:full` | It's the empty line, and the map has no room for all of the block's fields. |
 | `:too_long` | None of those fits, but `max_bytes` is used up and the block hasn't ended. The line is the first unfinished one. |
 
-**Know the reader's limits** before you rely on it for a protocol:
-- It takes control bytes in a value, apart from CR, LF and NUL. HTTP forbids all of those but the tab, so a server has to test for them.
-- It takes names that HTTP forbids, such as `Content-Length"(`, since it follows mail's rule for a name.
-- It refuses the blanks before a colon that SIP allows, as in `Subject : hi`.
-- It doesn't keep the blanks around a fold, so mail isn't relayed byte for byte. That can change quoted text, or break a signature.
+## Folding long lines
+Mail wants lines of 78 bytes, so you can give a width when you write. It's any number of bytes from 0 up, and counts all of a line but its CR LF. What `out` already holds doesn't count.
 
-Time grows in proportion to the bytes and pieces. A reader holds the block's names and values, 24 bytes for each field, and any line that came in several pieces. High limits cost no memory.
+    import me/headermap { HeaderMap }
 
-These are rough times to read a block into a cleared map, with lines of about 45 bytes, on one core of a Xeon server. Each is the best of 20 rounds, and a busy machine took up to twice as long. To take your own, run `stet build bench/reading.stet -o tmp/reading && tmp/reading`.
+    fn main() {
+      var headers = HeaderMap.new()
+      headers.append("Subject", "one two three four five six")
 
-| Block | Whole | A byte at a time |
-|-|-|-|
-| 12 fields | 70 ns a field, or 650 MB/s | 9 ns a byte |
-| 4,000 fields | 90 ns a field | 9 ns a byte |
-| 4,000 that collide | 90 ns a field | 9 ns a byte |
-| 32,768 fields | 110 ns a field | 10 ns a byte |
-| 400,000 folds of 11 bytes | 16 ns a fold | 12 ns a byte |
+      // Writes "Subject: one two\r\n three four five six\r\n".
+      var out = List<u8>()
+      headers.write_folded_to(edit out, 20)
+      Console.print(out.utf8_lossy())
+    }
 
-## How it works
-All names and values are in one byte buffer, with eight bytes for each field to say where it is. Up to 48 fields are scanned, by comparing a one-byte tag for each. A longer list gets an index of sixteen-bit slots, which is never more than a quarter full. Case is folded eight or more bytes at a time, with no copy of the name.
+In a field that doesn't fit, CR LF goes in before a space that's alone between two words, and each line takes as much as it can. A line that can't be folded within the width runs over to the next such space, or to the value's end. That isn't a failure, even past the 998 bytes that mail allows.
 
-A scan compares at most 48 names, and no search of the index looks at more than 16 different slots. If a new name would need more, the map switches from its quick hash to SipHash-1-3 with a random seed, and rebuilds the index at the same size. Removed fields are swept out in batches. On a long list, a `retain` that drops a field builds the index again, so its time depends on the number of fields and on their names. It only copies values when a sweep is due, as `remove` does.
+The first word stays on the name's line, unless all of these hold. CR LF then goes in before the space that follows the colon.
+- That line would be over both the width and 998 bytes.
+- Cutting it after the colon gives two lines of 998 bytes at most.
+- The value isn't empty, and doesn't start with a space or a tab.
 
-A name of up to 32 bytes with a value of up to 128 is stored and written in pieces of fixed sizes, so the processor has few branches to guess. `write_to` checks the bytes as it copies them, and only goes back over each field if it saw something odd, such as a tab. A map takes about 2 KB once it has a field.
+## Where things are
+- **The calls** are in headermap.stet, iterators.stet, reader.stet and writer.stet, each with its claims. The private code is in index.stet and internal/, where store.stet keeps the fields in one buffer.
+- **The proofs** are in internal/proofs/. Its model and `rules` files have the plain versions that the claims compare the code with, its `harms` files say what must never happen, and lemmas/ has the steps. `stet prove --thorough` checks them, and saves its long searches in proofs/found/.
+- **The tests** are in tests/, apart from those that need a module's private names, which are beside it. The `model` tests compare the package with plain versions that share no code with it or its claims. `stet test --thorough --scripts` runs them all, and the examples on this page. After you change a lemma, also run `sh slow/importer_claim.sh`.
+- **The benchmarks** are in bench/.
 
-These are rough times for each field, on one core of a Xeon server. To take your own, run `stet build bench/main.stet -o tmp/bench && tmp/bench`.
+Only proofs use these public names, which are all in internal/proofs/:
+- `Line` and `Reading` are a plain field and a plain reader, with their methods.
+- `contents`, `fields_named`, `has_spare_slots`, `has_long_probe` and `max_comparisons` describe a map, `remaining` describes an iterator, and `reading` describes a reader.
+- `spares_other_names` and `every_name_has_a_short_probe` are lemmas about a map.
 
-| Message | Append | Get | Write |
-|-|-|-|-|
-| 12 fields | 9 ns | 12 ns | 6 ns |
-| 4,000 fields | 24 ns | 19 ns | 5 ns |
-| 4,000 that collide | 33 ns | 28 ns | 5 ns |
-| 32,768 fields | 27 ns | 22 ns | 6 ns |
+Your program only proves the package's claims again if its own rely on them, which can take a few minutes the first time. A `claim never panics` of yours works through `append`, but not through `set`. A `must not panic` line rejects calls of the map, so use `must only panic explicitly`.
 
-bench/proxy.stet times a busy proxy, with a thousand maps alive and the odd huge or hostile message. Filling a message, looking up ten names, making six changes and writing it out takes about 790 ns.
+## Timings
+These are rough times on one core of a Xeon server, and a busy machine took up to twice as long. To take your own, run `stet build bench/main.stet -o tmp/bench && tmp/bench`, or the same with another file of bench/.
 
-## What chosen names can cost
-Up to 48 names can share a scan's tag, or 16 a hash, with no reseed. A lookup among them compares its name with 48 at most, or 17 if there's an index. Each comparison may read all of the name that you look up, and no more than that of the other. So the worst cost grows in proportion to the size of your name, however long the stored ones are. Take care if a client chooses that name too.
+bench/main.stet and bench/reading.stet give these times for each field. A read's lines have about 45 bytes.
 
-An honest lookup that finds its name compares just one, so the worst takes up to about 48 times as long, and comes closer to that as the name gets longer. An honest scan for a missing name usually compares none. It takes about 10 ns at any size, so against that the ratio has no limit.
+| Message | Append | Get | Write | Read |
+|-|-|-|-|-|
+| 12 fields | 9 ns | 12 ns | 6 ns | 70 ns |
+| 4,000 fields | 24 ns | 19 ns | 5 ns | 90 ns |
+| 4,000 that collide | 33 ns | 28 ns | 5 ns | 90 ns |
+| 32,768 fields | 27 ns | 22 ns | 6 ns | 110 ns |
 
-These are rough times for a lookup. To take your own, run `stet build bench/colliding.stet -o tmp/colliding && tmp/colliding`.
+Reading a byte at a time takes about 10 ns a byte. In bench/folding.stet, a width of 78 takes about 25 ns for a short field, and under 1 ns a byte for a long one. In bench/proxy.stet, filling a message, looking up ten names, making six changes and writing it takes about 790 ns.
+
+bench/colliding.stet gives these times for a lookup. An honest scan for a missing name takes about 10 ns at any size.
 
 | The name's size | Found among honest names | Found or missing among 48 chosen ones | Ratio |
 |-|-|-|-|
@@ -155,45 +172,3 @@ These are rough times for a lookup. To take your own, run `stet build bench/coll
 | 64 bytes | 18 ns | 430 ns | 24 |
 | 1,000 bytes | 125 ns | 5 µs | 40 |
 | 100,000 bytes | 10 µs | 450 µs | 45 |
-
-## What's proved
-The claims in headermap.stet compare the map with a plain list of fields, which internal/proofs/model.stet defines. They hold for any bytes, after any calls, and whatever seeds are drawn. But they assume that a `keep` that you give to `retain` changes nothing. A map's answers after one that keeps state are only tested.
-
-- **Lookups.** `get`, `has` and `get_all` give exactly the values of the fields with that name, in order, with or without an index. Two names match exactly when they differ only in the case of A to Z.
-- **Changes.** `append`, `set`, `remove`, `retain` and `clear` do to the fields just what the table of calls says. `fields()` gives them back byte for byte and in order, and `size()` and `is_empty()` count them.
-- **Refusals.** `append` is refused exactly when the map is full, and `set` when it's full and the name is new. The map is then as it was.
-- **What's written.** `write_to` adds exactly one `Name: value` line for each field, so no byte of a removed field or an earlier message is in `out`.
-- **Safe output.** `write_to` fails exactly when a field breaks the rules in the table of calls. It then names the first such field, and `out` is as it was. What it does write has one CR and one LF for each field, and no NUL.
-- **Folding.** `write_folded_to` adds exactly the lines that "Folding long lines" describes, at any width. internal/proofs/fold_rules.stet defines them.
-- **Only folds are added.** Drop each CR LF that has a space after it, and what `write_folded_to` wrote is exactly what `write_to` writes. It's refused exactly when `write_to` is, for the same fault, and `out` is then as it was.
-- **The index's size.** It depends only on the number of fields, counting removed ones until a sweep or a `retain` drops them, so colliding names can't grow it. Adding a field only grows it if it would otherwise be over a quarter full. `remove`, `retain` and a `set` of a name that's there never grow it.
-- **Probes.** Every name in the index is within 16 probes of where its search starts. A lookup goes along those 16 at most twice and compares at most 17 names, or 48 if there's no index.
-- **Reseeding.** Unless the index is due to grow or be swept, an `append` that isn't refused reseeds exactly when other names have all 16 of its name's slots. A new map has no seed. A seed is 16 newly drawn bytes, and the map keeps it until another is drawn or until `clear`.
-- **No panics** in lookups, `append`, `set`, `remove`, `retain`, `clear`, either write or going through the fields, unless memory runs out or your own function or provider panics.
-- **No endless loops** in lookups, either write or going through the fields.
-
-The claims in reader.stet compare a `Reader` with a plain one that takes a byte at a time, which internal/proofs/reader_rules.stet defines. They hold for any bytes and any limits.
-
-- **Answers.** Each piece gets just the answer that "Reading a block" gives, with the right count of bytes, or the right reason and line. After a restart it answers as a new reader would, though the last block's bytes aren't wiped from its memory.
-- **Cuts.** However the bytes are cut into pieces, a read into the same map gives the same fields and the same end of the block, or the same refusal.
-- **Your map.** Only the piece that completes an accepted block changes it. That piece adds just the block's fields, in order, after the map's own.
-- **Reading back.** The fields that you read can always be written. Add an empty line, and a reader with high enough limits gets the same fields from that output. If you wrote it with a width, that reader has to allow folds.
-- **Legal mail.** If no line of a block is over 998 bytes, none is when you write its fields with a width of 998 or less. That leaves out any block that has a name of 997 bytes with an empty value. That such a block's other lines stay legal is only tested.
-- **No panics** in `read` or `restart`, unless memory runs out or your Random provider panics.
-
-The sample proxy has a claim too. Whatever a request holds, the proxy's changes leave its Host, Content-Length and Transfer-Encoding fields just as they were read. That the other names which Connection lists do go is only tested.
-
-Your program only proves these again if its own claims rely on them, and that takes a few minutes the first time. A `claim never panics` of yours is proved afresh through the map's code, which works for `append` but not for `set`. A `must not panic` line rejects calls of the map, so use `must only panic explicitly`.
-
-## What's only tested
-- The seeded hash is SipHash-1-3. It agrees with std's on names of eight bytes or more, and with Rust's on a name of each size up to nine. That nobody can make it collide without the seed is taken on trust.
-- `append`, `set`, `remove`, `retain` and `read` come to an end. No proof could show that, since each may reseed, which draws seeds until one fits. A fake Random that always gives the same bytes can keep that going forever. Tests cover a first seed that doesn't help, and one that the attacker has learned.
-- Honest names don't cause a reseed. `set` or a sweep reseeds when it meets a long probe.
-- Endless changes don't use up memory, and removing or setting thousands of fields takes only a few sweeps. Dropping small fields, by name or by `retain`, doesn't copy the large values beside them.
-- A cleared map takes no new memory to append a message like the last, and gives back a huge one's after a small one. Drawing a seed does allocate. So does a sweep, which moves the fields to a new buffer, and a `retain` that drops fields from a long list.
-- A block of colliding names reseeds the map, and gets an honest block's index. `read` does that through `append`, but its own claims only cover the fields.
-- A read's time and memory, on megabytes of long lines, folds and tiny fields. A restarted reader takes no new memory for a block like the last.
-- What one comparison of names costs is only measured. The proof covers how many a lookup makes.
-- The time that folding takes, on megabytes of tiny words, huge words and blanks, at narrow and huge widths.
-
-Tests also compare every call with a second plain list, the reader with a second plain reader, and folding with a second plain way to fold. Those share no code with the package or its claims.

@@ -16,8 +16,6 @@ echo "  may use Random" >> package.stet
 # Runs the example under this heading, and compares what it prints with this text.
 check_example() {
   sed -n "/^$1\$/,/^    }\$/s/^    //p" "$package/README.md" > src/main.stet
-  stet check --fix
-
   stet prove > ../report 2>&1 || { cat ../report; exit 1; }
   if grep '^Proved' ../report; then
     echo "an importer had to prove the package's claims"
