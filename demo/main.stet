@@ -2,7 +2,7 @@
 //
 // It also proves that its changes leave a request's framing alone. The `spec`, `claim`, `invariant`
 // and `proof` lines are for that, and never run. Keep them in your copy, and `stet prove` will
-// refuse a change that could touch the framing.
+// refuse any step of `prepare_for_next_hop` that could touch the framing.
 
 import headermap { HeaderMap, ReadOptions, Reader }
 

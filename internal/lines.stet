@@ -36,7 +36,7 @@ pub simd fn write(edit out: List<u8>, store: Store) -> Bool {
   claim never panics
   claim out == old out + written(live(store.records))
   claim if result {
-    every each in live(store.records) { each.is_writable() }
+    every field in live(store.records) { field.is_writable() }
   }
 
   if store.entries.is_empty() { return true }
@@ -57,7 +57,7 @@ pub simd fn write(edit out: List<u8>, store: Store) -> Bool {
     invariant 0 <= at <= out.size
       and out[..at] == old out + written(live(store.records[..position]))
     invariant if faults == 0 and are_above_cr(lowest) {
-      every each in live(store.records[..position]) { each.is_writable() }
+      every field in live(store.records[..position]) { field.is_writable() }
     }
 
     spec given = store.records[position].field
@@ -80,12 +80,12 @@ pub simd fn write(edit out: List<u8>, store: Store) -> Bool {
 
     // A whole window is copied, so that nothing depends on the sizes. What isn't wanted, including
     // all of a removed field, is written over by the next line.
-    field = bytes[start..start + window]
+    stored = bytes[start..start + window]
     proof store.entry_is_exact(position)
-    prove field[..name_size] == given.name
-      and field[name_size..name_size + value_size] == given.value
-    faults |= name_faults(field, name_size)
-    write_window(edit out[at..at + line_window], field, name_size, value_size, edit lowest)
+    prove stored[..name_size] == given.name
+      and stored[name_size..name_size + value_size] == given.value
+    faults |= name_faults(stored, name_size)
+    write_window(edit out[at..at + line_window], stored, name_size, value_size, edit lowest)
     line_size = name_size + value_size + punctuation
     prove out[..at] == done and out[at..at + line_size] == given.written()
     prove out[..at + line_size] == done + given.written()
@@ -103,12 +103,12 @@ spec fn are_above_cr(bytes: [u8]) -> Bool {
 }
 
 // Returns a bit for each byte of this window's name that a name can't have.
-inline fn name_faults(field: [u8], name_size: Int) -> u64 {
-  require field.size == window, 0 < name_size <= max_ordinary_name
+inline fn name_faults(stored: [u8], name_size: Int) -> u64 {
+  require stored.size == window, 0 < name_size <= max_ordinary_name
 
-  claim if result == 0 { is_writable_name(field[..name_size]) }
+  claim if result == 0 { is_writable_name(stored[..name_size]) }
 
-  not_for_names = masks.bitmask_x32(k => field[k] -% '!' > '~' - '!' or field[k] == ':')
+  not_for_names = masks.bitmask_x32(k => stored[k] -% '!' > '~' - '!' or stored[k] == ':')
   faults = u64(not_for_names) & ((u64(1) << name_size) - 1)
 
   faults
@@ -118,48 +118,48 @@ inline fn name_faults(field: [u8], name_size: Int) -> u64 {
 // some that follow it.
 inline fn write_window(
   edit line: [u8],
-  field: [u8],
+  stored: [u8],
   name_size: Int,
   value_size: Int,
   edit lowest: [u8; 32],
 ) {
-  require line.size == line_window, field.size == window, buffer.is_ordinary(name_size, value_size)
+  require line.size == line_window, stored.size == window, buffer.is_ordinary(name_size, value_size)
 
   claim line[..name_size + value_size + punctuation]
-    == field[..name_size] + ": ".bytes + field[name_size..name_size + value_size] + "\r\n".bytes
+    == stored[..name_size] + ": ".bytes + stored[name_size..name_size + value_size] + "\r\n".bytes
   claim if are_above_cr(lowest) {
-    are_above_cr(old lowest) and is_writable_value(field[name_size..name_size + value_size])
+    are_above_cr(old lowest) and is_writable_value(stored[name_size..name_size + value_size])
   }
 
-  line[..max_ordinary_name].copy_from(field[..max_ordinary_name])
+  line[..max_ordinary_name].copy_from(stored[..max_ordinary_name])
   line[name_size..name_size + 2].copy_from(": ")
   for piece in 0..max_ordinary_value / 32 {
     invariant line[name_size] == ':' and line[name_size + 1] == ' '
     invariant if are_above_cr(lowest) {
-      are_above_cr(old lowest) and every k in name_size..name_size + 32 * piece { field[k] > '\r' }
+      are_above_cr(old lowest) and every k in name_size..name_size + 32 * piece { stored[k] > '\r' }
     }
 
-    copy_row(edit line, field, name_size + 32 * piece, edit lowest)
+    copy_row(edit line, stored, name_size + 32 * piece, edit lowest)
   }
 
   line_size = name_size + value_size + punctuation
   line[line_size - 2..line_size].copy_from("\r\n")
 }
 
-// Copies 32 bytes of a value, which is two bytes further along in its line than in its field.
-inline fn copy_row(edit line: [u8], field: [u8], start: Int, edit lowest: [u8; 32]) {
-  require line.size == line_window, field.size == window, 0 <= start <= window - 32
+// Copies 32 bytes of a value, which is two bytes further along in its line than where it's stored.
+inline fn copy_row(edit line: [u8], stored: [u8], start: Int, edit lowest: [u8; 32]) {
+  require line.size == line_window, stored.size == window, 0 <= start <= window - 32
 
   claim every k in 0..line.size {
-    line[k] == if start <= k - 2 < start + 32 { field[k - 2] } else { (old line)[k] }
+    line[k] == if start <= k - 2 < start + 32 { stored[k - 2] } else { (old line)[k] }
   }
 
   claim if are_above_cr(lowest) {
-    are_above_cr(old lowest) and every k in start..start + 32 { field[k] > '\r' }
+    are_above_cr(old lowest) and every k in start..start + 32 { stored[k] > '\r' }
   }
 
   var row = [u8(0); 32]
-  for k in 0..32 { row[k] = field[start + k] }
+  for k in 0..32 { row[k] = stored[start + k] }
   for k in 0..32 { lowest[k] = min(lowest[k], row[k]) }
   for k in 0..32 { line[start + 2 + k] = row[k] }
 }
