@@ -156,8 +156,6 @@ proof fn Reading.reads_folded_field(self, field: Line, width: Int, room: Int) {
     prove bytes == start + folded_text(rest, width, width)
     @after(start, room).reads_folds(@fields, first, rest, width, room)
     @ignores_cut(start, folded_text(rest, width, width), room)
-  } else {
-    prove bytes == start and first == field
   }
 }
 
@@ -184,6 +182,7 @@ proof fn Reading.reads_fields(self, fields: [Line], width: Int?, room: Int) {
       @after(done, room).reads_folded_field(last, limit, room)
       @ignores_cut(done, folded_field(last, limit), room)
     } else {
+      // It's the same step with no width: read the last field from where the others left off.
       @after(done, room).reads_field(last, room)
       @ignores_cut(done, last.written(), room)
     }
@@ -202,7 +201,6 @@ pub proof fn Reading.reads_block(self, fields: [Line], room: Int) {
   claim end.is_accepted() and end.fields == fields and end.taken == block.size
 
   @reads_fields(fields, none, room)
-  prove block[..block.size - 1] == written(fields) + ['\r']
 }
 
 pub proof fn Reading.reads_folded_block(self, fields: [Line], width: Int, room: Int) {
