@@ -149,6 +149,9 @@ internal fn Index.forget_repeats(edit self, store: Store, first: Size) {
   found = @slot_for(store, name, @links[first].hash)
   prove found is not none
   slot = found else panic("every ring has a slot")
+
+  // Without this, only the longer search proves that the writes are in range.
+  prove slot < @slots.size and first < min(@links.size, max_positions)
   @slots[slot] = u16(first)
   @links[first].next = u16(first)
   proof ring_is_restored(
