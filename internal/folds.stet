@@ -58,12 +58,18 @@ inline fn should_fold_at_colon(name: [u8], value: [u8], width: Int) -> Bool {
     and not is_blank(value[0])
 }
 
-// Says whether there's a place to fold from `start` up to `end`. It skips to the first space, so
-// that a long word isn't gone through a byte at a time both here and in `line_end`.
+// Says whether there's a place to fold from `start` up to `end`. It skips back to the last space,
+// so that a long word isn't gone through a byte at a time both here and in `line_end`.
 fn has_place(text: [u8], start: Size, end: Size) -> Bool {
   claim result == any at in start..end { is_place(text, at) }
 
-  start < end and next_place(text, start + text[start..end].find_or_end(' '), end) is not none
+  if start >= end { return false }
+  space = text[start..end].find_last(' ') else return false
+  for at in reverse max(start, 1)..min(start + space + 1, text.size - 1) {
+    if can_fold_at(text, at) { return true }
+  }
+
+  false
 }
 
 // Returns how much of this text goes on a line that has room for so many bytes. A long name can
@@ -81,16 +87,11 @@ fn line_end(text: [u8], room: Int) -> Size {
     if can_fold_at(text, at) { return at }
   }
 
-  next_place(text, first_too_far, text.size) else text.size
-}
-
-// Returns the first place to fold from `start` up to `end`.
-inline fn next_place(text: [u8], start: Size, end: Size) -> Size? {
-  for at in max(start, 1)..min(end, text.size - 1) {
+  for at in max(first_too_far, 1)..text.size - 1 {
     if can_fold_at(text, at) { return at }
   }
 
-  none
+  text.size
 }
 
 // The space has to be alone between two words. A reader turns a fold and all the blanks around it
